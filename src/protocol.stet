@@ -1,0 +1,15 @@
+// What districts and dispatchers say to each other.
+
+// A district or a dispatcher.
+pub type NodeId = Size
+
+// No two messages share an id, so it breaks ties between equal timestamps.
+pub type MessageId = Size
+
+// A reading of a district's logical clock, which has nothing to do with the time of day.
+pub type Timestamp = Int
+
+pub data Message { id: MessageId, to: List<NodeId>, text: Text }
+
+// A place in the overall order: by timestamp, and then by id.
+pub type Place = (Timestamp, MessageId)
