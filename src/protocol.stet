@@ -13,3 +13,18 @@ pub data Message { id: MessageId, to: List<NodeId>, text: Text }
 
 // A place in the overall order: by timestamp, and then by id.
 pub type Place = (Timestamp, MessageId)
+
+pub type Packet =
+  | ask(Message)                    // What timestamp do you propose for this?
+  | proposal(MessageId, Timestamp)  // This one, and I'll never say otherwise.
+  | final(MessageId, Timestamp)     // This is the largest of all the proposals.
+
+pub fn Packet.message_id(self) -> MessageId {
+  match self {
+    :ask(message) => message.id
+    :proposal(id, _) | :final(id, _) => id
+  }
+}
+
+// The network may delay, reorder, repeat or lose an envelope, but never alters one.
+pub data Envelope { from: NodeId, to: NodeId, packet: Packet }

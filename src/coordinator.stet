@@ -1,0 +1,46 @@
+// Collects the proposals for a message, and announces the largest. A dispatcher does this for the
+// messages that it sends, and a district does it for those that it has waited too long for.
+//
+// A crash loses all of this. That's safe, since a district always repeats its proposal, so every
+// round for a message reaches the same answer.
+import ./protocol { Envelope, Message, MessageId, NodeId, Packet, Timestamp }
+
+pub data Round { message: Message, proposals: Map<NodeId, Timestamp> = Map() }
+
+// Returns the final timestamp, once every addressed district has proposed one.
+pub fn Round.final(self) -> Timestamp? {
+  if not @message.to.all(district => @proposals.has(district)) { return none }
+  @message.to.map(district => @proposals[district]).max()
+}
+
+pub type Coordinator { pub readonly node: NodeId, pub readonly rounds: Map<MessageId, Round> }
+
+pub fn Coordinator.new(node: NodeId) -> Coordinator { Coordinator { node, rounds: Map() } }
+
+// Opens a round for the message, or carries on with the one that's open. Districts that have
+// answered are asked again, since they may have learned the final timestamp from someone else.
+pub fn Coordinator.ask(edit self, message: Message) -> List<Envelope> {
+  if not @rounds.has(message.id) { @rounds[message.id] = Round { message } }
+  @to_each(message.to, :ask(message))
+}
+
+// Counts a district's proposal. The last one closes the round, and returns the announcements.
+pub fn Coordinator.count(
+  edit self,
+  id: MessageId,
+  district: NodeId,
+  proposal: Timestamp,
+) -> List<Envelope> {
+  edit round = @rounds.get(id) else return []
+  round.proposals[district] = proposal
+  final = round.final() else return []
+  announcements = @to_each(round.message.to, :final(id, final))
+  @close(id)
+  announcements
+}
+
+pub fn Coordinator.close(edit self, id: MessageId) { @rounds.swap_remove(id) }
+
+fn Coordinator.to_each(self, districts: [NodeId], packet: Packet) -> List<Envelope> {
+  districts.map(district => Envelope { from: @node, to: district, packet })
+}
