@@ -47,3 +47,8 @@ pub fn Ledger.finalize(edit self, id: MessageId, final: Timestamp) {
 // Returns the message at the head of the queue, which everything else that's pending is stuck
 // behind.
 pub fn Ledger.blocker(self) -> MessageId? { (try @pending.first()).key.1 }
+
+// Returns the messages that have no final timestamp yet.
+pub fn Ledger.without_final(self) -> List<MessageId> {
+  @pending.keys().map(((_, id)) => id).filter(id => @entries[id].final is none)
+}

@@ -1,0 +1,64 @@
+// The rules that every node follows. A dispatcher is just a node that no message is addressed to.
+// They use no clock and no network: each takes one event, and returns what to send.
+import ./coordinator { Coordinator }
+import ./ledger { Ledger }
+import ./protocol { Envelope, Message, MessageId, NodeId, Packet }
+
+// The ledger is on disk, and the coordinator is only in memory.
+pub type Node { pub readonly ledger: Ledger, pub readonly coordinator: Coordinator }
+
+// What a node asks for in response to an event. Each timer is a later call of `time_out`.
+pub data Effects { sends: List<Envelope> = [], timers: List<MessageId> = [] }
+
+pub fn Node.new(id: NodeId) -> Node {
+  Node { ledger: Ledger.new(), coordinator: Coordinator.new(id) }
+}
+
+// Asks the addressed districts for their proposals, and sets a timer to ask again.
+pub fn Node.send(edit self, message: Message) -> Effects {
+  Effects { sends: @coordinator.ask(message), timers: [message.id] }
+}
+
+pub fn Node.receive(edit self, envelope: Envelope) -> Effects {
+  match envelope.packet {
+    :ask(message) => @answer(envelope.from, message)
+    :proposal(id, proposal) => Effects { sends: @coordinator.count(id, envelope.from, proposal) }
+    :final(id, final) => {
+      @coordinator.close(id)
+      if @ledger.entries.has(id) { @ledger.finalize(id, final) }  // A dispatcher has no entry.
+      Effects {}
+    }
+  }
+}
+
+fn Node.answer(edit self, asker: NodeId, message: Message) -> Effects {
+  timers: List<MessageId> = if @ledger.entries.has(message.id) { [] } else { [message.id] }
+  @ledger.propose(message)
+  entry = @ledger.entries[message.id]
+  packet: Packet = match entry.final {
+    some(final) => :final(message.id, final)
+    none => :proposal(message.id, entry.proposal)
+  }
+
+  Effects { sends: [Envelope { from: @coordinator.node, to: asker, packet }], timers }
+}
+
+// If the message still has no final timestamp, a dispatcher asks again, and a district takes over
+// as if it were the sender. That also brings the message to districts that the sender never
+// reached.
+pub fn Node.time_out(edit self, id: MessageId) -> Effects {
+  message = @unsettled(id) else return Effects {}
+  @send(message)
+}
+
+fn Node.unsettled(self, id: MessageId) -> Message? {
+  if @coordinator.rounds.get(id) is some(round) { return round.message }
+  entry = try @ledger.entries.get(id)
+  if entry.final is none { entry.message } else { none }
+}
+
+// Starts again from what's on disk. The old timers are gone, so it asks for new ones.
+pub fn Node.restart(edit self) -> Effects {
+  @coordinator = Coordinator.new(@coordinator.node)
+  Effects { timers: @ledger.without_final() }
+}

@@ -1,0 +1,60 @@
+const north: NodeId = 0
+const east: NodeId = 1
+const ana: NodeId = 2
+
+fn cover() -> Message { Message { id: 7, to: [north, east], text: "Mill Road" } }
+
+fn to_north(sender: NodeId, packet: Packet) -> Envelope {
+  Envelope { from: sender, to: north, packet }
+}
+
+fn from_north(to: NodeId, packet: Packet) -> Envelope { Envelope { from: north, to, packet } }
+
+fn north_having_proposed() -> Node {
+  var node = Node.new(north)
+  _ = node.receive(to_north(ana, :ask(cover())))
+  node
+}
+
+test "a district answers with a proposal, and starts one timer" {
+  var node = Node.new(north)
+  sends: List<Envelope> = [from_north(ana, :proposal(7, 1))]
+  expect node.receive(to_north(ana, :ask(cover()))) == Effects { sends, timers: [7] }
+  expect node.receive(to_north(ana, :ask(cover()))) == Effects { sends }
+}
+
+test "a district that knows the final timestamp passes it on, and stops chasing it" {
+  var node = north_having_proposed()
+  _ = node.time_out(7)
+  _ = node.receive(to_north(ana, :final(7, 4)))
+  expect node.ledger.delivered == [(4, 7)]
+  expect node.receive(to_north(east, :ask(cover()))).sends == [from_north(east, :final(7, 4))]
+  expect node.time_out(7) == Effects {} and node.restart() == Effects {}
+}
+
+test "a district finishes the exchange when the sender goes quiet" {
+  var node = north_having_proposed()
+  asks = [north, east].map(district => from_north(district, :ask(cover())))
+  expect node.time_out(7) == Effects { sends: asks, timers: [7] }
+
+  _ = node.receive(to_north(north, :proposal(7, 1)))
+  expect node.receive(to_north(east, :proposal(7, 3))).sends
+    == [north, east].map(district => from_north(district, :final(7, 3)))
+}
+
+test "a restart keeps the proposal and forgets the round" {
+  var node = north_having_proposed()
+  _ = node.time_out(7)
+  expect node.restart() == Effects { timers: [7] } and node.coordinator.rounds.is_empty()
+  expect node.receive(to_north(east, :ask(cover()))).sends == [from_north(east, :proposal(7, 1))]
+}
+
+test "a dispatcher asks again until someone tells it the final timestamp" {
+  var node = Node.new(ana)
+  first = node.send(cover())
+  expect first.sends.map(envelope => envelope.to) == [north, east]
+  expect node.time_out(7) == first
+
+  _ = node.receive(Envelope { from: north, to: ana, packet: :final(7, 4) })
+  expect node.time_out(7) == Effects {} and node.ledger.delivered.is_empty()
+}
