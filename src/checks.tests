@@ -1,0 +1,36 @@
+// The rules of NOTES.md, as an observer would check them. These read no timestamps.
+import graph
+import ./cluster { Cluster }
+import ./protocol { MessageId, NodeId }
+
+pub fn deliveries(cluster: Cluster, district: NodeId) -> List<MessageId> {
+  cluster.nodes[district].ledger.delivered.map(((_, id)) => id)
+}
+
+// Checks what has to hold at every moment of a run.
+pub fn expect_safe(cluster: Cluster) {
+  var edges = List<(MessageId, MessageId)>()
+  for district, node in cluster.nodes {
+    addressed = cluster.messages.filter(message => message.to.has(district)).map(each => each.id)
+    expect node.ledger.entries.keys().all(id => addressed.has(id))
+
+    // A delivery comes before every message that the district delivers later, or has yet to.
+    var rest = addressed
+    for id in deliveries(cluster, district) {
+      expect rest.has(id)
+      rest.retain(other => other != id)
+      for later in rest { edges.push((id, later)) }
+    }
+  }
+
+  expect graph.dependency_order(cluster.messages.map(message => message.id), edges) is :sorted(_)
+}
+
+// Checks that a message which any district has heard of was delivered by all that it addresses.
+pub fn expect_finished(cluster: Cluster) {
+  for message in cluster.messages {
+    if cluster.nodes.any(node => node.ledger.entries.has(message.id)) {
+      expect message.to.all(district => deliveries(cluster, district).has(message.id))
+    }
+  }
+}

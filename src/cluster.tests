@@ -1,0 +1,113 @@
+import random
+import ./checks { deliveries, expect_finished, expect_safe }
+
+const district_count = 4
+const node_count = 6  // The last two are dispatchers.
+
+// A cluster whose network and timers do whatever a seed tells them to.
+data Chaos {
+  cluster: Cluster,
+  rng: random.Rng,
+  timers: List<(NodeId, MessageId)> = [],
+  senders: List<NodeId> = [],  // By message id.
+}
+
+fn Chaos.follow(edit self, id: NodeId, work: Work) {
+  for message in work.timers { @timers.push((id, message)) }
+  for ticket in work.tickets {
+    envelope = @cluster.in_flight[ticket]
+    message = @cluster.messages[envelope.packet.message_id()]
+    expect message.to.has(envelope.to) or envelope.to == @senders[message.id]
+  }
+}
+
+fn Chaos.send(edit self) {
+  sender: NodeId = @rng.between(district_count, node_count - 1)
+  to = @rng.sample<NodeId>([0, 1, 2, 3], @rng.between(1, 3))
+  @senders.push(sender)
+  @follow(sender, @cluster.send(sender, to, "cover"))
+}
+
+fn Chaos.arrive(edit self, ticket: Ticket) {
+  @follow(@cluster.in_flight[ticket].to, @cluster.arrive(ticket))
+}
+
+fn Chaos.restart(edit self) {
+  id: NodeId = @rng.below(node_count)
+  @timers.retain(((owner, _)) => owner != id)
+  @follow(id, @cluster.restart(id))
+}
+
+fn Chaos.fire_timer(edit self) {
+  if @timers.is_empty() { return }
+  (id, message) = @timers.swap_remove(@rng.below(@timers.size))
+  @follow(id, @cluster.time_out(id, message))
+}
+
+// Picks any envelope, which is lost, or arrives, or arrives and may do so again.
+fn Chaos.carry(edit self) {
+  ticket = @rng.choice(@cluster.in_flight.keys()) else return
+  fate = @rng.below(10)
+  if fate != 0 { @arrive(ticket) }
+  if fate != 1 { @cluster.discard(ticket) }
+}
+
+fn Chaos.step(edit self) {
+  match @rng.below(40) {
+    0..=2 => @send()
+    3 => @restart()
+    4..=6 => @fire_timer()
+    else => @carry()
+  }
+}
+
+// The dispatchers die, and the districts get one round of timeouts on a perfect network.
+fn Chaos.finish_without_senders(edit self) {
+  for ticket in @cluster.in_flight.keys() { @cluster.discard(ticket) }
+  for (id, message) in replace(edit @timers, []) {
+    if id < district_count { @follow(id, @cluster.time_out(id, message)) }
+  }
+
+  while @rng.choice(@cluster.in_flight.keys()) is some(ticket) {
+    @arrive(ticket)
+    @cluster.discard(ticket)
+  }
+}
+
+test "the rules hold at every step, and the districts can then finish alone" (
+  seed: Int,
+  steps: u8,
+) {
+  var chaos = Chaos { cluster: Cluster.new(node_count), rng: random.new(seed) }
+  for _ in 0..40 + Int(steps) {
+    before = chaos.cluster.nodes.map(each => each.ledger.delivered)
+    chaos.step()
+    expect_safe(chaos.cluster)
+    for id, earlier in before {
+      expect chaos.cluster.nodes[id].ledger.delivered.first_items(earlier.size) == earlier
+    }
+  }
+
+  chaos.finish_without_senders()
+  expect_safe(chaos.cluster)
+  expect_finished(chaos.cluster)
+}
+
+// Each pair of districts shares one message, and each district hears of its two in the order that
+// would close the cycle 0, 1, 2, 0.
+test "a ring of three messages doesn't become a cycle" {
+  var cluster = Cluster.new(4)
+  asks = [[0, 1], [1, 2], [2, 0]].map(to => cluster.send(3, [to[0], to[1]], "cover").tickets)
+  for side in [1, 0] {
+    for tickets in asks { _ = cluster.arrive(tickets[side]) }
+  }
+
+  while cluster.in_flight.keys().min() is some(ticket) {
+    _ = cluster.arrive(ticket)
+    cluster.discard(ticket)
+  }
+
+  expect deliveries(cluster, 0) == [0, 2]
+  expect deliveries(cluster, 1) == [0, 1]
+  expect deliveries(cluster, 2) == [1, 2]
+}
