@@ -1,0 +1,150 @@
+// Reads a scenario's text, which README.md describes.
+import printf
+import time
+import ./protocol { MessageId, NodeId }
+import ./scenario { Action, Event, Label, Link, Member, Percent, Role, Scenario, Span }
+
+pub data BadLine { number: Int, problem: Text }
+
+data Problem { text: Text }
+
+type Parser {
+  scenario: Scenario = Scenario {},
+  node_ids: Map<Text, NodeId> = Map(),
+  message_ids: Map<Text, MessageId> = Map(),
+  down: Set<NodeId> = Set(),  // As of the latest event.
+}
+
+pub fn parse(text: Str) -> Scenario {
+  var parser = Parser {}
+  for index, line in text.trim_prefix("\u{feff}").lines() {
+    if line.is_blank() or line.trim().starts_with("#") { continue }
+    printable = printf.replace_control_chars(line.replace("\t", " "))
+    parser.read_line(printable) catch e { fail BadLine { number: index + 1, problem: e.text } }
+  }
+
+  parser.scenario
+}
+
+fn Parser.read_line(edit self, line: Str) {
+  (command, text) = line.cut(':')
+  words = command.words().list()
+  if text is not none and words is not ["at", _, "cover", ..] {
+    fail Problem { text: "only a cover request has a colon" }
+  }
+
+  match words {
+    ["districts", _, ..] => @add_members(words[1..], :district)
+    ["dispatchers", _, ..] => @add_members(words[1..], :dispatcher)
+    ["delay", delay] => @set_delays(span(delay), span(delay))
+    ["delay", least, most] => @set_delays(span(least), span(most))
+    ["loss", share] => @scenario.network.loss = percent(share)
+    ["duplicates", share] => @scenario.network.duplicates = percent(share)
+    ["timeout", timeout] => @set_timeout(span(timeout))
+    ["at", at, ..] => @add_event(span(at), words[2..], (text else "").trim())
+    else => fail Problem {
+      text: "expected districts NAME..., dispatchers NAME..., delay TIME [TIME], loss N%, "
+        + "duplicates N%, timeout TIME or at TIME EVENT",
+    }
+  }
+}
+
+fn span(word: Str) -> Span {
+  duration = time.parse_duration(word)
+    else fail Problem { text: "{word} isn't a time such as 250ms" }
+  Span.of(duration) else fail Problem { text: "{word} isn't from 0s to 100 years" }
+}
+
+fn percent(word: Str) -> Percent {
+  if word.strip_suffix("%") is some(digits) and digits.parse_digits(10) is some(number) {
+    if Percent.of(number) is some(share) { return share }
+  }
+
+  fail Problem { text: "{word} isn't a whole percentage from 0% to 100%" }
+}
+
+fn Parser.add_members(edit self, names: [Str], role: Role) {
+  for name in names {
+    if @node_ids.has(name) { fail Problem { text: "{name} is declared twice" } }
+    @node_ids[name] = @scenario.members.size
+    @scenario.members.push(Member { name, role })
+  }
+}
+
+fn Parser.set_delays(edit self, least: Span, most: Span) {
+  if least > most { fail Problem { text: "the shorter delay has to come first" } }
+  @scenario.network.least_delay = least
+  @scenario.network.most_delay = most
+}
+
+fn Parser.set_timeout(edit self, timeout: Span) {
+  if timeout == 0s { fail Problem { text: "the timeout has to be more than 0s" } }
+  @scenario.timeout = timeout
+}
+
+fn Parser.add_event(edit self, at: Span, words: [Str], text: Str) {
+  if @scenario.events.last() is some(previous) and at < previous.at {
+    fail Problem { text: "this event is earlier than the one above it" }
+  }
+
+  action = match words {
+    ["cover", name, "from", sender, "to", _, ..] => @cover(name, sender, words[5..], text)
+    ["crash", name] => @crash(name)
+    ["restart", name] => @restart(name)
+    ["slow", a, b, delay] => @link(a, b, :slow(span(delay)))
+    ["cut", a, b] => @link(a, b, :cut)
+    ["mend", a, b] => @link(a, b, :normal)
+    else => fail Problem {
+      text: "expected cover NAME from DISPATCHER to DISTRICT..., crash NODE, restart NODE, "
+        + "slow NODE NODE TIME, cut NODE NODE or mend NODE NODE",
+    }
+  }
+
+  @scenario.events.push(Event { at, action })
+}
+
+fn Parser.cover(edit self, name: Str, sender: Str, districts: [Str], text: Str) -> Action {
+  label = @add_label(name, sender)
+  to = districts.map(district => @node_in_role(district, :district))
+  if Set.of(to).size < to.size { fail Problem { text: "a district is addressed twice" } }
+  :cover(label.sender, to, text)
+}
+
+fn Parser.add_label(edit self, name: Str, sender: Str) -> Label {
+  label = Label { name, sender: @node_in_role(sender, :dispatcher) }
+  if @down.has(label.sender) { fail Problem { text: "{sender} is down, and can't send" } }
+  if @message_ids.has(name) {
+    fail Problem { text: "there's already a message called {name}" }
+  }
+
+  @message_ids[name] = @scenario.labels.size
+  @scenario.labels.push(label)
+  label
+}
+
+fn Parser.crash(edit self, name: Str) -> Action {
+  id = @node(name)
+  if not @down.add(id) { fail Problem { text: "{name} is already down" } }
+  :crash(id)
+}
+
+fn Parser.restart(edit self, name: Str) -> Action {
+  id = @node(name)
+  if not @down.swap_remove(id) { fail Problem { text: "{name} isn't down" } }
+  :restart(id)
+}
+
+fn Parser.link(self, a: Str, b: Str, link: Link) -> Action {
+  if a == b { fail Problem { text: "a link joins two different nodes" } }
+  :set_link(@node(a), @node(b), link)
+}
+
+fn Parser.node(self, name: Str) -> NodeId {
+  @node_ids.get(name) else fail Problem { text: "{name} hasn't been declared" }
+}
+
+fn Parser.node_in_role(self, name: Str, role: Role) -> NodeId {
+  id = @node(name)
+  if @scenario.members[id].role != role { fail Problem { text: "{name} isn't a {role.name}" } }
+  id
+}

@@ -1,0 +1,85 @@
+import ./scenario { Network }
+
+const every_kind_of_line = """
+  # A comment: it may hold anything.
+  districts north east
+  dispatchers ana
+  delay 5ms 1s
+  loss 10%
+  duplicates 5%
+  timeout 2s
+
+  at 0ms  slow ana east 3s
+  at 0ms  cover m1 from ana to east north: Mill Road: unit #4
+  at 10ms cut north east
+  at 10ms crash ana
+  at 1m   restart ana
+  at 1m   mend east north
+  """
+
+test "every kind of line is read" {
+  expect parse(every_kind_of_line) == Scenario {
+    members: [
+      Member { name: "north", role: :district },
+      Member { name: "east", role: :district },
+      Member { name: "ana", role: :dispatcher },
+    ],
+    labels: [Label { name: "m1", sender: 2 }],
+    network: Network { least_delay: 5ms, most_delay: 1s, loss: 10, duplicates: 5 },
+    timeout: 2s,
+    events: [
+      Event { at: 0ms, action: :set_link(2, 1, :slow(3s)) },
+      Event { at: 0ms, action: :cover(2, [1, 0], "Mill Road: unit #4") },
+      Event { at: 10ms, action: :set_link(0, 1, :cut) },
+      Event { at: 10ms, action: :crash(2) },
+      Event { at: 1m, action: :restart(2) },
+      Event { at: 1m, action: :set_link(1, 0, :normal) },
+    ],
+  }
+}
+
+expect parse("") == Scenario {}
+expect parse("\u{feff}delay\t7ms\r\n").network == Network { least_delay: 7ms, most_delay: 7ms }
+expect parse("districts a\u{1b}b").members[0].name == "a\u{fffd}b"
+
+const preamble = """
+  districts north east
+  dispatchers ana ben
+  at 1s cover m1 from ana to north
+  at 1s crash ben
+  """
+
+test "a mistake is refused with its line" {
+  (line, problem) = each(
+    ("dispatchers north", "north is declared twice"),
+    ("districts: south", "only a cover request has a colon"),
+    ("delay 2s 1s", "the shorter delay has to come first"),
+    ("delay 5", "5 isn't a time such as 250ms"),
+    ("delay -1s", "-1s isn't from 0s to 100 years"),
+    ("at 101y crash ana", "101y isn't from 0s to 100 years"),
+    ("loss 101%", "101% isn't a whole percentage from 0% to 100%"),
+    ("duplicates 5", "5 isn't a whole percentage from 0% to 100%"),
+    ("timeout 0s", "the timeout has to be more than 0s"),
+    ("at 999ms crash ana", "this event is earlier than the one above it"),
+    ("at 1s cover m1 from ana to east", "there's already a message called m1"),
+    ("at 1s cover m2 from ben to east", "ben is down, and can't send"),
+    ("at 1s cover m2 from north to east", "north isn't a dispatcher"),
+    ("at 1s cover m2 from ana to east ben", "ben isn't a district"),
+    ("at 1s cover m2 from ana to east east", "a district is addressed twice"),
+    ("at 1s crash west", "west hasn't been declared"),
+    ("at 1s crash ben", "ben is already down"),
+    ("at 1s restart ana", "ana isn't down"),
+    ("at 1s cut east east", "a link joins two different nodes"),
+  )
+  expect parse("{preamble}\n{line}") fails BadLine { number: 5, problem }
+}
+
+test "a line of no known shape is refused" {
+  line = each("districts", "storm 5", "at 1s", "at 1s cover m2 from ana to", "at 1s crash")
+  _ = parse("{preamble}\n{line}") catch e {
+    expect e.number == 5 and e.problem.starts_with("expected ")
+    return
+  }
+
+  panic("the line was accepted")
+}

@@ -1,0 +1,40 @@
+// A scenario says who the nodes are, how the network behaves and what happens when.
+import ./protocol { MessageId, NodeId }
+
+// Durations are clamped at about 36,000 years, so this keeps every sum that a run makes exact.
+pub type Span = Duration where 0s <= it <= 876_000h, "has to be from 0s to 100 years"
+pub type Percent = Int where 0 <= it <= 100
+
+pub type Role = district | dispatcher
+pub data Member { name: Text, role: Role }
+
+pub data Network {
+  least_delay: Span = 10ms,
+  most_delay: Span = 50ms,
+  loss: Percent = 0,
+  duplicates: Percent = 0,
+}
+
+// The state of the link between two nodes, in both directions.
+pub type Link = normal | slow(Span) | cut
+
+pub type Action =
+  | cover(sender: NodeId, to: List<NodeId>, text: Text)
+  | crash(NodeId)
+  | restart(NodeId)
+  | set_link(NodeId, NodeId, Link)
+
+pub data Event { at: Span, action: Action }
+
+pub data Label { name: Text, sender: NodeId }
+
+pub data Scenario {
+  members: List<Member> = [],  // By node id.
+  labels: List<Label> = [],  // By message id, which counts the messages in the order they're sent.
+  network: Network = Network {},
+  timeout: Span = 500ms,     // How long a node waits for a final timestamp before it asks around.
+  events: List<Event> = [],  // In order of time.
+}
+
+pub fn Scenario.node_name(self, id: NodeId) -> Str { @members[id].name }
+pub fn Scenario.message_name(self, id: MessageId) -> Str { @labels[id].name }
