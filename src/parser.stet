@@ -38,8 +38,8 @@ fn Parser.read_line(edit self, line: Str) {
     ["dispatchers", _, ..] => @add_members(words[1..], :dispatcher)
     ["delay", delay] => @set_delays(span(delay), span(delay))
     ["delay", least, most] => @set_delays(span(least), span(most))
-    ["loss", share] => @scenario.network.loss = percent(share)
-    ["duplicates", share] => @scenario.network.duplicates = percent(share)
+    ["loss", share] => @scenario.conditions.loss = percent(share)
+    ["duplicates", share] => @scenario.conditions.duplicates = percent(share)
     ["timeout", timeout] => @set_timeout(span(timeout))
     ["at", at, ..] => @add_event(span(at), words[2..], (text else "").trim())
     else => fail Problem {
@@ -73,8 +73,8 @@ fn Parser.add_members(edit self, names: [Str], role: Role) {
 
 fn Parser.set_delays(edit self, least: Span, most: Span) {
   if least > most { fail Problem { text: "the shorter delay has to come first" } }
-  @scenario.network.least_delay = least
-  @scenario.network.most_delay = most
+  @scenario.conditions.least_delay = least
+  @scenario.conditions.most_delay = most
 }
 
 fn Parser.set_timeout(edit self, timeout: Span) {

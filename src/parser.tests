@@ -1,4 +1,4 @@
-import ./scenario { Network }
+import ./scenario { Conditions }
 
 const every_kind_of_line = """
   # A comment: it may hold anything.
@@ -25,7 +25,7 @@ test "every kind of line is read" {
       Member { name: "ana", role: :dispatcher },
     ],
     labels: [Label { name: "m1", sender: 2 }],
-    network: Network { least_delay: 5ms, most_delay: 1s, loss: 10, duplicates: 5 },
+    conditions: Conditions { least_delay: 5ms, most_delay: 1s, loss: 10, duplicates: 5 },
     timeout: 2s,
     events: [
       Event { at: 0ms, action: :set_link(2, 1, :slow(3s)) },
@@ -39,7 +39,10 @@ test "every kind of line is read" {
 }
 
 expect parse("") == Scenario {}
-expect parse("\u{feff}delay\t7ms\r\n").network == Network { least_delay: 7ms, most_delay: 7ms }
+
+expect parse("\u{feff}delay\t7ms\r\n").conditions
+  == Conditions { least_delay: 7ms, most_delay: 7ms }
+
 expect parse("districts a\u{1b}b").members[0].name == "a\u{fffd}b"
 
 const preamble = """

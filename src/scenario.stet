@@ -8,7 +8,7 @@ pub type Percent = Int where 0 <= it <= 100
 pub type Role = district | dispatcher
 pub data Member { name: Text, role: Role }
 
-pub data Network {
+pub data Conditions {
   least_delay: Span = 10ms,
   most_delay: Span = 50ms,
   loss: Percent = 0,
@@ -31,7 +31,7 @@ pub data Label { name: Text, sender: NodeId }
 pub data Scenario {
   members: List<Member> = [],  // By node id.
   labels: List<Label> = [],  // By message id, which counts the messages in the order they're sent.
-  network: Network = Network {},
+  conditions: Conditions = Conditions {},
   timeout: Span = 500ms,     // How long a node waits for a final timestamp before it asks around.
   events: List<Event> = [],  // In order of time.
 }
