@@ -9,14 +9,22 @@ pub fn deliveries(cluster: Cluster, district: NodeId) -> List<MessageId> {
 
 // Checks what has to hold at every moment of a run.
 pub fn expect_safe(cluster: Cluster) {
+  order = cluster.overall_order()
+  expect order.all(
+    id => cluster.nodes.any(node => node.ledger.delivered.any(place => place.1 == id))
+  )
+
   var edges = List<(MessageId, MessageId)>()
   for district, node in cluster.nodes {
     addressed = cluster.messages.filter(message => message.to.has(district)).map(each => each.id)
     expect node.ledger.entries.keys().all(id => addressed.has(id))
 
+    delivered = deliveries(cluster, district)
+    expect delivered == order.filter(id => delivered.has(id))
+
     // A delivery comes before every message that the district delivers later, or has yet to.
     var rest = addressed
-    for id in deliveries(cluster, district) {
+    for id in delivered {
       expect rest.has(id)
       rest.retain(other => other != id)
       for later in rest { edges.push((id, later)) }

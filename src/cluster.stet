@@ -52,3 +52,10 @@ fn Cluster.post(edit self, take effects: Effects) -> Work {
 
   Work { tickets, timers: effects.timers }
 }
+
+// Lists every message that has been delivered anywhere, in an order that all the districts fit.
+pub fn Cluster.overall_order(self) -> List<MessageId> {
+  var places = @nodes.flat_map(node => node.ledger.delivered).sorted()
+  places.dedup()
+  places.map(((_, id)) => id)
+}

@@ -1,0 +1,112 @@
+// Says what each district has delivered, and what each waiting message is stuck behind.
+import time
+import unicode
+import ./ledger { Entry }
+import ./protocol { MessageId, NodeId }
+import ./scenario { Scenario }
+import ./simulation { Simulation }
+
+type Report { scenario: read Scenario, run: read Simulation }
+
+pub fn write(scenario: Scenario, run: Simulation) -> Text {
+  report = Report { scenario, run }
+  unheard = report.unheard()
+  var text = ""
+  for id, member in scenario.members {
+    if member.role is :district { text.add("{report.district(id, unheard[id])}\n") }
+  }
+
+  text + report.summary()
+}
+
+// Lists, for each node, the messages that were addressed to it and haven't reached it.
+fn Report.unheard(self) -> List<List<MessageId>> {
+  var unheard = List.filled(@run.cluster.nodes.size, List<MessageId>())
+  for message in @run.cluster.messages {
+    for id in message.to {
+      if not @run.cluster.nodes[id].ledger.entries.has(message.id) { unheard[id].push(message.id) }
+    }
+  }
+
+  unheard
+}
+
+fn Report.district(self, id: NodeId, unheard: [MessageId]) -> Text {
+  ledger = @run.cluster.nodes[id].ledger
+  var rows = List<List<Text>>()  // The empty first column indents them.
+  for index, (_, message) in ledger.delivered {
+    at = time.format_duration(@run.machines[id].delivery_times[index])
+    rows.push(["", "delivered", @title(message), timestamp(ledger.entries[message]), "at {at}"])
+  }
+
+  for (_, message) in ledger.pending.keys() {
+    entry = ledger.entries[message]
+    rows.push(["", "waiting", @title(message), timestamp(entry), @why_waiting(id, entry)])
+  }
+
+  for message in unheard { rows.push(["", "unheard", @title(message)]) }
+  if rows.is_empty() { rows.push(["", "no messages"]) }
+  "{@node_seen_from(id, id)}\n{unicode.format_table(rows, [])}"
+}
+
+fn Report.title(self, id: MessageId) -> Text {
+  "{@scenario.message_name(id)}: cover {@run.cluster.messages[id].text}".trim_end()
+}
+
+fn timestamp(entry: Entry) -> Text {
+  if entry.final is some(final) { "final {final}" } else { "proposed {entry.proposal}" }
+}
+
+fn Report.why_waiting(self, id: NodeId, entry: Entry) -> Text {
+  blocker = @run.cluster.nodes[id].ledger.blocker() else panic("this entry is pending")
+  var reasons = List<Text>()
+  if blocker != entry.message.id {
+    reasons.push("stuck behind {@scenario.message_name(blocker)}")
+  }
+
+  if entry.final is none {
+    reasons.push("needs {@what_is_missing(id, entry.message.id)}")
+  }
+
+  reasons.join(", and ")
+}
+
+// Says what a district lacks for a message's final timestamp.
+fn Report.what_is_missing(self, id: NodeId, message: MessageId) -> Text {
+  if @run.machines[id].is_down { return "{@scenario.node_name(id)} to restart" }
+
+  // Until the district takes over, the exchange is in the sender's hands.
+  round = @run.cluster.nodes[id].coordinator.rounds.get(message)
+    else return "the final timestamp from {@node_seen_from(id, @scenario.labels[message].sender)}"
+
+  silent = round.message.to.filter(district => not round.proposals.has(district))
+  "a proposal from {silent.map(district => @node_seen_from(id, district)).join(" and ")}"
+}
+
+fn Report.node_seen_from(self, viewer: NodeId, id: NodeId) -> Text {
+  name = @scenario.node_name(id)
+  if @run.machines[id].is_down { return "{name} (down)" }
+  match @run.network.link(viewer, id) {
+    :normal => name
+    :slow(_) => "{name} (slow link)"
+    :cut => "{name} (cut off)"
+  }
+}
+
+fn Report.summary(self) -> Text {
+  order = @run.cluster.overall_order().map(id => @scenario.message_name(id))
+  var text = if order.is_empty() {
+    "Nothing was delivered.\n"
+  } else {
+    "Overall order: {order.join(", ")}\n"
+  }
+
+  waiting =
+    Set.of(@run.cluster.nodes.flat_map(node => node.ledger.pending.keys().map(((_, id)) => id)))
+  if not waiting.is_empty() or not @run.is_over() {
+    count = waiting.size.with_noun("message", "messages")
+    text.add("Stopped at {time.format_duration(@run.now)}, with {count} waiting.\n")
+  }
+
+  text
+}

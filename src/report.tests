@@ -1,0 +1,87 @@
+import ./parser
+
+fn report_at(end: Duration, script: Str) -> Text {
+  scenario = parser.parse("districts north east west\ndispatchers ana\ndelay 10ms\n{script}")
+  var run = Simulation.new(scenario, 1)
+  run.run_until(end)
+  write(scenario, run)
+}
+
+test "deliveries are listed in order, with their times" {
+  expect report_at(1m, """
+    at 0s  slow ana east 100ms
+    at 0s  cover m1 from ana to north east: Mill Road
+    at 1ms cover m2 from ana to north
+    """)
+    == """
+      north
+        delivered  m1: cover Mill Road  final 1  at 210ms
+        delivered  m2: cover            final 2  at 210ms
+
+      east
+        delivered  m1: cover Mill Road  final 1  at 300ms
+
+      west
+        no messages
+
+      Overall order: m1, m2
+
+      """
+}
+
+test "each waiting message says what it's stuck behind" {
+  expect report_at(5s, """
+    at 0s  crash west
+    at 0s  cut ana east
+    at 0s  cut north east
+    at 0s  cover m1 from ana to north east west: Quay
+    at 1ms cover m2 from ana to north: Ford
+    at 2ms cover m3 from ana to north west: Moor
+    """)
+    == """
+      north
+        waiting  m1: cover Quay  proposed 1  needs a proposal from east (cut off) and west (down)
+        waiting  m2: cover Ford  final 2     stuck behind m1
+        waiting  m3: cover Moor  proposed 3  stuck behind m1, and needs a proposal from west (down)
+
+      east
+        unheard  m1: cover Quay
+
+      west (down)
+        unheard  m1: cover Quay
+        unheard  m3: cover Moor
+
+      Nothing was delivered.
+      Stopped at 5s, with 3 messages waiting.
+
+      """
+}
+
+test "before a takeover, a message waits for its sender or for its district to restart" {
+  expect report_at(100ms, """
+    at 0s   cover m1 from ana to north east: Quay
+    at 15ms crash ana
+    at 15ms crash east
+    """)
+    == """
+      north
+        waiting  m1: cover Quay  proposed 1  needs the final timestamp from ana (down)
+
+      east (down)
+        waiting  m1: cover Quay  proposed 1  needs east to restart
+
+      west
+        no messages
+
+      Nothing was delivered.
+      Stopped at 100ms, with 1 message waiting.
+
+      """
+}
+
+test "a slow link is named" {
+  expect report_at(
+    1s,
+    "at 0s slow ana east 1m\nat 0s slow north east 1m\n" + "at 0s cover m1 from ana to north east",
+  ).contains("a proposal from east (slow link)\n")
+}
