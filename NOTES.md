@@ -11,3 +11,4 @@
 4. **A promise survives a restart.** A district never changes a proposal or takes back a delivery, and the final timestamp is the largest proposal.
 5. **Nothing waits without a reason.** A message with a final timestamp waits only while one without could precede it.
 6. **The sender can die.** Once any addressed district has a message, they all deliver it, provided that the districts end up running and in touch.
+7. **A cancellation never overtakes its request.** Otherwise a district could send an ambulance that has been called off.

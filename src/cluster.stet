@@ -23,7 +23,17 @@ pub fn Cluster.new(node_count: Size) -> Cluster {
 pub fn Cluster.send(edit self, sender: NodeId, to: [NodeId], text: Str) -> Work {
   require to.all(district => district < @nodes.size)
 
-  message = Message { id: @messages.size, to, text }
+  @submit(sender, Message { id: @messages.size, to, text })
+}
+
+// Sends a cancellation to the districts that the request went to.
+pub fn Cluster.cancel(edit self, sender: NodeId, request: MessageId) -> Work {
+  require request < @messages.size, @messages[request].cancels is none
+
+  @submit(sender, Message { ..@messages[request], id: @messages.size, cancels: request })
+}
+
+fn Cluster.submit(edit self, sender: NodeId, take message: Message) -> Work {
   @messages.push(message)
   @post(@nodes[sender].send(message))
 }

@@ -28,6 +28,13 @@ fn Chaos.send(edit self) {
   @follow(sender, @cluster.send(sender, to, "cover"))
 }
 
+fn Chaos.cancel(edit self) {
+  request = @rng.choice(@cluster.messages.filter(message => message.cancels is none)) else return
+  sender: NodeId = @rng.between(district_count, node_count - 1)
+  @senders.push(sender)
+  @follow(sender, @cluster.cancel(sender, request.id))
+}
+
 fn Chaos.arrive(edit self, ticket: Ticket) {
   @follow(@cluster.in_flight[ticket].to, @cluster.arrive(ticket))
 }
@@ -57,6 +64,7 @@ fn Chaos.step(edit self) {
     0..=2 => @send()
     3 => @restart()
     4..=6 => @fire_timer()
+    7 => @cancel()
     else => @carry()
   }
 }

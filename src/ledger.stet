@@ -17,12 +17,14 @@ pub type Ledger {
 
 pub fn Ledger.new() -> Ledger { Ledger {} }
 
-// Proposes a timestamp that's later than any seen here, unless the message already has one.
-pub fn Ledger.propose(edit self, message: Message) {
-  if @entries.has(message.id) { return }
+// Proposes a timestamp that's later than any seen here. Returns false, and changes nothing, if the
+// message already has one.
+pub fn Ledger.propose(edit self, message: Message) -> ignorable Bool {
+  if @entries.has(message.id) { return false }
   @clock += 1
   @entries[message.id] = Entry { message, proposal: @clock }
   _ = @pending.put((@clock, message.id), ())
+  true
 }
 
 // Records a message's final timestamp, and delivers whatever that lets through.

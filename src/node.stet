@@ -32,8 +32,14 @@ pub fn Node.receive(edit self, envelope: Envelope) -> Effects {
 }
 
 fn Node.answer(edit self, asker: NodeId, message: Message) -> Effects {
-  timers: List<MessageId> = if @ledger.entries.has(message.id) { [] } else { [message.id] }
-  @ledger.propose(message)
+  // Every district proposes less for a request than for its cancellation. So the request's largest
+  // proposal is less too, and the cancellation can't overtake it.
+  var timers = List<MessageId>()
+  if message.canceled_request() is some(request) and @ledger.propose(request) {
+    timers.push(request.id)
+  }
+
+  if @ledger.propose(message) { timers.push(message.id) }
   entry = @ledger.entries[message.id]
   packet: Packet = match entry.final {
     some(final) => :final(message.id, final)

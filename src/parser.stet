@@ -12,6 +12,7 @@ type Parser {
   scenario: Scenario = Scenario {},
   node_ids: Map<Text, NodeId> = Map(),
   message_ids: Map<Text, MessageId> = Map(),
+  cancellations: Set<MessageId> = Set(),
   down: Set<NodeId> = Set(),  // As of the latest event.
 }
 
@@ -89,13 +90,15 @@ fn Parser.add_event(edit self, at: Span, words: [Str], text: Str) {
 
   action = match words {
     ["cover", name, "from", sender, "to", _, ..] => @cover(name, sender, words[5..], text)
+    ["cancel", request, "from", sender, "as", name] => @cancel(request, sender, name)
     ["crash", name] => @crash(name)
     ["restart", name] => @restart(name)
     ["slow", a, b, delay] => @link(a, b, :slow(span(delay)))
     ["cut", a, b] => @link(a, b, :cut)
     ["mend", a, b] => @link(a, b, :normal)
     else => fail Problem {
-      text: "expected cover NAME from DISPATCHER to DISTRICT..., crash NODE, restart NODE, "
+      text: "expected cover NAME from DISPATCHER to DISTRICT..., "
+        + "cancel REQUEST from DISPATCHER as NAME, crash NODE, restart NODE, "
         + "slow NODE NODE TIME, cut NODE NODE or mend NODE NODE",
     }
   }
@@ -108,6 +111,14 @@ fn Parser.cover(edit self, name: Str, sender: Str, districts: [Str], text: Str) 
   to = districts.map(district => @node_in_role(district, :district))
   if Set.of(to).size < to.size { fail Problem { text: "a district is addressed twice" } }
   :cover(label.sender, to, text)
+}
+
+fn Parser.cancel(edit self, request: Str, sender: Str, name: Str) -> Action {
+  id = @message_ids.get(request) else fail Problem { text: "{request} hasn't been sent" }
+  if @cancellations.has(id) { fail Problem { text: "{request} isn't a cover request" } }
+  label = @add_label(name, sender)
+  _ = @cancellations.add(@message_ids[name])
+  :cancel(label.sender, id)
 }
 
 fn Parser.add_label(edit self, name: Str, sender: Str) -> Label {

@@ -15,6 +15,7 @@ const every_kind_of_line = """
   at 10ms crash ana
   at 1m   restart ana
   at 1m   mend east north
+  at 1m   cancel m1 from ana as c1
   """
 
 test "every kind of line is read" {
@@ -24,7 +25,7 @@ test "every kind of line is read" {
       Member { name: "east", role: :district },
       Member { name: "ana", role: :dispatcher },
     ],
-    labels: [Label { name: "m1", sender: 2 }],
+    labels: [Label { name: "m1", sender: 2 }, Label { name: "c1", sender: 2 }],
     conditions: Conditions { least_delay: 5ms, most_delay: 1s, loss: 10, duplicates: 5 },
     timeout: 2s,
     events: [
@@ -34,6 +35,7 @@ test "every kind of line is read" {
       Event { at: 10ms, action: :crash(2) },
       Event { at: 1m, action: :restart(2) },
       Event { at: 1m, action: :set_link(1, 0, :normal) },
+      Event { at: 1m, action: :cancel(2, 0) },
     ],
   }
 }
@@ -49,6 +51,7 @@ const preamble = """
   districts north east
   dispatchers ana ben
   at 1s cover m1 from ana to north
+  at 1s cancel m1 from ben as c1
   at 1s crash ben
   """
 
@@ -69,18 +72,21 @@ test "a mistake is refused with its line" {
     ("at 1s cover m2 from north to east", "north isn't a dispatcher"),
     ("at 1s cover m2 from ana to east ben", "ben isn't a district"),
     ("at 1s cover m2 from ana to east east", "a district is addressed twice"),
+    ("at 1s cancel m2 from ana as m2", "m2 hasn't been sent"),
+    ("at 1s cancel c1 from ana as c2", "c1 isn't a cover request"),
+    ("at 1s cancel m1 from ben as c2", "ben is down, and can't send"),
     ("at 1s crash west", "west hasn't been declared"),
     ("at 1s crash ben", "ben is already down"),
     ("at 1s restart ana", "ana isn't down"),
     ("at 1s cut east east", "a link joins two different nodes"),
   )
-  expect parse("{preamble}\n{line}") fails BadLine { number: 5, problem }
+  expect parse("{preamble}\n{line}") fails BadLine { number: 6, problem }
 }
 
 test "a line of no known shape is refused" {
   line = each("districts", "storm 5", "at 1s", "at 1s cover m2 from ana to", "at 1s crash")
   _ = parse("{preamble}\n{line}") catch e {
-    expect e.number == 5 and e.problem.starts_with("expected ")
+    expect e.number == 6 and e.problem.starts_with("expected ")
     return
   }
 

@@ -9,7 +9,14 @@ pub type MessageId = Size
 // A reading of a district's logical clock, which has nothing to do with the time of day.
 pub type Timestamp = Int
 
-pub data Message { id: MessageId, to: List<NodeId>, text: Text }
+// A cover request, or the cancellation of one. A cancellation repeats its request's districts and
+// text, so a district that missed the request can recover it.
+pub data Message { id: MessageId, to: List<NodeId>, text: Text, cancels: MessageId? = none }
+
+// Returns the request that this message cancels, or none if it's a request itself.
+pub fn Message.canceled_request(self) -> Message? {
+  Message { id: try @cancels, to: @to, text: @text }
+}
 
 // A place in the overall order: by timestamp, and then by id.
 pub type Place = (Timestamp, MessageId)

@@ -50,7 +50,12 @@ fn Report.district(self, id: NodeId, unheard: [MessageId]) -> Text {
 }
 
 fn Report.title(self, id: MessageId) -> Text {
-  "{@scenario.message_name(id)}: cover {@run.cluster.messages[id].text}".trim_end()
+  message = @run.cluster.messages[id]
+  name = @scenario.message_name(id)
+  match message.cancels {
+    some(request) => "{name}: cancel {@scenario.message_name(request)}"
+    none => "{name}: cover {message.text}".trim_end()
+  }
 }
 
 fn timestamp(entry: Entry) -> Text {

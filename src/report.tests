@@ -79,6 +79,11 @@ test "before a takeover, a message waits for its sender or for its district to r
       """
 }
 
+test "a cancellation names its request" {
+  expect report_at(1s, "at 0s cover m1 from ana to north\nat 0s cancel m1 from ana as c1")
+    .contains("  delivered  c1: cancel m1  final 2  at 30ms\n")
+}
+
 test "a slow link is named" {
   expect report_at(
     1s,

@@ -77,6 +77,7 @@ pub fn Simulation.is_over(self) -> Bool { @agenda.is_empty() }
 fn Simulation.act(edit self, action: Action) {
   match action {
     :cover(sender, to, text) => @follow(sender, @cluster.send(sender, to, text))
+    :cancel(sender, request) => @follow(sender, @cluster.cancel(sender, request))
     :crash(id) => {
       @machines[id].is_down = true
       @machines[id].crashes += 1

@@ -63,6 +63,17 @@ test "a district that stays down holds up only the districts that share a messag
   expect run.cluster.nodes[west].ledger.entries.is_empty()
 }
 
+test "a cancellation that arrives first is still delivered after its request" {
+  run = play("""
+    at 0s  slow ana north 5s
+    at 0s  slow ana east 5s
+    at 0s  cover m1 from ana to north east
+    at 1ms cancel m1 from ben as c1
+    """)
+  expect deliveries(run.cluster, north) == [0, 1] and deliveries(run.cluster, east) == [0, 1]
+  expect run.times() == [[531, 531], [531, 531], []]
+}
+
 test "a run lasts long enough for a very slow link" {
   run = play("timeout 1s\nat 0s slow ana north 10m\nat 0s cover m1 from ana to north")
   expect run.times() == [[601_000], [], []]
