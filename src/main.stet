@@ -1,4 +1,4 @@
-// districts [FILE] [--seed N] [--until TIME]
+// districts [FILE] [--seed N] [--until TIME] [--trace]
 //
 // Plays the scenario in FILE, or on standard input, and reports on each district.
 import cli
@@ -8,12 +8,14 @@ import ./parser
 import ./report
 import ./scenario { Span }
 import ./simulation { Simulation }
+import ./timeline
 
 // Simulates ambulance districts that agree on one order for their messages.
 data Options {
   file: cli.File?,  // the scenario, which is otherwise read from standard input
   seed: Int = 1,    // picks the random delays, losses and duplicates
   until: Span?,     // stop at this simulated time, such as 250ms
+  trace: Bool,      // first print everything that happens
 }
 
 Options is cli.Cli { file as "FILE", seed as "--seed N", until as "--until TIME" }
@@ -27,8 +29,17 @@ fn main() -> u8 {
   scenario = parser.parse(text) catch e { return refuse("line {e.number}: {e.problem}") }
 
   var run = Simulation.new(scenario, options.seed)
-  run.run_until(options.until else simulation.default_end(scenario))
-  io.with_stdout(add => add(report.write(scenario, run))) catch e {
+  end = options.until else simulation.default_end(scenario)
+  io.with_stdout(add => {
+    if options.trace {
+      run.watch_until(end, (at, happening) => add(timeline.line(scenario, at, happening)))
+      add("\n")
+    } else {
+      run.run_until(end)
+    }
+
+    add(report.write(scenario, run))
+  }) catch e {
     return io.report(3, "districts: the output is incomplete: {e}")
   }
 

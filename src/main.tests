@@ -52,6 +52,14 @@ test "--until shows a run partway through" with scenarios {
   })
 }
 
+test "--trace comes before the report, and doesn't change it" with scenarios {
+  with_tool(() => {
+    traced = run_command("outage --trace").stdout
+    expect traced.starts_with("      0s  west crashes\n      0s  ana sends m1\n")
+    expect traced.ends_with("\n\n{run_command("outage").stdout}")
+  })
+}
+
 test "a seed gives the same run each time, and another seed gives another" with scenarios {
   with_tool(() => {
     expect run_command("outage --seed 7") == run_command("outage --seed 7")

@@ -1,8 +1,8 @@
 // Plays a scenario against a cluster in simulated time. The same seed always gives the same run.
 import ./cluster { Cluster, Ticket, Work }
 import ./network { Network }
-import ./protocol { MessageId, NodeId }
-import ./scenario { Action, Scenario }
+import ./protocol { Envelope, MessageId, NodeId }
+import ./scenario { Action, Link, Scenario }
 
 type Job =
   | act(Action)
@@ -13,6 +13,17 @@ type Job =
 data Scheduled { at: Duration, sequence: Size, job: Job }
 
 fn is_sooner(a: Scheduled, b: Scheduled) -> Bool { (a.at, a.sequence) < (b.at, b.sequence) }
+
+pub type Happening =
+  | sent(MessageId)
+  | crashed(NodeId)
+  | restarted(NodeId)
+  | link_changed(NodeId, NodeId, Link)
+  | arrived(Envelope)
+  | lost(Envelope)
+  | missed(Envelope)  // It came while its node was down.
+  | timed_out(NodeId, MessageId)
+  | delivered(NodeId, MessageId)
 
 // What the simulation knows about a node, and the node itself doesn't.
 pub data Machine {
@@ -29,6 +40,7 @@ pub type Simulation {
   timeout: Duration,
   agenda: Heap<Scheduled> = Heap(),
   next_sequence: Size = 0,
+  happenings: List<Happening> = [],  // Those of the job that's running.
 }
 
 pub fn Simulation.new(scenario: Scenario, seed: Int) -> Simulation {
@@ -56,6 +68,15 @@ pub fn default_end(scenario: Scenario) -> Duration {
 
 // Runs everything that's due up to and including `end`.
 pub fn Simulation.run_until(edit self, end: Duration) {
+  @watch_until(end, (_, _) => {})
+}
+
+// Does the same, and tells `observe` what happens and when.
+pub fn Simulation.watch_until<E>(
+  edit self,
+  end: Duration,
+  observe: fn(Duration, Happening) fails E,
+) {
   while @agenda.peek() is some(next) and next.at <= end {
     due = @agenda.pop(is_sooner) else panic("it was just peeked at")
     @now = due.at
@@ -63,9 +84,12 @@ pub fn Simulation.run_until(edit self, end: Duration) {
       :act(action) => @act(action)
       :arrive(ticket, is_last_copy) => @arrive(ticket, is_last_copy)
       :time_out(id, message, crashes) => if crashes == @machines[id].crashes {
-        @follow(id, @cluster.time_out(id, message))
+        @time_out(id, message)
       }
     }
+
+    for happening in @happenings { observe(@now, happening) }
+    @happenings.clear()
   }
 
   @now = max(@now, end)
@@ -76,28 +100,57 @@ pub fn Simulation.is_over(self) -> Bool { @agenda.is_empty() }
 
 fn Simulation.act(edit self, action: Action) {
   match action {
-    :cover(sender, to, text) => @follow(sender, @cluster.send(sender, to, text))
-    :cancel(sender, request) => @follow(sender, @cluster.cancel(sender, request))
+    :cover(sender, to, text) => {
+      @happenings.push(:sent(@cluster.messages.size))
+      @follow(sender, @cluster.send(sender, to, text))
+    }
+    :cancel(sender, request) => {
+      @happenings.push(:sent(@cluster.messages.size))
+      @follow(sender, @cluster.cancel(sender, request))
+    }
     :crash(id) => {
+      @happenings.push(:crashed(id))
       @machines[id].is_down = true
       @machines[id].crashes += 1
     }
     :restart(id) => {
+      @happenings.push(:restarted(id))
       @machines[id].is_down = false
       @follow(id, @cluster.restart(id))
     }
-    :set_link(a, b, link) => @network.set_link(a, b, link)
+    :set_link(a, b, link) => {
+      @happenings.push(:link_changed(a, b, link))
+      @network.set_link(a, b, link)
+    }
   }
 }
 
 fn Simulation.arrive(edit self, ticket: Ticket, is_last_copy: Bool) {
-  to = @cluster.in_flight[ticket].to
-  if not @machines[to].is_down {
+  envelope = @cluster.in_flight[ticket]
+  to = envelope.to
+  if @machines[to].is_down {
+    @happenings.push(:missed(envelope))
+  } else {
+    @happenings.push(:arrived(envelope))
     @follow(to, @cluster.arrive(ticket))
-    @machines[to].delivery_times.grow_to(@cluster.nodes[to].ledger.delivered.size, @now)
+    @note_deliveries(to)
   }
 
   if is_last_copy { @cluster.discard(ticket) }
+}
+
+fn Simulation.note_deliveries(edit self, id: NodeId) {
+  edit times = @machines[id].delivery_times
+  for (_, message) in @cluster.nodes[id].ledger.delivered[times.size..] {
+    @happenings.push(:delivered(id, message))
+    times.push(@now)
+  }
+}
+
+fn Simulation.time_out(edit self, id: NodeId, message: MessageId) {
+  work = @cluster.time_out(id, message)
+  if not work.tickets.is_empty() { @happenings.push(:timed_out(id, message)) }
+  @follow(id, work)
 }
 
 fn Simulation.follow(edit self, id: NodeId, work: Work) {
@@ -110,7 +163,11 @@ fn Simulation.follow(edit self, id: NodeId, work: Work) {
 fn Simulation.carry(edit self, ticket: Ticket) {
   envelope = @cluster.in_flight[ticket]
   delays = @network.delays(envelope.from, envelope.to)
-  if delays.is_empty() { @cluster.discard(ticket) }
+  if delays.is_empty() {
+    @happenings.push(:lost(envelope))
+    @cluster.discard(ticket)
+  }
+
   for index, delay in delays {
     @schedule(@now + delay, :arrive(ticket, index == delays.size - 1))
   }

@@ -1,0 +1,46 @@
+// Puts what happens during a run into words, for --trace.
+import time
+import ./protocol { Envelope }
+import ./scenario { Link, Scenario }
+import ./simulation { Happening }
+
+pub fn line(scenario: Scenario, at: Duration, happening: Happening) -> Text {
+  "{time.format_duration(at).pad_start(8)}  {describe(scenario, happening)}\n"
+}
+
+fn describe(scenario: Scenario, happening: Happening) -> Text {
+  match happening {
+    :sent(id) =>
+      "{scenario.node_name(scenario.labels[id].sender)} sends {scenario.message_name(id)}"
+    :crashed(id) => "{scenario.node_name(id)} crashes"
+    :restarted(id) => "{scenario.node_name(id)} restarts"
+    :link_changed(a, b, link) =>
+      "the link between {scenario.node_name(a)} and {scenario.node_name(b)} {describe_link(link)}"
+    :arrived(envelope) => describe_envelope(scenario, envelope)
+    :lost(envelope) => "{describe_envelope(scenario, envelope)} (lost)"
+    :missed(envelope) =>
+      "{describe_envelope(scenario, envelope)} ({scenario.node_name(envelope.to)} is down)"
+    :timed_out(id, message) =>
+      "{scenario.node_name(id)} times out on {scenario.message_name(message)}, and asks around"
+    :delivered(id, message) => "{scenario.node_name(id)} delivers {scenario.message_name(message)}"
+  }
+}
+
+fn describe_link(link: Link) -> Text {
+  match link {
+    :normal => "is mended"
+    :slow(delay) => "takes {time.format_duration(delay)}"
+    :cut => "is cut"
+  }
+}
+
+fn describe_envelope(scenario: Scenario, envelope: Envelope) -> Text {
+  name = scenario.message_name(envelope.packet.message_id())
+  contents = match envelope.packet {
+    :ask(_) => "ask about {name}"
+    :proposal(_, proposal) => "propose {proposal} for {name}"
+    :final(_, final) => "final {final} for {name}"
+  }
+
+  "{scenario.node_name(envelope.from)} -> {scenario.node_name(envelope.to)}: {contents}"
+}

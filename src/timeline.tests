@@ -1,0 +1,40 @@
+import ./parser
+import ./simulation { Simulation }
+
+test "every kind of happening is put into words" {
+  scenario = parser.parse("""
+    districts north east
+    dispatchers ana
+    delay 10ms
+    at 0ms   cut ana east
+    at 0ms   cover m1 from ana to north east
+    at 5ms   crash ana
+    at 100ms restart ana
+    at 100ms mend ana east
+    at 100ms slow north east 1ms
+    """)
+  var run = Simulation.new(scenario, 1), text = "time      happening\n"
+  run.watch_until(1m, (at, happening) => text.add(line(scenario, at, happening)))
+  expect text == """
+    time      happening
+          0s  the link between ana and east is cut
+          0s  ana sends m1
+          0s  ana -> east: ask about m1 (lost)
+         5ms  ana crashes
+        10ms  ana -> north: ask about m1
+        20ms  north -> ana: propose 1 for m1 (ana is down)
+       100ms  ana restarts
+       100ms  the link between ana and east is mended
+       100ms  the link between north and east takes 1ms
+       510ms  north times out on m1, and asks around
+       510ms  north -> north: ask about m1
+       510ms  north -> north: propose 1 for m1
+       511ms  north -> east: ask about m1
+       512ms  east -> north: propose 1 for m1
+       512ms  north -> north: final 1 for m1
+       512ms  north delivers m1
+       513ms  north -> east: final 1 for m1
+       513ms  east delivers m1
+
+    """
+}
