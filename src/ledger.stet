@@ -14,12 +14,53 @@ pub type Ledger {
   pub readonly pending: SortedMap<Place, ()> = SortedMap.new(),
   pub readonly delivered: List<Place> = [],
 }
+  claim @pending.is_valid()
+  claim every id, entry in @entries {
+    entry.message.id == id and entry.proposal <= entry.place().0 <= @clock
+  }
 
-pub fn Ledger.new() -> Ledger { Ledger {} }
+  // Each message is either pending or delivered, in its place. Only final ones are delivered.
+  claim every _, entry in @entries { @pending.has(entry.place()) or @delivered.has(entry.place()) }
+  claim every next in @pending.entries() { @entries.get(next.key.1)?.place() == next.key }
+  claim every place in @delivered {
+    @entries.get(place.1) is some(entry) and entry.final == place.0
+  }
+
+  // Deliveries are in order, and nothing that's pending can end up ahead of one.
+  claim every j in 0..@delivered.size {
+    every i in 0..j { @delivered[i] < @delivered[j] }
+  }
+  claim every place in @delivered {
+    every next in @pending.entries() { place < next.key }
+  }
+
+  // Nothing waits without a reason: the head of the queue has no final timestamp.
+  claim if @pending.first() is some(first) {
+    @entries.get(first.key.1) is some(entry) and entry.final is none
+  }
+
+pub fn Ledger.new() -> Ledger {
+  claim result.entries.is_empty()
+
+  Ledger {}
+}
 
 // Proposes a timestamp that's later than any seen here. Returns false, and changes nothing, if the
 // message already has one.
 pub fn Ledger.propose(edit self, message: Message) -> ignorable Bool {
+  claim result == not (old @entries).has(message.id)
+  claim @delivered == old @delivered
+  claim every id: MessageId {
+    if id != message.id or not result { @entries.get(id) == (old @entries).get(id) }
+  }
+
+  claim if result {
+    @entries.get(message.id) is some(entry)
+      and entry.message == message
+      and entry.final is none
+      and every _, other in old @entries { other.place().0 < entry.proposal }
+  }
+
   if @entries.has(message.id) { return false }
   @clock += 1
   @entries[message.id] = Entry { message, proposal: @clock }
@@ -31,6 +72,14 @@ pub fn Ledger.propose(edit self, message: Message) -> ignorable Bool {
 pub fn Ledger.finalize(edit self, id: MessageId, final: Timestamp) {
   require @entries.has(id), final >= @entries[id].proposal
 
+  claim (old @delivered).is_prefix_of(@delivered)
+  claim every other: MessageId {
+    other == id or @entries.get(other) == (old @entries).get(other)
+  }
+
+  claim (old @entries).get(id) is some(was)
+    and @entries.get(id) == Entry { ..was, final: was.final else final }
+
   edit entry = @entries[id]
   if entry.final is not none { return }
   entry.final = final
@@ -41,6 +90,24 @@ pub fn Ledger.finalize(edit self, id: MessageId, final: Timestamp) {
   @clock = max(@clock, final)
 
   while @pending.first() is some(first) and @entries[first.key.1].final is not none {
+    invariant @pending.is_valid() and (old @delivered).is_prefix_of(@delivered)
+    invariant every _, each in @entries {
+      @pending.has(each.place()) or @delivered.has(each.place())
+    }
+
+    invariant every next in @pending.entries() { @entries.get(next.key.1)?.place() == next.key }
+    invariant every place in @delivered {
+      @entries.get(place.1) is some(each) and each.final == place.0
+    }
+
+    invariant every j in 0..@delivered.size {
+      every i in 0..j { @delivered[i] < @delivered[j] }
+    }
+
+    invariant every place in @delivered {
+      every next in @pending.entries() { place < next.key }
+    }
+
     @delivered.push(first.key)
     _ = @pending.pop_first()
   }
