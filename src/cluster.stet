@@ -1,5 +1,6 @@
 // All the nodes, and the envelopes between them. The caller plays the network and the timers, and
 // may call these methods in any order. A node that's down is just one that's given nothing to do.
+import ./history { History, stays_backed }
 import ./node { Effects, Node }
 import ./protocol { Envelope, Message, MessageId, NodeId }
 
@@ -12,6 +13,11 @@ pub type Cluster {
   pub readonly in_flight: Map<Ticket, Envelope> = Map(),
   next_ticket: Ticket = 0,
 }
+  claim every id, message in @messages { message.id == id }
+  claim every id, node in @nodes { node.coordinator.node == id and @history().backs_node(node) }
+  claim every _, envelope in @in_flight { @history().backs_envelope(envelope) }
+
+pub spec fn Cluster.history(self) -> History { History { messages: @messages, nodes: @nodes } }
 
 // What the caller has to follow up: envelopes to carry, and timers for the node that just acted.
 pub data Work { tickets: List<Ticket>, timers: List<MessageId> }
@@ -21,6 +27,7 @@ pub fn Cluster.new(node_count: Size) -> Cluster {
 }
 
 pub fn Cluster.send(edit self, sender: NodeId, to: [NodeId], text: Str) -> Work {
+  // allow(slow-guard): a message only has a few districts.
   require to.all(district => district < @nodes.size)
 
   @submit(sender, Message { id: @messages.size, to, text })
@@ -34,25 +41,45 @@ pub fn Cluster.cancel(edit self, sender: NodeId, request: MessageId) -> Work {
 }
 
 fn Cluster.submit(edit self, sender: NodeId, take message: Message) -> Work {
+  proved require message.id == @messages.size
+  proved require History { messages: @messages + [message], nodes: @nodes }.has_sent(message)
+
+  spec before = @history()
   @messages.push(message)
-  @post(@nodes[sender].send(message))
+  proof stays_backed(before, History { messages: @messages, nodes: @nodes })
+  effects = @nodes[sender].send(message)
+  proof stays_backed(before, History { messages: @messages, nodes: @nodes })
+  @post(effects)
 }
 
 // The envelope stays in flight until it's discarded, so it can arrive more than once.
 pub fn Cluster.arrive(edit self, ticket: Ticket) -> Work {
   envelope = @in_flight[ticket]
-  @post(@nodes[envelope.to].receive(envelope))
+  spec before = @history()
+  effects = @nodes[envelope.to].receive(envelope)
+  proof stays_backed(before, History { messages: @messages, nodes: @nodes })
+  @post(effects)
 }
 
 pub fn Cluster.discard(edit self, ticket: Ticket) { @in_flight.swap_remove(ticket) }
 
 pub fn Cluster.time_out(edit self, id: NodeId, message: MessageId) -> Work {
-  @post(@nodes[id].time_out(message))
+  spec before = @history()
+  effects = @nodes[id].time_out(message)
+  proof stays_backed(before, History { messages: @messages, nodes: @nodes })
+  @post(effects)
 }
 
-pub fn Cluster.restart(edit self, id: NodeId) -> Work { @post(@nodes[id].restart()) }
+pub fn Cluster.restart(edit self, id: NodeId) -> Work {
+  spec before = @history()
+  effects = @nodes[id].restart()
+  proof stays_backed(before, History { messages: @messages, nodes: @nodes })
+  @post(effects)
+}
 
 fn Cluster.post(edit self, take effects: Effects) -> Work {
+  proved require @history().backs_envelopes(effects.sends)
+
   var tickets = List<Ticket>()
   for envelope in effects.sends {
     @in_flight[@next_ticket] = envelope

@@ -3,12 +3,20 @@
 //
 // A crash loses all of this. That's safe, since a district always repeats its proposal, so every
 // round for a message reaches the same answer.
+import ./history { History }
 import ./protocol { Envelope, Message, MessageId, NodeId, Packet, Timestamp }
 
 pub data Round { message: Message, proposals: Map<NodeId, Timestamp> = Map() }
 
 // Returns the final timestamp, once every addressed district has proposed one.
 pub fn Round.final(self) -> Timestamp? {
+  claim (result is not none)
+    == (@message.to.size > 0 and every district in @message.to { @proposals.has(district) })
+  claim if result is some(final) {
+    (every district in @message.to { @proposals[district] <= final })
+      and (any district in @message.to { @proposals[district] == final })
+  }
+
   if not @message.to.all(district => @proposals.has(district)) { return none }
   @message.to.map(district => @proposals[district]).max()
 }
@@ -20,6 +28,13 @@ pub fn Coordinator.new(node: NodeId) -> Coordinator { Coordinator { node, rounds
 // Opens a round for the message, or carries on with the one that's open. Districts that have
 // answered are asked again, since they may have learned the final timestamp from someone else.
 pub fn Coordinator.ask(edit self, message: Message) -> List<Envelope> {
+  claim result.map(envelope => envelope.to) == message.to
+  claim every history: History {
+    if history.backs_rounds(old self) and history.has_sent(message) {
+      history.backs_rounds(self) and history.backs_envelopes(result)
+    }
+  }
+
   if not @rounds.has(message.id) { @rounds[message.id] = Round { message } }
   @to_each(message.to, :ask(message))
 }
@@ -31,6 +46,22 @@ pub fn Coordinator.count(
   district: NodeId,
   proposal: Timestamp,
 ) -> List<Envelope> {
+  // The announcement goes out as soon as the addressed districts have proposed. Nobody else counts.
+  claim if (old @rounds).get(id) is some(was) {
+    if every each in was.message.to { each == district or was.proposals.has(each) } {
+      result.map(envelope => envelope.to) == was.message.to
+        and every envelope in result { envelope.packet is :final(_, _) }
+    } else {
+      result.is_empty()
+    }
+  }
+
+  claim every history: History {
+    if history.backs_rounds(old self) and history.proposal(district, id) == proposal {
+      history.backs_rounds(self) and history.backs_envelopes(result)
+    }
+  }
+
   edit round = @rounds.get(id) else return []
   round.proposals[district] = proposal
   final = round.final() else return []

@@ -70,7 +70,7 @@ pub fn Ledger.propose(edit self, message: Message) -> ignorable Bool {
 
 // Records a message's final timestamp, and delivers whatever that lets through.
 pub fn Ledger.finalize(edit self, id: MessageId, final: Timestamp) {
-  require @entries.has(id), final >= @entries[id].proposal
+  proved require @entries.has(id) and final >= @entries[id].proposal
 
   claim (old @delivered).is_prefix_of(@delivered)
   claim every other: MessageId {

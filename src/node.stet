@@ -1,11 +1,22 @@
 // The rules that every node follows. A dispatcher is just a node that no message is addressed to.
 // They use no clock and no network: each takes one event, and returns what to send.
 import ./coordinator { Coordinator }
+import ./history { History }
 import ./ledger { Ledger }
 import ./protocol { Envelope, Message, MessageId, NodeId, Packet }
 
 // The ledger is on disk, and the coordinator is only in memory.
 pub type Node { pub readonly ledger: Ledger, pub readonly coordinator: Coordinator }
+  claim every method { @follows(old self) }
+
+// Nothing that an earlier state promised or delivered has been taken back.
+pub spec fn Node.follows(self, earlier: Node) -> Bool {
+  @coordinator.node == earlier.coordinator.node
+    and earlier.ledger.delivered.is_prefix_of(@ledger.delivered)
+    and every id, was in earlier.ledger.entries {
+      @ledger.entries.get(id) is some(entry) and entry.proposal == was.proposal
+    }
+}
 
 // What a node asks for in response to an event. Each timer is a later call of `time_out`.
 pub data Effects { sends: List<Envelope> = [], timers: List<MessageId> = [] }
@@ -16,10 +27,31 @@ pub fn Node.new(id: NodeId) -> Node {
 
 // Asks the addressed districts for their proposals, and sets a timer to ask again.
 pub fn Node.send(edit self, message: Message) -> Effects {
+  claim identical(@ledger, old @ledger)
+  claim every history: History {
+    if history.backs_node(old self) and history.has_sent(message) {
+      history.backs_node(self) and history.backs_envelopes(result.sends)
+    }
+  }
+
   Effects { sends: @coordinator.ask(message), timers: [message.id] }
 }
 
 pub fn Node.receive(edit self, envelope: Envelope) -> Effects {
+  proved require if envelope.packet is :final(id, final)
+      and @ledger.entries.get(id) is some(entry) {
+    final >= entry.proposal
+  }
+
+  claim every history: History {
+    if history.backs_node(old self)
+        and history.backs_envelope(envelope)
+        and envelope.to == @coordinator.node
+        and history.records(self) {
+      history.backs_node(self) and history.backs_envelopes(result.sends)
+    }
+  }
+
   match envelope.packet {
     :ask(message) => @answer(envelope.from, message)
     :proposal(id, proposal) => Effects { sends: @coordinator.count(id, envelope.from, proposal) }
@@ -32,6 +64,15 @@ pub fn Node.receive(edit self, envelope: Envelope) -> Effects {
 }
 
 fn Node.answer(edit self, asker: NodeId, message: Message) -> Effects {
+  claim every history: History {
+    if history.backs_node(old self)
+        and history.has_sent(message)
+        and message.to.has(@coordinator.node)
+        and history.records(self) {
+      history.backs_node(self) and history.backs_envelopes(result.sends)
+    }
+  }
+
   // Every district proposes less for a request than for its cancellation. So the request's largest
   // proposal is less too, and the cancellation can't overtake it.
   var timers = List<MessageId>()
@@ -53,6 +94,13 @@ fn Node.answer(edit self, asker: NodeId, message: Message) -> Effects {
 // as if it were the sender. That also brings the message to districts that the sender never
 // reached.
 pub fn Node.time_out(edit self, id: MessageId) -> Effects {
+  claim identical(@ledger, old @ledger)
+  claim every history: History {
+    if history.backs_node(old self) {
+      history.backs_node(self) and history.backs_envelopes(result.sends)
+    }
+  }
+
   message = @unsettled(id) else return Effects {}
   @send(message)
 }
@@ -65,6 +113,10 @@ fn Node.unsettled(self, id: MessageId) -> Message? {
 
 // Starts again from what's on disk. The old timers are gone, so it asks for new ones.
 pub fn Node.restart(edit self) -> Effects {
+  claim identical(@ledger, old @ledger)
+    and @coordinator.rounds.is_empty()
+    and result.sends.is_empty()
+
   @coordinator = Coordinator.new(@coordinator.node)
   Effects { timers: @ledger.without_final() }
 }

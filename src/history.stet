@@ -1,0 +1,103 @@
+// The terms for the proof that the nodes agree. None of this runs.
+//
+// The history is what has really been sent and proposed. The proof shows that it backs everything
+// that any node believes or any envelope says. It only ever grows, so nothing that it backs can go
+// stale, however late or often an envelope arrives.
+import ./coordinator { Coordinator }
+import ./node { Node }
+import ./protocol { Envelope, Message, MessageId, NodeId, Timestamp }
+
+pub spec data History { messages: List<Message>, nodes: List<Node> }
+
+pub spec fn History.has_sent(self, message: Message) -> Bool {
+  @messages.get(message.id) == message
+    and if message.cancels is some(id) {
+      @messages.get(id) is some(request)
+        and request.id == id
+        and request.to == message.to
+        and request.text == message.text
+        and request.cancels is none
+    }
+}
+
+pub spec fn History.proposal(self, district: NodeId, id: MessageId) -> Timestamp? {
+  node = @nodes.get(district) else return none
+  entry = node.ledger.entries.get(id) else return none
+  entry.proposal
+}
+
+// Every addressed district has proposed a timestamp for the message, and this is the largest.
+pub spec fn History.is_final(self, id: MessageId, final: Timestamp) -> Bool {
+  @messages.get(id) is some(message)
+    and (every district in message.to {
+      @proposal(district, id) is some(proposal) and proposal <= final
+    })
+    and (any district in message.to { @proposal(district, id) == final })
+}
+
+pub spec fn History.backs_envelope(self, envelope: Envelope) -> Bool {
+  match envelope.packet {
+    :ask(message) => @has_sent(message) and message.to.has(envelope.to)
+    :proposal(id, proposal) => @proposal(envelope.from, id) == proposal
+    :final(id, final) => @is_final(id, final)
+  }
+}
+
+pub spec fn History.backs_envelopes(self, envelopes: [Envelope]) -> Bool {
+  every envelope in envelopes { @backs_envelope(envelope) }
+}
+
+pub spec fn History.backs_rounds(self, coordinator: Coordinator) -> Bool {
+  every id, round in coordinator.rounds {
+    round.message.id == id
+      and @has_sent(round.message)
+      and every district, proposal in round.proposals { @proposal(district, id) == proposal }
+  }
+}
+
+pub spec fn History.backs_ledger(self, node: Node) -> Bool {
+  every id, entry in node.ledger.entries {
+    @has_sent(entry.message)
+      and entry.message.to.has(node.coordinator.node)
+      and if entry.final is some(final) { @is_final(id, final) }
+  }
+}
+
+pub spec fn History.backs_node(self, node: Node) -> Bool {
+  @backs_rounds(node.coordinator) and @backs_ledger(node)
+}
+
+pub spec fn History.extends(self, earlier: History) -> Bool {
+  earlier.messages.is_prefix_of(@messages)
+    and @nodes.size == earlier.nodes.size
+    and every id, node in earlier.nodes { @nodes[id].follows(node) }
+}
+
+pub proof fn stays_backed(earlier: History, later: History) {
+  require later.extends(earlier)
+
+  claim every envelope: Envelope {
+    if earlier.backs_envelope(envelope) { later.backs_envelope(envelope) }
+  }
+
+  claim every node: Node {
+    if earlier.backs_node(node) { later.backs_node(node) }
+  }
+
+  prove every district: NodeId, id: MessageId {
+    if earlier.proposal(district, id) is some(proposal) { later.proposal(district, id) == proposal }
+  }
+
+  prove every message: Message {
+    if earlier.has_sent(message) { later.has_sent(message) }
+  }
+
+  prove every id: MessageId, final: Timestamp {
+    if earlier.is_final(id, final) { later.is_final(id, final) }
+  }
+}
+
+// The history has all the proposals in this node's ledger.
+pub spec fn History.records(self, node: Node) -> Bool {
+  every id, entry in node.ledger.entries { @proposal(node.coordinator.node, id) == entry.proposal }
+}
