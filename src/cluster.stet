@@ -17,6 +17,9 @@ pub type Cluster {
   claim every id, node in @nodes { node.coordinator.node == id and @history().backs_node(node) }
   claim every _, envelope in @in_flight { @history().backs_envelope(envelope) }
 
+  // No message, proposal or delivery is ever changed or taken back, even by a restart.
+  claim every method { @history().extends((old self).history()) }
+
 pub spec fn Cluster.history(self) -> History { History { messages: @messages, nodes: @nodes } }
 
 // What the caller has to follow up: envelopes to carry, and timers for the node that just acted.

@@ -8,6 +8,11 @@ import ./protocol { Envelope, Message, MessageId, NodeId, Packet }
 // The ledger is on disk, and the coordinator is only in memory.
 pub type Node { pub readonly ledger: Ledger, pub readonly coordinator: Coordinator }
   claim every method { @follows(old self) }
+  claim every _, entry in @ledger.entries {
+    if entry.message.cancels is some(id) {
+      @ledger.entries.get(id) is some(request) and request.proposal < entry.proposal
+    }
+  }
 
 // Nothing that an earlier state promised or delivered has been taken back.
 pub spec fn Node.follows(self, earlier: Node) -> Bool {

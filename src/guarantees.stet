@@ -1,0 +1,128 @@
+// The rules of NOTES.md, proved of every cluster that can exist. So they hold after any sequence of
+// sends, arrivals, losses, repeats, timeouts and restarts.
+import ./cluster { Cluster }
+import ./ledger { Ledger }
+import ./protocol { MessageId, NodeId, Place, Timestamp }
+
+spec fn delivered_in_order(ledger: Ledger, first: MessageId, second: MessageId) -> Bool {
+  any j in 0..ledger.delivered.size {
+    ledger.delivered[j].1 == second and any i in 0..j { ledger.delivered[i].1 == first }
+  }
+}
+
+spec fn precedes(cluster: Cluster, first: MessageId, second: MessageId) -> Bool {
+  any node in cluster.nodes { delivered_in_order(node.ledger, first, second) }
+}
+
+// Each message was delivered before the next by some district, which may differ at every link.
+spec fn is_chain(cluster: Cluster, ids: [MessageId]) -> Bool {
+  every i in 1..ids.size { precedes(cluster, ids[i - 1], ids[i]) }
+}
+
+// Rule 1. No chain of deliveries leads back to where it began.
+pub proof fn no_cycles(cluster: Cluster, ids: [MessageId]) {
+  require ids.size >= 2, is_chain(cluster, ids)
+
+  claim ids[0] != ids[ids.size - 1]
+
+  chain_rises(cluster, ids)
+  places_agree(cluster)
+}
+
+// Rule 1. Every district that delivers a message gives it the same place.
+pub proof fn places_agree(cluster: Cluster) {
+  claim every a in cluster.nodes, b in cluster.nodes {
+    every here in a.ledger.delivered, there in b.ledger.delivered {
+      if here.1 == there.1 { here == there }
+    }
+  }
+}
+
+// Rule 2.
+pub proof fn delivers_once_and_only_if_addressed(cluster: Cluster, district: NodeId) {
+  require district < cluster.nodes.size
+
+  delivered = cluster.nodes[district].ledger.delivered
+  claim every j in 0..delivered.size, i in 0..j { delivered[i].1 != delivered[j].1 }
+  claim every (_, id) in delivered { cluster.messages[id].to.has(district) }
+}
+
+// Rule 3. A district that wasn't addressed isn't asked, and has nothing about the message to wait
+// for.
+pub proof fn outsiders_are_left_alone(cluster: Cluster, id: MessageId, outsider: NodeId) {
+  require id < cluster.messages.size, outsider < cluster.nodes.size
+  require not cluster.messages[id].to.has(outsider)
+
+  claim every _, envelope in cluster.in_flight {
+    if envelope.packet is :ask(message) and message.id == id { envelope.to != outsider }
+  }
+
+  claim not cluster.nodes[outsider].ledger.entries.has(id)
+}
+
+// Rule 4. A message is delivered at the largest of the addressed districts' proposals.
+pub proof fn final_is_the_largest_proposal(cluster: Cluster, district: NodeId, place: Place) {
+  require district < cluster.nodes.size, cluster.nodes[district].ledger.delivered.has(place)
+
+  (final, id) = (place.0, place.1)
+  claim every each in cluster.messages[id].to {
+    cluster.nodes[each].ledger.entries[id].proposal <= final
+  }
+
+  claim any each in cluster.messages[id].to {
+    cluster.nodes[each].ledger.entries[id].proposal == final
+  }
+}
+
+// Rule 5. A message that's final and undelivered has one ahead of it that isn't final.
+pub proof fn waits_only_for_a_reason(ledger: Ledger, id: MessageId) {
+  require ledger.entries.has(id), ledger.entries[id].final is not none
+  require not ledger.delivered.has(ledger.entries[id].place())
+
+  claim ledger.blocker() is some(blocker)
+    and ledger.entries[blocker].final is none
+    and ledger.entries[blocker].place() < ledger.entries[id].place()
+}
+
+// Rule 7. A district that has delivered a cancellation delivered its request earlier.
+pub proof fn request_comes_first(cluster: Cluster, district: NodeId, at: Size) {
+  require district < cluster.nodes.size, at < cluster.nodes[district].ledger.delivered.size
+
+  delivered = cluster.nodes[district].ledger.delivered
+  claim if cluster.messages[delivered[at].1].cancels is some(request) {
+    any i in 0..at { delivered[i].1 == request }
+  }
+
+  ledger = cluster.nodes[district].ledger
+  (final, id) = delivered[at]
+  request = cluster.messages[id].cancels else return
+  prove ledger.entries[id].message == cluster.messages[id]
+  prove cluster.history().is_final(id, final)
+  prove ledger.entries.has(request)
+  request_is_earlier(cluster, id, request, final)
+  prove ledger.entries[request].place().0 < final
+  prove delivered.has(ledger.entries[request].place())
+}
+
+// Every proposal for a request is below its cancellation's final timestamp.
+proof fn request_is_earlier(cluster: Cluster, id: MessageId, request: MessageId, final: Timestamp) {
+  require cluster.history().is_final(id, final), cluster.messages[id].cancels == request
+
+  claim every district in cluster.messages[id].to {
+    cluster.history().proposal(district, request) is some(proposal) and proposal < final
+  }
+}
+
+proof fn chain_rises(cluster: Cluster, ids: [MessageId]) {
+  require ids.size >= 2, is_chain(cluster, ids)
+
+  claim any a in cluster.nodes, b in cluster.nodes {
+    any first in a.ledger.delivered, last in b.ledger.delivered {
+      first.1 == ids[0] and last.1 == ids[ids.size - 1] and first < last
+    }
+  }
+
+  places_agree(cluster)
+  prove precedes(cluster, ids[ids.size - 2], ids[ids.size - 1])
+  if ids.size > 2 { chain_rises(cluster, ids[..ids.size - 1]) }
+}
