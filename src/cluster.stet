@@ -49,7 +49,6 @@ fn Cluster.submit(edit self, sender: NodeId, take message: Message) -> Work {
 
   spec before = @history()
   @messages.push(message)
-  proof stays_backed(before, History { messages: @messages, nodes: @nodes })
   effects = @nodes[sender].send(message)
   proof stays_backed(before, History { messages: @messages, nodes: @nodes })
   @post(effects)

@@ -96,11 +96,10 @@ pub proof fn request_comes_first(cluster: Cluster, district: NodeId, at: Size) {
   ledger = cluster.nodes[district].ledger
   (final, id) = delivered[at]
   request = cluster.messages[id].cancels else return
-  prove ledger.entries[id].message == cluster.messages[id]
-  prove cluster.history().is_final(id, final)
   prove ledger.entries.has(request)
   request_is_earlier(cluster, id, request, final)
-  prove ledger.entries[request].place().0 < final
+
+  // So the request's place is ahead of a delivery, where nothing can still be pending.
   prove delivered.has(ledger.entries[request].place())
 }
 

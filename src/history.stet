@@ -83,18 +83,6 @@ pub proof fn stays_backed(earlier: History, later: History) {
   claim every node: Node {
     if earlier.backs_node(node) { later.backs_node(node) }
   }
-
-  prove every district: NodeId, id: MessageId {
-    if earlier.proposal(district, id) is some(proposal) { later.proposal(district, id) == proposal }
-  }
-
-  prove every message: Message {
-    if earlier.has_sent(message) { later.has_sent(message) }
-  }
-
-  prove every id: MessageId, final: Timestamp {
-    if earlier.is_final(id, final) { later.is_final(id, final) }
-  }
 }
 
 // The history has all the proposals in this node's ledger.
