@@ -12,3 +12,17 @@
 5. **Nothing waits without a reason.** A message with a final timestamp waits only while one without could precede it.
 6. **The sender can die.** Once any addressed district has a message, they all deliver it, provided that the districts end up running and in touch.
 7. **A cancellation never overtakes its request.** Otherwise a district could send an ambulance that has been called off.
+
+## Other rules
+- A dispatcher saves nothing. If it crashes before any district has its message, the message is lost, even if it restarts, and the report lists it as unheard.
+- Two requests from one dispatcher may be delivered in either order, though in the same order everywhere.
+- A message may address any number of districts from one up. Only a dispatcher can send, and only while it's running.
+- Any dispatcher can cancel a request, more than once. A cancellation goes to the request's districts, and can't itself be canceled.
+- A cancellation carries its request. If the request was lost, the districts deliver it after all, and then the cancellation.
+- A link's state applies in both directions, to envelopes that are sent from then on. Loss and duplicates apply to slow links too.
+- An envelope that arrives while its node is down is lost. One that a node sent before it crashed still arrives.
+- A district that restarts waits one timeout before it asks about its pending messages.
+- Events at the same time happen in the order that they're written, and before any envelope or timer that's due then.
+- A retry, for the default end of a run, is counted as the timeout plus the longest delay in the scenario.
+- Each time in a scenario, and `--until`, is from 0s to 100 years. Retries are all simulated, so a very long outage takes a while to run.
+- Control characters in a scenario are replaced by U+FFFD.
