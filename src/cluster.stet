@@ -30,8 +30,9 @@ pub fn Cluster.new(node_count: Size) -> Cluster {
 }
 
 pub fn Cluster.send(edit self, sender: NodeId, to: [NodeId], text: Str) -> Work {
-  // allow(slow-guard): a message only has a few districts.
   require to.all(district => district < @nodes.size)
+
+  claim @messages == old @messages + [Message { id: old @messages.size, to, text }]
 
   @submit(sender, Message { id: @messages.size, to, text })
 }
@@ -40,12 +41,18 @@ pub fn Cluster.send(edit self, sender: NodeId, to: [NodeId], text: Str) -> Work 
 pub fn Cluster.cancel(edit self, sender: NodeId, request: MessageId) -> Work {
   require request < @messages.size, @messages[request].cancels is none
 
+  claim @messages
+    == old @messages
+      + [Message { ..(old @messages)[request], id: old @messages.size, cancels: request }]
+
   @submit(sender, Message { ..@messages[request], id: @messages.size, cancels: request })
 }
 
 fn Cluster.submit(edit self, sender: NodeId, take message: Message) -> Work {
   proved require message.id == @messages.size
   proved require History { messages: @messages + [message], nodes: @nodes }.has_sent(message)
+
+  claim @messages == old @messages + [old message]
 
   spec before = @history()
   @messages.push(message)

@@ -102,6 +102,8 @@ fn Simulation.act(edit self, action: Action) {
   match action {
     :cover(sender, to, text) => {
       @happenings.push(:sent(@cluster.messages.size))
+
+      // allow(slow-guard): a message only has a few districts.
       @follow(sender, @cluster.send(sender, to, text))
     }
     :cancel(sender, request) => {
