@@ -1,7 +1,8 @@
 import ./checks { deliveries, expect_finished, expect_safe }
 import ./parser
+import ./storms { Step, Storm, Timeout }
 
-const cast = "districts north east west south\ndispatchers ana ben\ndelay 10ms\n"
+const cast = storms.cast + "delay 10ms\n"
 const north: NodeId = 0
 const east: NodeId = 1
 const west: NodeId = 2
@@ -87,61 +88,29 @@ test "a run includes what's due at its end, and can be carried on" {
   expect run.times() == [[30], [], []]
 }
 
-type Name = north | east | west | ana | ben
-
-table Group  | names: Str {
-  north_east | "north east"
-  east_west  | "east west"
-  west_north | "west north"
-  all_three  | "north east west"
+test "a timeout that's far shorter than the delays only makes more retries" {
+  run = play("timeout 1ms\nat 0s slow ana east 1s\nat 0s cover m1 from ana to north east")
+  expect run.times() == [[31], [41], []] and run.is_over()
 }
 
-type Step = cover(from_ana: Bool, Group) | crash_or_restart(Name) | cut(Name, Name) | wait(u8)
-
-// Writes a stormy script that never addresses south. In the end the links are mended and the
-// districts are restarted, but a dispatcher that's down stays down.
-fn storm(steps: [Step]) -> Text {
-  var script = "delay 1ms 200ms\nloss 20%\nduplicates 20%\n", now = 0, down = Set<Name>()
-  for index, step in steps {
-    match step {
-      :cover(from_ana, group) => {
-        sender: Name = if from_ana { :ana } else { :ben }
-        if down.has(sender) { continue }
-        script += "at {now}ms cover m{index} from {sender.name} to {group.names}\n"
-      }
-      :crash_or_restart(node) => {
-        was_down = down.swap_remove(node)
-        if not was_down { _ = down.add(node) }
-        script += "at {now}ms {if was_down { "restart" } else { "crash" }} {node.name}\n"
-      }
-      :cut(a, b) => if a != b { script += "at {now}ms cut {a.name} {b.name}\n" }
-      :wait(ms) => now += ms
-    }
-  }
-
-  for step in steps {
-    if step is :cut(a, b) and a != b { script += "at {now}ms mend {a.name} {b.name}\n" }
-  }
-
-  for node in down {
-    if node is not (:ana | :ben) { script += "at {now}ms restart {node.name}\n" }
-  }
-
-  script
-}
-
-test "after any storm, whatever was heard is delivered everywhere" (steps: List<Step>, seed: Int) {
-  run = play(storm(steps), seed)
+test "after any storm, whatever was heard is delivered everywhere" (
+  timeout: Timeout,
+  steps: List<Step>,
+  seed: Int,
+) {
+  run = play(Storm(timeout, steps).with_repairs(), seed)
   expect_finished(run.cluster)
   expect run.is_over() and run.cluster.in_flight.is_empty()
 }
 
 test "the death of a district that's never addressed changes nothing" (
+  timeout: Timeout,
   steps: List<Step>,
   seed: Int,
 ) {
-  with_south = play(storm(steps), seed)
-  without_south = play("at 0s crash south\n" + storm(steps), seed)
+  script = Storm(timeout, steps).with_repairs()
+  with_south = play(script, seed)
+  without_south = play("at 0s crash south\n" + script, seed)
   expect with_south.times() == without_south.times()
   for id in [north, east, west] {
     expect deliveries(with_south.cluster, id) == deliveries(without_south.cluster, id)

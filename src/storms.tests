@@ -1,0 +1,98 @@
+// Draws scenarios in which everything goes wrong, for the tests of the simulator and the report.
+
+pub type Name = north | east | west | ana | ben
+
+pub table Group | names: Str {
+  north_alone   | "north"
+  north_east    | "north east"
+  east_west     | "east west"
+  west_north    | "west north"
+  all_three     | "north east west"
+}
+
+// An ordinary delay takes up to 200ms, so with the first two, retries overlap the first attempt.
+pub table Timeout | text: Str {
+  hasty           | "20ms"
+  short           | "200ms"
+  usual           | "500ms"
+  long            | "3s"
+}
+
+pub type Step =
+  | cover(from_ana: Bool, Group)
+  | cancel(from_ana: Bool, requests_ago: u8)
+  | crash_or_restart(Name)
+  | cut(Name, Name)
+  | slow(Name, Name, centiseconds: u8)
+  | mend(Name, Name)
+  | wait(ms: u8)
+
+// South is never addressed.
+pub const cast = "districts north east west south\ndispatchers ana ben\n"
+
+pub type Storm {
+  pub readonly script: Text,  // This goes after the cast.
+  now: Int = 0,
+  requests: List<Text> = [],
+  down: Set<Name> = Set(),
+  cut: Set<(Name, Name)> = Set(),
+}
+
+pub fn Storm.new(timeout: Timeout, steps: [Step]) -> Storm {
+  var storm = Storm {
+    script: "delay 1ms 200ms\nloss 20%\nduplicates 20%\ntimeout {timeout.text}\n",
+  }
+
+  for index, step in steps { storm.take_step(step, "m{index}") }
+  storm
+}
+
+// A step that a scenario can't have, such as a send by a dispatcher that's down, is left out.
+fn Storm.take_step(edit self, step: Step, label: Str) {
+  match step {
+    :cover(from_ana, group) => {
+      sender = @running_dispatcher(from_ana) else return
+      @requests.push(label)
+      @add("cover {label} from {sender.name} to {group.names}")
+    }
+    :cancel(from_ana, requests_ago) => {
+      sender = @running_dispatcher(from_ana) else return
+      if @requests.is_empty() { return }
+      request = @requests[@requests.size - 1 - Int(requests_ago) % @requests.size]
+      @add("cancel {request} from {sender.name} as {label}")
+    }
+    :crash_or_restart(node) => {
+      was_down = @down.swap_remove(node)
+      if not was_down { _ = @down.add(node) }
+      @add("{if was_down { "restart" } else { "crash" }} {node.name}")
+    }
+    :cut(a, b) => if a != b {
+      _ = @cut.add((a, b))
+      @add("cut {a.name} {b.name}")
+    }
+    :slow(a, b, centiseconds) => if a != b {
+      @add("slow {a.name} {b.name} {Int(centiseconds) * 10}ms")
+    }
+    :mend(a, b) => if a != b { @add("mend {a.name} {b.name}") }
+    :wait(ms) => @now += ms
+  }
+}
+
+fn Storm.running_dispatcher(self, is_ana: Bool) -> Name? {
+  name: Name = if is_ana { :ana } else { :ben }
+  if @down.has(name) { none } else { name }
+}
+
+fn Storm.add(edit self, event: Str) { @script += "at {@now}ms {event}\n" }
+
+// The script, and then the least that lets every message through: the cut links are mended and the
+// districts are restarted. A slow link stays slow, and a dispatcher that's down stays down.
+pub fn Storm.with_repairs(self) -> Text {
+  var script = @script
+  for (a, b) in @cut { script += "at {@now}ms mend {a.name} {b.name}\n" }
+  for node in @down {
+    if node is not (:ana | :ben) { script += "at {@now}ms restart {node.name}\n" }
+  }
+
+  script
+}
