@@ -1,4 +1,6 @@
+import ./onlooker { Onlooker }
 import ./parser
+import ./storms { Step, Storm, Timeout }
 
 fn report_at(end: Duration, script: Str) -> Text {
   scenario = parser.parse("districts north east west\ndispatchers ana\ndelay 10ms\n{script}")
@@ -89,4 +91,20 @@ test "a slow link is named" {
     1s,
     "at 0s slow ana east 1m\nat 0s slow north east 1m\n" + "at 0s cover m1 from ana to north east",
   ).contains("a proposal from east (slow link)\n")
+}
+
+// Nothing is repaired, so messages stay stuck. Each pause is further on than the last, up to 10s.
+test "all through any storm, the report says what an onlooker would" (
+  timeout: Timeout,
+  steps: List<Step>,
+  seed: Int,
+) {
+  scenario = parser.parse(storms.cast + Storm(timeout, steps).script)
+  var run = Simulation.new(scenario, seed), model = Onlooker.new(scenario)
+  for pause in 0..=25 {
+    end = 16ms * pause * pause
+    run.watch_until(end, (at, happening) => model.see(at, happening))
+    expect write(scenario, run).lines().map(line => line.words().list().join(" "))
+      == model.report(end, run.is_over())
+  }
 }

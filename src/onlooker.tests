@@ -1,0 +1,166 @@
+// A slow, plain model of the report. It sees only the scenario and what --trace would print, and
+// shares no code with the nodes or the report.
+import time
+import ./protocol { Envelope, MessageId, NodeId }
+import ./scenario { Link, Scenario }
+import ./simulation { Happening }
+
+data Sent { to: List<NodeId>, text: Text, cancels: MessageId? = none }
+
+// A message that a district has heard of.
+data Row {
+  id: MessageId,
+  timestamp: Int,
+  is_final: Bool = false,
+  delivered_at: Duration? = none,
+  answered: List<NodeId>? = none,  // Who has proposed since the district took over, if it has.
+}
+
+pub type Onlooker {
+  scenario: Scenario,
+  sent: List<Sent>,  // By message id, including those that are still to come.
+  sent_count: Size = 0,
+  rows: List<List<Row>>,  // By node id, and then in order of timestamp and id.
+  down: Set<NodeId> = Set(),
+  links: Map<(NodeId, NodeId), Link> = Map(),
+}
+
+pub fn Onlooker.new(scenario: Scenario) -> Onlooker {
+  var sent = List<Sent>()
+  for event in scenario.events {
+    if event.action is :cover(_, to, text) { sent.push(Sent { to, text }) }
+    if event.action is :cancel(_, request) { sent.push(Sent { ..sent[request], cancels: request }) }
+  }
+
+  Onlooker { scenario, sent, rows: List.filled(scenario.members.size, List<Row>()) }
+}
+
+pub fn Onlooker.see(edit self, at: Duration, happening: Happening) {
+  match happening {
+    :sent(_) => @sent_count += 1
+    :crashed(node) => {
+      _ = @down.add(node)
+      for edit row in @rows[node] { row.answered = none }
+    }
+    :restarted(node) => _ = @down.swap_remove(node)
+    :link_changed(a, b, link) => {
+      @links[(a, b)] = link
+      @links[(b, a)] = link
+    }
+    :arrived(envelope) => @see_arrival(at, envelope)
+    :timed_out(node, id) => if edit @rows[node].first_where(row => row.id == id) is some(row) {
+      if row.answered is none { row.answered = List<NodeId>() }
+    }
+    :lost(_) | :missed(_) | :delivered(_, _) => {}
+  }
+}
+
+fn Onlooker.see_arrival(edit self, at: Duration, envelope: Envelope) {
+  edit rows = @rows[envelope.to]
+  match envelope.packet {
+    :ask(message) => {
+      if @sent[message.id].cancels is some(request) { hear(edit rows, request) }
+      hear(edit rows, message.id)
+    }
+    :proposal(id, _) => if edit rows.first_where(row => row.id == id) is some(row) {
+      if edit row.answered is some(answered) { answered.push(envelope.from) }
+    }
+    :final(id, final) => if edit rows.first_where(row => row.id == id) is some(row) {
+      row.timestamp = final
+      row.is_final = true
+    }
+  }
+
+  rows.sort_by(row => (row.timestamp, row.id))
+  for edit row in rows {
+    if not row.is_final { break }
+    if row.delivered_at is none { row.delivered_at = at }
+  }
+}
+
+fn hear(edit rows: List<Row>, id: MessageId) {
+  if rows.any(row => row.id == id) { return }
+  rows.push(Row { id, timestamp: (rows.last()?.timestamp else 0) + 1 })
+}
+
+// Returns the lines that the report should have, with one space between words.
+pub fn Onlooker.report(self, now: Duration, is_over: Bool) -> List<Text> {
+  var lines = List<Text>()
+  for node, member in @scenario.members {
+    if member.role is :district { lines += [@seen_from(node, node)] + @district(node) + [""] }
+  }
+
+  rows = @rows.flat_map(each => each).sorted_by(row => (row.timestamp, row.id))
+  var delivered = List<Text>(), waiting = Set<MessageId>()
+  for row in rows {
+    if row.delivered_at is none {
+      _ = waiting.add(row.id)
+    } else {
+      delivered.push_unique(@name(row.id))
+    }
+  }
+
+  lines.push(
+    if delivered.is_empty() {
+      "Nothing was delivered."
+    } else {
+      "Overall order: {delivered.join(", ")}"
+    }
+  )
+
+  if waiting.size > 0 or not is_over {
+    count = if waiting.size == 1 { "1 message" } else { "{waiting.size} messages" }
+    lines.push("Stopped at {time.format_duration(now)}, with {count} waiting.")
+  }
+
+  lines
+}
+
+fn Onlooker.district(self, node: NodeId) -> List<Text> {
+  var lines = List<Text>()
+  for row in @rows[node] {
+    start = "{@title(row.id)} {if row.is_final { "final" } else { "proposed" }} {row.timestamp}"
+    lines.push(match row.delivered_at {
+      some(at) => "delivered {start} at {time.format_duration(at)}"
+      none => "waiting {start} {@why_waiting(node, row)}"
+    })
+  }
+
+  for id in 0..@sent_count {
+    if @sent[id].to.has(node) and not @rows[node].any(row => row.id == id) {
+      lines.push("unheard {@title(id)}")
+    }
+  }
+
+  if lines.is_empty() { ["no messages"] } else { lines }
+}
+
+fn Onlooker.why_waiting(self, node: NodeId, row: Row) -> Text {
+  blocker = @rows[node].first_where(each => not each.is_final) else panic("nothing holds it up")
+  behind = "stuck behind {@name(blocker.id)}"
+  if row.is_final { return behind }
+  needs = "needs {@needs(node, row)}"
+  if blocker.id == row.id { needs } else { "{behind}, and {needs}" }
+}
+
+fn Onlooker.needs(self, node: NodeId, row: Row) -> Text {
+  if @down.has(node) { return "{@scenario.members[node].name} to restart" }
+  answered = row.answered
+    else return "the final timestamp from {@seen_from(node, @scenario.labels[row.id].sender)}"
+  silent = @sent[row.id].to.filter(district => not answered.has(district))
+  "a proposal from {silent.map(district => @seen_from(node, district)).join(" and ")}"
+}
+
+fn Onlooker.seen_from(self, viewer: NodeId, node: NodeId) -> Text {
+  name = @scenario.members[node].name
+  if @down.has(node) { return "{name} (down)" }
+  if @links.get((viewer, node)) is some(:cut) { return "{name} (cut off)" }
+  if @links.get((viewer, node)) is some(:slow(_)) { "{name} (slow link)" } else { name }
+}
+
+fn Onlooker.name(self, id: MessageId) -> Text { @scenario.labels[id].name }
+
+fn Onlooker.title(self, id: MessageId) -> Text {
+  if @sent[id].cancels is some(request) { return "{@name(id)}: cancel {@name(request)}" }
+  "{@name(id)}: cover {@sent[id].text}".trim_end()
+}
