@@ -86,6 +86,16 @@ pub fn Cluster.restart(edit self, id: NodeId) -> Work {
   @post(effects)
 }
 
+// The envelope arrives, but its node crashes before its last write, and restarts. So the node may
+// have saved a request and not the cancellation that carried it.
+pub fn Cluster.crash_between_writes(edit self, ticket: Ticket) -> Work {
+  envelope = @in_flight[ticket]
+  spec before = @history()
+  if envelope.packet is :ask(message) { _ = @nodes[envelope.to].recover_request(message) }
+  proof stays_backed(before, History { messages: @messages, nodes: @nodes })
+  @restart(envelope.to)
+}
+
 fn Cluster.post(edit self, take effects: Effects) -> Work {
   proved require @history().backs_envelopes(effects.sends)
 

@@ -45,6 +45,18 @@ fn Chaos.restart(edit self) {
   @follow(id, @cluster.restart(id))
 }
 
+fn Chaos.crash_between_writes(edit self) {
+  asks = @cluster.in_flight.keys().filter(
+    ticket => @cluster.in_flight[ticket].packet is :ask(message) and message.cancels is not none
+  )
+
+  ticket = @rng.choice(asks) else return
+  id = @cluster.in_flight[ticket].to
+  @timers.retain(((owner, _)) => owner != id)
+  @follow(id, @cluster.crash_between_writes(ticket))
+  if @rng.below(2) == 0 { @cluster.discard(ticket) }
+}
+
 fn Chaos.fire_timer(edit self) {
   if @timers.is_empty() { return }
   (id, message) = @timers.swap_remove(@rng.below(@timers.size))
@@ -65,6 +77,7 @@ fn Chaos.step(edit self) {
     3 => @restart()
     4..=6 => @fire_timer()
     7 => @cancel()
+    8 => @crash_between_writes()
     else => @carry()
   }
 }
@@ -99,6 +112,28 @@ test "the rules hold at every step, and the districts can then finish alone" (
   chaos.finish_without_senders()
   expect_safe(chaos.cluster)
   expect_finished(chaos.cluster)
+}
+
+test "a crash between a cancellation's two writes keeps the request, which is then delivered" {
+  var chaos = Chaos {
+    cluster: Cluster.new(node_count),
+    rng: random.new(each(0..5)),
+    senders: [4, 5],
+  }
+
+  _ = chaos.cluster.send(4, [0, 1], "cover")  // This reaches nobody.
+  ask = chaos.cluster.cancel(5, 0).tickets[0]
+  work = chaos.cluster.crash_between_writes(ask)
+  expect work == Work { tickets: [], timers: [0] }
+  expect chaos.cluster.nodes[0].ledger.entries.keys() == [0]
+  chaos.follow(0, work)
+
+  is_asked_again = each(false, true)
+  if is_asked_again { chaos.arrive(ask) }
+  chaos.finish_without_senders()
+  expect_safe(chaos.cluster)
+  expected: List<MessageId> = if is_asked_again { [0, 1] } else { [0] }
+  expect deliveries(chaos.cluster, 0) == expected and deliveries(chaos.cluster, 1) == expected
 }
 
 // Each pair of districts shares one message, and each district hears of its two in the order that

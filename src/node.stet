@@ -48,6 +48,15 @@ pub fn Node.receive(edit self, envelope: Envelope) -> Effects {
     final >= entry.proposal
   }
 
+  // A crash can only come between two writes if the first was `recover_request`'s.
+  claim Ledger.propose.calls.size + Ledger.finalize.calls.size
+    <= if envelope.packet is :ask(message) and message.cancels is not none { 2 } else { 1 }
+  claim before Ledger.propose(_, _) {
+    Ledger.propose never called or Node.recover_request returned _
+  }
+
+  claim before Node.recover_request(_, _) { Ledger.propose never called }
+
   claim every history: History {
     if history.backs_node(old self)
         and history.backs_envelope(envelope)
@@ -78,13 +87,7 @@ fn Node.answer(edit self, asker: NodeId, message: Message) -> Effects {
     }
   }
 
-  // Every district proposes less for a request than for its cancellation. So the request's largest
-  // proposal is less too, and the cancellation can't overtake it.
-  var timers = List<MessageId>()
-  if message.canceled_request() is some(request) and @ledger.propose(request) {
-    timers.push(request.id)
-  }
-
+  var timers = @recover_request(message)
   if @ledger.propose(message) { timers.push(message.id) }
   entry = @ledger.entries[message.id]
   packet: Packet = match entry.final {
@@ -93,6 +96,23 @@ fn Node.answer(edit self, asker: NodeId, message: Message) -> Effects {
   }
 
   Effects { sends: [Envelope { from: @coordinator.node, to: asker, packet }], timers }
+}
+
+// Makes the first of the two writes that a cancellation can take, and returns the timers for it.
+//
+// Every district proposes less for a request than for its cancellation. So the request's largest
+// proposal is less too, and the cancellation can't overtake it.
+pub fn Node.recover_request(edit self, message: Message) -> List<MessageId> {
+  claim every history: History {
+    if history.backs_node(old self)
+        and history.has_sent(message)
+        and message.to.has(@coordinator.node) {
+      history.backs_node(self)
+    }
+  }
+
+  request = message.canceled_request() else return []
+  if @ledger.propose(request) { [request.id] } else { [] }
 }
 
 // If the message still has no final timestamp, a dispatcher asks again, and a district takes over
