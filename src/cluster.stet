@@ -10,9 +10,11 @@ pub type Ticket = Size
 pub type Cluster {
   pub readonly nodes: List<Node>,
   pub readonly messages: List<Message> = [],  // Every message that has been sent, by its id.
+  pub readonly senders: ProofOnly<List<NodeId>> = proof_only([]),  // By message id too.
   pub readonly in_flight: Map<Ticket, Envelope> = Map(),
   next_ticket: Ticket = 0,
 }
+  claim @senders.size == @messages.size
   claim every id, message in @messages { message.id == id }
   claim every id, node in @nodes { node.coordinator.node == id and @history().backs_node(node) }
   claim every _, envelope in @in_flight { @history().backs_envelope(envelope) }
@@ -20,7 +22,9 @@ pub type Cluster {
   // No message, proposal or delivery is ever changed or taken back, even by a restart.
   claim every method { @history().extends((old self).history()) }
 
-pub spec fn Cluster.history(self) -> History { History { messages: @messages, nodes: @nodes } }
+pub spec fn Cluster.history(self) -> History {
+  History { messages: @messages, senders: @senders, nodes: @nodes }
+}
 
 // What the caller has to follow up: envelopes to carry, and timers for the node that just acted.
 pub data Work { tickets: List<Ticket>, timers: List<MessageId> }
@@ -33,6 +37,7 @@ pub fn Cluster.send(edit self, sender: NodeId, to: [NodeId], text: Str) -> Work 
   require to.all(district => district < @nodes.size)
 
   claim @messages == old @messages + [Message { id: old @messages.size, to, text }]
+  claim @senders == old @senders + [sender]
 
   @submit(sender, Message { id: @messages.size, to, text })
 }
@@ -44,20 +49,23 @@ pub fn Cluster.cancel(edit self, sender: NodeId, request: MessageId) -> Work {
   claim @messages
     == old @messages
       + [Message { ..(old @messages)[request], id: old @messages.size, cancels: request }]
+  claim @senders == old @senders + [sender]
 
   @submit(sender, Message { ..@messages[request], id: @messages.size, cancels: request })
 }
 
 fn Cluster.submit(edit self, sender: NodeId, take message: Message) -> Work {
   proved require message.id == @messages.size
-  proved require History { messages: @messages + [message], nodes: @nodes }.has_sent(message)
+  proved require History { ..@history(), messages: @messages + [message] }.has_sent(message)
 
   claim @messages == old @messages + [old message]
+  claim @senders == old @senders + [sender]
 
   spec before = @history()
   @messages.push(message)
+  @senders = proof_only(@senders + [sender])
   effects = @nodes[sender].send(message)
-  proof stays_backed(before, History { messages: @messages, nodes: @nodes })
+  proof stays_backed(before, History { messages: @messages, senders: @senders, nodes: @nodes })
   @post(effects)
 }
 
@@ -66,7 +74,7 @@ pub fn Cluster.arrive(edit self, ticket: Ticket) -> Work {
   envelope = @in_flight[ticket]
   spec before = @history()
   effects = @nodes[envelope.to].receive(envelope)
-  proof stays_backed(before, History { messages: @messages, nodes: @nodes })
+  proof stays_backed(before, History { messages: @messages, senders: @senders, nodes: @nodes })
   @post(effects)
 }
 
@@ -75,14 +83,14 @@ pub fn Cluster.discard(edit self, ticket: Ticket) { @in_flight.swap_remove(ticke
 pub fn Cluster.time_out(edit self, id: NodeId, message: MessageId) -> Work {
   spec before = @history()
   effects = @nodes[id].time_out(message)
-  proof stays_backed(before, History { messages: @messages, nodes: @nodes })
+  proof stays_backed(before, History { messages: @messages, senders: @senders, nodes: @nodes })
   @post(effects)
 }
 
 pub fn Cluster.restart(edit self, id: NodeId) -> Work {
   spec before = @history()
   effects = @nodes[id].restart()
-  proof stays_backed(before, History { messages: @messages, nodes: @nodes })
+  proof stays_backed(before, History { messages: @messages, senders: @senders, nodes: @nodes })
   @post(effects)
 }
 
@@ -92,7 +100,7 @@ pub fn Cluster.crash_between_writes(edit self, ticket: Ticket) -> Work {
   envelope = @in_flight[ticket]
   spec before = @history()
   if envelope.packet is :ask(message) { _ = @nodes[envelope.to].recover_request(message) }
-  proof stays_backed(before, History { messages: @messages, nodes: @nodes })
+  proof stays_backed(before, History { messages: @messages, senders: @senders, nodes: @nodes })
   @restart(envelope.to)
 }
 

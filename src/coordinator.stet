@@ -30,7 +30,9 @@ pub fn Coordinator.new(node: NodeId) -> Coordinator { Coordinator { node, rounds
 pub fn Coordinator.ask(edit self, message: Message) -> List<Envelope> {
   claim result.map(envelope => envelope.to) == message.to
   claim every history: History {
-    if history.backs_rounds(old self) and history.has_sent(message) {
+    if history.backs_rounds(old self)
+        and history.has_sent(message)
+        and history.involves(message.id, @node) {
       history.backs_rounds(self) and history.backs_envelopes(result)
     }
   }

@@ -60,6 +60,28 @@ pub proof fn outsiders_are_left_alone(cluster: Cluster, id: MessageId, outsider:
   claim not cluster.nodes[outsider].ledger.entries.has(id)
 }
 
+// Rule 3. Nor does it get or send a proposal or a final timestamp, or collect proposals. Only the
+// message's sender and its districts do.
+pub proof fn outsiders_hear_nothing(cluster: Cluster, id: MessageId, outsider: NodeId) {
+  require id < cluster.messages.size, outsider < cluster.nodes.size
+  require not cluster.messages[id].to.has(outsider), cluster.senders[id] != outsider
+
+  claim every _, envelope in cluster.in_flight {
+    is_about_it = match envelope.packet {
+      :ask(message) => message.id == id or message.cancels == id
+      :proposal(about, _) | :final(about, _) => about == id
+    }
+
+    if is_about_it { envelope.to != outsider }
+  }
+
+  claim every _, envelope in cluster.in_flight {
+    if envelope.packet.message_id() == id { envelope.from != outsider }
+  }
+
+  claim not cluster.nodes[outsider].coordinator.rounds.has(id)
+}
+
 // Rule 4. A message is delivered at the largest of the addressed districts' proposals.
 pub proof fn final_is_the_largest_proposal(cluster: Cluster, district: NodeId, place: Place) {
   require district < cluster.nodes.size, cluster.nodes[district].ledger.delivered.has(place)

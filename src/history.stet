@@ -7,7 +7,12 @@ import ./coordinator { Coordinator }
 import ./node { Node }
 import ./protocol { Envelope, Message, MessageId, NodeId, Timestamp }
 
-pub spec data History { messages: List<Message>, nodes: List<Node> }
+pub spec data History { messages: List<Message>, senders: List<NodeId>, nodes: List<Node> }
+
+// The node sent the message, or is one of the districts that it addresses.
+pub spec fn History.involves(self, id: MessageId, node: NodeId) -> Bool {
+  @senders.get(id) == node or (@messages.get(id) is some(message) and message.to.has(node))
+}
 
 pub spec fn History.has_sent(self, message: Message) -> Bool {
   @messages.get(message.id) == message
@@ -36,6 +41,12 @@ pub spec fn History.is_final(self, id: MessageId, final: Timestamp) -> Bool {
 }
 
 pub spec fn History.backs_envelope(self, envelope: Envelope) -> Bool {
+  @involves(envelope.packet.message_id(), envelope.from)
+    and @involves(envelope.packet.message_id(), envelope.to)
+    and @backs_packet(envelope)
+}
+
+pub spec fn History.backs_packet(self, envelope: Envelope) -> Bool {
   match envelope.packet {
     :ask(message) => @has_sent(message) and message.to.has(envelope.to)
     :proposal(id, proposal) => @proposal(envelope.from, id) == proposal
@@ -51,6 +62,7 @@ pub spec fn History.backs_rounds(self, coordinator: Coordinator) -> Bool {
   every id, round in coordinator.rounds {
     round.message.id == id
       and @has_sent(round.message)
+      and @involves(id, coordinator.node)
       and every district, proposal in round.proposals { @proposal(district, id) == proposal }
   }
 }
@@ -69,6 +81,7 @@ pub spec fn History.backs_node(self, node: Node) -> Bool {
 
 pub spec fn History.extends(self, earlier: History) -> Bool {
   earlier.messages.is_prefix_of(@messages)
+    and earlier.senders.is_prefix_of(@senders)
     and @nodes.size == earlier.nodes.size
     and every id, node in earlier.nodes { @nodes[id].follows(node) }
 }

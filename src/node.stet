@@ -34,7 +34,9 @@ pub fn Node.new(id: NodeId) -> Node {
 pub fn Node.send(edit self, message: Message) -> Effects {
   claim identical(@ledger, old @ledger)
   claim every history: History {
-    if history.backs_node(old self) and history.has_sent(message) {
+    if history.backs_node(old self)
+        and history.has_sent(message)
+        and history.involves(message.id, @coordinator.node) {
       history.backs_node(self) and history.backs_envelopes(result.sends)
     }
   }
@@ -82,6 +84,7 @@ fn Node.answer(edit self, asker: NodeId, message: Message) -> Effects {
     if history.backs_node(old self)
         and history.has_sent(message)
         and message.to.has(@coordinator.node)
+        and history.involves(message.id, asker)
         and history.records(self) {
       history.backs_node(self) and history.backs_envelopes(result.sends)
     }

@@ -103,6 +103,26 @@ test "after any storm, whatever was heard is delivered everywhere" (
   expect run.is_over() and run.cluster.in_flight.is_empty()
 }
 
+test "in any storm, envelopes pass only between a message's sender and its districts" (
+  timeout: Timeout,
+  steps: List<Step>,
+  seed: Int,
+) {
+  scenario = parser.parse(cast + Storm(timeout, steps).with_repairs())
+  var run = Simulation.new(scenario, seed), envelopes = List<Envelope>()
+  run.watch_until(default_end(scenario), (_, happening) => {
+    if happening is :arrived(envelope) | :lost(envelope) | :missed(envelope) {
+      envelopes.push(envelope)
+    }
+  })
+
+  for envelope in envelopes {
+    id = envelope.packet.message_id()
+    involved = run.cluster.messages[id].to + [scenario.labels[id].sender]
+    expect involved.has(envelope.from) and involved.has(envelope.to)
+  }
+}
+
 test "the death of a district that's never addressed changes nothing" (
   timeout: Timeout,
   steps: List<Step>,
