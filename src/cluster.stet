@@ -1,5 +1,6 @@
 // All the nodes, and the envelopes between them. The caller plays the network and the timers, and
 // may call these methods in any order. A node that's down is just one that's given nothing to do.
+import ./guarantees
 import ./history { History, stays_backed }
 import ./node { Effects, Node }
 import ./protocol { Envelope, Message, MessageId, NodeId }
@@ -119,7 +120,26 @@ fn Cluster.post(edit self, take effects: Effects) -> Work {
 
 // Lists every message that has been delivered anywhere, in an order that all the districts fit.
 pub fn Cluster.overall_order(self) -> List<MessageId> {
+  // It has each delivered message once, and nothing else.
+  claim every j in 0..result.size, i in 0..j { result[i] != result[j] }
+  claim every node in @nodes, (_, id) in node.ledger.delivered { result.has(id) }
+  claim every id in result {
+    any node in @nodes, place in node.ledger.delivered { place.1 == id }
+  }
+
+  // Of any two messages that a district has delivered, it lists the earlier one first.
+  claim every j in 0..result.size, i in 0..j, node in @nodes {
+    not node.ledger.delivered_in_order(result[j], result[i])
+  }
+
+  proof guarantees.places_agree(self)
   var places = @nodes.flat_map(node => node.ledger.delivered).sorted()
   places.dedup()
+  prove every node in @nodes, place in node.ledger.delivered { places.has(place) }
+  prove every place in places {
+    any node in @nodes { node.ledger.delivered.has(place) }
+  }
+
+  prove every j in 0..places.size, i in 0..j { places[i] < places[j] }
   places.map(((_, id)) => id)
 }

@@ -4,14 +4,8 @@ import ./cluster { Cluster }
 import ./ledger { Ledger }
 import ./protocol { MessageId, NodeId, Place, Timestamp }
 
-spec fn delivered_in_order(ledger: Ledger, first: MessageId, second: MessageId) -> Bool {
-  any j in 0..ledger.delivered.size {
-    ledger.delivered[j].1 == second and any i in 0..j { ledger.delivered[i].1 == first }
-  }
-}
-
 spec fn precedes(cluster: Cluster, first: MessageId, second: MessageId) -> Bool {
-  any node in cluster.nodes { delivered_in_order(node.ledger, first, second) }
+  any node in cluster.nodes { node.ledger.delivered_in_order(first, second) }
 }
 
 // Each message was delivered before the next by some district, which may differ at every link.

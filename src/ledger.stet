@@ -39,6 +39,12 @@ pub type Ledger {
     @entries.get(first.key.1) is some(entry) and entry.final is none
   }
 
+pub spec fn Ledger.delivered_in_order(self, first: MessageId, second: MessageId) -> Bool {
+  any j in 0..@delivered.size {
+    @delivered[j].1 == second and any i in 0..j { @delivered[i].1 == first }
+  }
+}
+
 pub fn Ledger.new() -> Ledger {
   claim result.entries.is_empty()
 

@@ -9,6 +9,8 @@ import ./simulation { Simulation }
 type Report { scenario: read Scenario, run: read Simulation }
 
 pub fn write(scenario: Scenario, run: Simulation) -> Text {
+  claim result.contains(order_line(scenario, run.cluster.overall_order()))
+
   report = Report { scenario, run }
   unheard = report.unheard()
   var text = ""
@@ -98,14 +100,19 @@ fn Report.node_seen_from(self, viewer: NodeId, id: NodeId) -> Text {
   }
 }
 
-fn Report.summary(self) -> Text {
-  order = @run.cluster.overall_order().map(id => @scenario.message_name(id))
-  var text = if order.is_empty() {
-    "Nothing was delivered.\n"
-  } else {
-    "Overall order: {order.join(", ")}\n"
+fn order_line(scenario: Scenario, order: [MessageId]) -> Text {
+  claim if not order.is_empty() {
+    result == "Overall order: {order.map(id => scenario.labels[id].name).join(", ")}\n"
   }
 
+  if order.is_empty() { return "Nothing was delivered.\n" }
+  "Overall order: {order.map(id => scenario.message_name(id)).join(", ")}\n"
+}
+
+fn Report.summary(self) -> Text {
+  claim result.starts_with(order_line(@scenario, @run.cluster.overall_order()))
+
+  var text = order_line(@scenario, @run.cluster.overall_order())
   waiting =
     Set.of(@run.cluster.nodes.flat_map(node => node.ledger.pending.keys().map(((_, id)) => id)))
   if not waiting.is_empty() or not @run.is_over() {
