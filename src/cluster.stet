@@ -27,6 +27,24 @@ pub spec fn Cluster.history(self) -> History {
   History { messages: @messages, senders: @senders, nodes: @nodes }
 }
 
+pub spec fn Cluster.awaits_final(self, district: NodeId, id: MessageId) -> Bool {
+  @nodes.get(district) is some(node) and node.ledger.awaits_final(id)
+}
+
+// Every message that a district awaits was awaited earlier, or is one of `actor`'s new timers.
+pub spec fn Cluster.times_new_waits(
+  self,
+  earlier: Cluster,
+  actor: NodeId,
+  timers: [MessageId],
+) -> Bool {
+  every district: NodeId, id: MessageId {
+    if @awaits_final(district, id) {
+      earlier.awaits_final(district, id) or (district == actor and timers.has(id))
+    }
+  }
+}
+
 // What the caller has to follow up: envelopes to carry, and timers for the node that just acted.
 pub data Work { tickets: List<Ticket>, timers: List<MessageId> }
 
@@ -39,6 +57,7 @@ pub fn Cluster.send(edit self, sender: NodeId, to: [NodeId], text: Str) -> Work 
 
   claim @messages == old @messages + [Message { id: old @messages.size, to, text }]
   claim @senders == old @senders + [sender]
+  claim @times_new_waits(old self, sender, result.timers)
 
   @submit(sender, Message { id: @messages.size, to, text })
 }
@@ -51,6 +70,7 @@ pub fn Cluster.cancel(edit self, sender: NodeId, request: MessageId) -> Work {
     == old @messages
       + [Message { ..(old @messages)[request], id: old @messages.size, cancels: request }]
   claim @senders == old @senders + [sender]
+  claim @times_new_waits(old self, sender, result.timers)
 
   @submit(sender, Message { ..@messages[request], id: @messages.size, cancels: request })
 }
@@ -61,6 +81,7 @@ fn Cluster.submit(edit self, sender: NodeId, take message: Message) -> Work {
 
   claim @messages == old @messages + [old message]
   claim @senders == old @senders + [sender]
+  claim @times_new_waits(old self, sender, result.timers)
 
   spec before = @history()
   @messages.push(message)
@@ -72,6 +93,8 @@ fn Cluster.submit(edit self, sender: NodeId, take message: Message) -> Work {
 
 // The envelope stays in flight until it's discarded, so it can arrive more than once.
 pub fn Cluster.arrive(edit self, ticket: Ticket) -> Work {
+  claim @times_new_waits(old self, (old @in_flight)[ticket].to, result.timers)
+
   envelope = @in_flight[ticket]
   spec before = @history()
   effects = @nodes[envelope.to].receive(envelope)
@@ -82,6 +105,18 @@ pub fn Cluster.arrive(edit self, ticket: Ticket) -> Work {
 pub fn Cluster.discard(edit self, ticket: Ticket) { @in_flight.swap_remove(ticket) }
 
 pub fn Cluster.time_out(edit self, id: NodeId, message: MessageId) -> Work {
+  claim @times_new_waits(old self, id, result.timers)
+
+  // A district that's still waiting asks every addressed district, and sets its timer again.
+  claim if @awaits_final(id, message) {
+    result.timers.has(message)
+      and result.tickets.size == @messages[message].to.size
+      and every at, ticket in result.tickets {
+        @in_flight.get(ticket)
+          == Envelope { from: id, to: @messages[message].to[at], packet: :ask(@messages[message]) }
+      }
+  }
+
   spec before = @history()
   effects = @nodes[id].time_out(message)
   proof stays_backed(before, History { messages: @messages, senders: @senders, nodes: @nodes })
@@ -89,6 +124,9 @@ pub fn Cluster.time_out(edit self, id: NodeId, message: MessageId) -> Work {
 }
 
 pub fn Cluster.restart(edit self, id: NodeId) -> Work {
+  claim @times_new_waits(old self, id, result.timers)
+  claim every message: MessageId { result.timers.has(message) == @awaits_final(id, message) }
+
   spec before = @history()
   effects = @nodes[id].restart()
   proof stays_backed(before, History { messages: @messages, senders: @senders, nodes: @nodes })
@@ -98,6 +136,10 @@ pub fn Cluster.restart(edit self, id: NodeId) -> Work {
 // The envelope arrives, but its node crashes before its last write, and restarts. So the node may
 // have saved a request and not the cancellation that carried it.
 pub fn Cluster.crash_between_writes(edit self, ticket: Ticket) -> Work {
+  claim every message: MessageId {
+    result.timers.has(message) == @awaits_final((old @in_flight)[ticket].to, message)
+  }
+
   envelope = @in_flight[ticket]
   spec before = @history()
   if envelope.packet is :ask(message) { _ = @nodes[envelope.to].recover_request(message) }
@@ -108,8 +150,17 @@ pub fn Cluster.crash_between_writes(edit self, ticket: Ticket) -> Work {
 fn Cluster.post(edit self, take effects: Effects) -> Work {
   proved require @history().backs_envelopes(effects.sends)
 
+  claim result.timers == (old effects).timers
+  claim result.tickets.size == (old effects).sends.size
+  claim every at, ticket in result.tickets { @in_flight.get(ticket) == (old effects).sends[at] }
+
   var tickets = List<Ticket>()
-  for envelope in effects.sends {
+  for done, envelope in effects.sends {
+    invariant tickets.size == done
+    invariant every at, ticket in tickets {
+      ticket < @next_ticket and @in_flight.get(ticket) == effects.sends[at]
+    }
+
     @in_flight[@next_ticket] = envelope
     tickets.push(@next_ticket)
     @next_ticket += 1

@@ -29,6 +29,11 @@ pub fn Coordinator.new(node: NodeId) -> Coordinator { Coordinator { node, rounds
 // answered are asked again, since they may have learned the final timestamp from someone else.
 pub fn Coordinator.ask(edit self, message: Message) -> List<Envelope> {
   claim result.map(envelope => envelope.to) == message.to
+  claim every envelope in result { envelope.from == @node and envelope.packet == :ask(message) }
+
+  // A retry keeps the proposals so far, so they needn't all get through in the same attempt.
+  claim @rounds.get(message.id) is some(round)
+    and identical(round, (old @rounds).get(message.id) else Round { message })
   claim every history: History {
     if history.backs_rounds(old self)
         and history.has_sent(message)

@@ -39,6 +39,11 @@ pub type Ledger {
     @entries.get(first.key.1) is some(entry) and entry.final is none
   }
 
+// The district has the message, but not its final timestamp.
+pub spec fn Ledger.awaits_final(self, id: MessageId) -> Bool {
+  @entries.get(id) is some(entry) and entry.final is none
+}
+
 pub spec fn Ledger.delivered_in_order(self, first: MessageId, second: MessageId) -> Bool {
   any j in 0..@delivered.size {
     @delivered[j].1 == second and any i in 0..j { @delivered[i].1 == first }
@@ -125,5 +130,7 @@ pub fn Ledger.blocker(self) -> MessageId? { (try @pending.first()).key.1 }
 
 // Returns the messages that have no final timestamp yet.
 pub fn Ledger.without_final(self) -> List<MessageId> {
+  claim every id: MessageId { result.has(id) == @awaits_final(id) }
+
   @pending.keys().map(((_, id)) => id).filter(id => @entries[id].final is none)
 }

@@ -50,6 +50,34 @@ pub fn Node.receive(edit self, envelope: Envelope) -> Effects {
     final >= entry.proposal
   }
 
+  // A message that starts to wait here gets a timer.
+  claim every id: MessageId {
+    if @ledger.awaits_final(id) { (old @ledger).awaits_final(id) or result.timers.has(id) }
+  }
+
+  // Each step of the exchange leads to the next, whoever is asking: a question is answered, a
+  // proposal is counted and a final timestamp is recorded.
+  claim match envelope.packet {
+    :ask(message) => result.sends is [reply]
+      and reply.to == envelope.from
+      and @ledger.entries.get(message.id) is some(entry)
+      and match entry.final {
+        some(final) => reply.packet == :final(message.id, final)
+        none => reply.packet == :proposal(message.id, entry.proposal)
+      }
+    :proposal(id, _) => if (old @coordinator.rounds).get(id) is some(was) {
+      if every each in was.message.to { each == envelope.from or was.proposals.has(each) } {
+        result.sends.map(sent => sent.to) == was.message.to
+          and every sent in result.sends { sent.packet is :final(about, _) and about == id }
+      } else {
+        @coordinator.rounds.get(id) is some(round)
+          and round.proposals.has(envelope.from)
+          and every each, _ in was.proposals { round.proposals.has(each) }
+      }
+    }
+    :final(id, _) => not @ledger.awaits_final(id)
+  }
+
   // A crash can only come between two writes if the first was `recover_request`'s.
   claim Ledger.propose.calls.size + Ledger.finalize.calls.size
     <= if envelope.packet is :ask(message) and message.cancels is not none { 2 } else { 1 }
@@ -124,6 +152,18 @@ pub fn Node.recover_request(edit self, message: Message) -> List<MessageId> {
 pub fn Node.time_out(edit self, id: MessageId) -> Effects {
   claim identical(@ledger, old @ledger)
   claim every history: History {
+    if history.backs_node(old self) and @ledger.awaits_final(id) {
+      message = @ledger.entries[id].message
+      result.timers.has(id)
+        and @coordinator.rounds.has(id)
+        and result.sends.map(envelope => envelope.to) == message.to
+        and every envelope in result.sends {
+          envelope.from == @coordinator.node and envelope.packet == :ask(message)
+        }
+    }
+  }
+
+  claim every history: History {
     if history.backs_node(old self) {
       history.backs_node(self) and history.backs_envelopes(result.sends)
     }
@@ -144,6 +184,7 @@ pub fn Node.restart(edit self) -> Effects {
   claim identical(@ledger, old @ledger)
     and @coordinator.rounds.is_empty()
     and result.sends.is_empty()
+  claim every id: MessageId { result.timers.has(id) == @ledger.awaits_final(id) }
 
   @coordinator = Coordinator.new(@coordinator.node)
   Effects { timers: @ledger.without_final() }
