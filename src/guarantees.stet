@@ -3,6 +3,7 @@
 import ./cluster { Cluster }
 import ./ledger { Ledger }
 import ./protocol { MessageId, NodeId, Place, Timestamp }
+import ./simulation { Simulation }
 
 spec fn precedes(cluster: Cluster, first: MessageId, second: MessageId) -> Bool {
   any node in cluster.nodes { node.ledger.delivered_in_order(first, second) }
@@ -98,6 +99,35 @@ pub proof fn waits_only_for_a_reason(ledger: Ledger, id: MessageId) {
   claim ledger.blocker() is some(blocker)
     and ledger.entries[blocker].final is none
     and ledger.entries[blocker].place() < ledger.entries[id].place()
+}
+
+// Rule 6. The timers keep a run going until the message is delivered. So if a run has fallen
+// silent, and a message's districts are all running, then either none has heard of it or all
+// delivered it. Nothing is asked of the sender.
+pub proof fn never_falls_silent_too_soon(run: Simulation, id: MessageId, hearer: NodeId) {
+  require run.keeps_timers(), run.is_over()
+  require hearer < run.cluster.nodes.size, run.cluster.nodes[hearer].ledger.entries.has(id)
+  require every district in run.cluster.messages[id].to {
+    run.machines.get(district) is some(machine) and not machine.is_down
+  }
+
+  claim every district in run.cluster.messages[id].to {
+    any place in run.cluster.nodes[district].ledger.delivered { place.1 == id }
+  }
+
+  // With no timers left, each of them that has the message knows its final timestamp. The hearer is
+  // one, so all have proposed. And none has anything else to wait for.
+  prove every district in run.cluster.messages[id].to, other: MessageId {
+    not run.cluster.awaits_final(district, other)
+  }
+
+  prove run.cluster.messages[id].to.has(hearer) and not run.cluster.awaits_final(hearer, id)
+  prove every district in run.cluster.messages[id].to {
+    ledger = run.cluster.nodes[district].ledger
+    ledger.pending.first() is none
+      and ledger.entries.get(id) is some(entry)
+      and ledger.delivered.has(entry.place())
+  }
 }
 
 // Rule 7. A district that has delivered a cancellation delivered its request earlier.

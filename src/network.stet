@@ -20,6 +20,8 @@ pub fn Network.link(self, a: NodeId, b: NodeId) -> Link { @links.get(ends(a, b))
 
 // Returns the delay of each copy that will arrive, soonest first.
 pub fn Network.delays(edit self, from: NodeId, to: NodeId) -> List<Duration> {
+  claim every delay in result { delay >= 0s }
+
   if from == to { return [0s] }  // What a node tells itself never goes on the network.
   if @happens(@conditions.loss) { return [] }
 

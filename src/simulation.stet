@@ -2,7 +2,7 @@
 import ./cluster { Cluster, Ticket, Work }
 import ./network { Network }
 import ./protocol { Envelope, MessageId, NodeId }
-import ./scenario { Action, Link, Scenario }
+import ./scenario { Action, Link, Scenario, Span }
 
 type Job =
   | act(Action)
@@ -37,13 +37,55 @@ pub type Simulation {
   pub readonly network: Network,
   pub readonly machines: List<Machine>,
   pub readonly now: Duration = 0s,
-  timeout: Duration,
+  timeout: Span,
   agenda: Heap<Scheduled> = Heap(),
   next_sequence: Size = 0,
   happenings: List<Happening> = [],  // Those of the job that's running.
 }
+  // This isn't a claim on the fields, since it's false in the middle of a job.
+  claim every pub method {
+    if (old self).keeps_timers() { @keeps_timers() }
+  }
+
+// Each district that's running has a timer for every message that it holds with no final timestamp.
+pub spec fn Simulation.keeps_timers(self) -> Bool { @keeps_timers_during(none) }
+
+// The same, except that the job that's running may be one of those timers.
+spec fn Simulation.keeps_timers_during(self, job: Job?) -> Bool {
+  @runs_on_time()
+    and @machines.size == @cluster.nodes.size
+    and every id: NodeId, message: MessageId {
+      if @cluster.awaits_final(id, message) and not @machines[id].is_down {
+        @has_timer(id, message) or job == :time_out(id, message, @machines[id].crashes)
+      }
+    }
+}
+
+// It was set since the node's latest crash, and is due within one timeout.
+spec fn Simulation.has_timer(self, id: NodeId, message: MessageId) -> Bool {
+  @machines.get(id) is some(machine) and any due in @agenda.items() {
+    due.job == :time_out(id, message, machine.crashes) and due.at <= @now + @timeout
+  }
+}
+
+// The clock never passes a job that hasn't run.
+spec fn Simulation.runs_on_time(self) -> Bool {
+  is_heap(@agenda.items(), is_sooner) and every due in @agenda.items() { due.at >= @now }
+}
+
+// All that has changed is that jobs were added, and the network has taken some envelopes.
+spec fn Simulation.only_adds_jobs(self, earlier: Simulation) -> Bool {
+  identical(@cluster.nodes, earlier.cluster.nodes)
+    and identical(@machines, earlier.machines)
+    and @now == earlier.now
+    and @timeout == earlier.timeout
+    and (if earlier.runs_on_time() { @runs_on_time() })
+    and every due in earlier.agenda.items() { @agenda.items().has(due) }
+}
 
 pub fn Simulation.new(scenario: Scenario, seed: Int) -> Simulation {
+  claim result.keeps_timers()
+
   var simulation = Simulation {
     cluster: Cluster.new(scenario.members.size),
     network: Network.new(scenario.conditions, seed),
@@ -51,7 +93,12 @@ pub fn Simulation.new(scenario: Scenario, seed: Int) -> Simulation {
     timeout: scenario.timeout,
   }
 
-  for event in scenario.events { simulation.schedule(event.at, :act(event.action)) }
+  for event in scenario.events {
+    invariant simulation.keeps_timers() and simulation.now == 0s
+
+    simulation.schedule(event.at, :act(event.action))
+  }
+
   simulation
 }
 
@@ -77,20 +124,44 @@ pub fn Simulation.watch_until<E>(
   end: Duration,
   observe: fn(Duration, Happening) fails E,
 ) {
-  while @agenda.peek() is some(next) and next.at <= end {
-    due = @agenda.pop(is_sooner) else panic("it was just peeked at")
-    @now = due.at
-    match due.job {
-      :act(action) => @act(action)
-      :arrive(ticket, is_last_copy) => @arrive(ticket, is_last_copy)
-      :time_out(id, message, crashes) => if crashes == @machines[id].crashes {
-        @time_out(id, message)
-      }
-    }
+  claim if succeeds { @now >= end }
 
+  while @agenda.peek() is some(next) and next.at <= end {
+    invariant if (old self).keeps_timers() { @keeps_timers() }
+
+    @run_job(@take_next_job())
     for happening in @happenings { observe(@now, happening) }
     @happenings.clear()
   }
+
+  @wait_until(end)
+}
+
+fn Simulation.take_next_job(edit self) -> Job {
+  claim if (old self).keeps_timers() { @keeps_timers_during(result) }
+
+  due = @agenda.pop(is_sooner) else panic("the caller has peeked at it")
+  @now = due.at
+  due.job
+}
+
+fn Simulation.run_job(edit self, job: Job) {
+  claim if (old self).keeps_timers_during(job) { @keeps_timers() }
+
+  match job {
+    :act(action) => @act(action)
+    :arrive(ticket, is_last_copy) => @arrive(ticket, is_last_copy)
+    :time_out(id, message, crashes) => if crashes == @machines[id].crashes {
+      @time_out(id, message)
+    }
+  }
+}
+
+fn Simulation.wait_until(edit self, end: Duration) {
+  proved require @agenda.items().is_empty() or @agenda.items()[0].at > end
+
+  claim @now >= end
+  claim if (old self).keeps_timers() { @keeps_timers() }
 
   @now = max(@now, end)
 }
@@ -99,6 +170,8 @@ pub fn Simulation.watch_until<E>(
 pub fn Simulation.is_over(self) -> Bool { @agenda.is_empty() }
 
 fn Simulation.act(edit self, action: Action) {
+  claim if (old self).keeps_timers() { @keeps_timers() }
+
   match action {
     :cover(sender, to, text) => {
       @happenings.push(:sent(@cluster.messages.size))
@@ -128,6 +201,8 @@ fn Simulation.act(edit self, action: Action) {
 }
 
 fn Simulation.arrive(edit self, ticket: Ticket, is_last_copy: Bool) {
+  claim if (old self).keeps_timers() { @keeps_timers() }
+
   envelope = @cluster.in_flight[ticket]
   to = envelope.to
   if @machines[to].is_down {
@@ -135,6 +210,9 @@ fn Simulation.arrive(edit self, ticket: Ticket, is_last_copy: Bool) {
   } else {
     @happenings.push(:arrived(envelope))
     @follow(to, @cluster.arrive(ticket))
+
+    // The new timers cover whatever the envelope brought. Saying so here keeps the search short.
+    prove if (old self).keeps_timers() { @keeps_timers() }
     @note_deliveries(to)
   }
 
@@ -142,6 +220,8 @@ fn Simulation.arrive(edit self, ticket: Ticket, is_last_copy: Bool) {
 }
 
 fn Simulation.note_deliveries(edit self, id: NodeId) {
+  claim if (old self).keeps_timers() { @keeps_timers() }
+
   edit times = @machines[id].delivery_times
   for (_, message) in @cluster.nodes[id].ledger.delivered[times.size..] {
     @happenings.push(:delivered(id, message))
@@ -150,19 +230,37 @@ fn Simulation.note_deliveries(edit self, id: NodeId) {
 }
 
 fn Simulation.time_out(edit self, id: NodeId, message: MessageId) {
+  claim if (old @machines).get(id) is some(machine)
+      and (old self).keeps_timers_during(:time_out(id, message, machine.crashes)) {
+    @keeps_timers()
+  }
+
   work = @cluster.time_out(id, message)
   if not work.tickets.is_empty() { @happenings.push(:timed_out(id, message)) }
   @follow(id, work)
 }
 
 fn Simulation.follow(edit self, id: NodeId, work: Work) {
-  for ticket in work.tickets { @carry(ticket) }
-  for message in work.timers {
+  claim @only_adds_jobs(old self)
+  claim every message in work.timers { @has_timer(id, message) }
+
+  for ticket in work.tickets {
+    invariant @only_adds_jobs(old self)
+
+    @carry(ticket)
+  }
+
+  for done, message in work.timers {
+    invariant @only_adds_jobs(old self)
+    invariant every earlier in work.timers[..done] { @has_timer(id, earlier) }
+
     @schedule(@now + @timeout, :time_out(id, message, @machines[id].crashes))
   }
 }
 
 fn Simulation.carry(edit self, ticket: Ticket) {
+  claim @only_adds_jobs(old self)
+
   envelope = @cluster.in_flight[ticket]
   delays = @network.delays(envelope.from, envelope.to)
   if delays.is_empty() {
@@ -171,11 +269,18 @@ fn Simulation.carry(edit self, ticket: Ticket) {
   }
 
   for index, delay in delays {
+    invariant @only_adds_jobs(old self)
+
     @schedule(@now + delay, :arrive(ticket, index == delays.size - 1))
   }
 }
 
 fn Simulation.schedule(edit self, at: Duration, take job: Job) {
+  proved require at >= @now
+
+  claim @only_adds_jobs(old self)
+  claim any due in @agenda.items() { due.at == at and due.job == old job }
+
   @agenda.push(Scheduled { at, sequence: @next_sequence, job }, is_sooner)
   @next_sequence += 1
 }
