@@ -21,6 +21,11 @@ pub fn Round.final(self) -> Timestamp? {
   @message.to.map(district => @proposals[district]).max()
 }
 
+// Returns the addressed districts whose proposals are missing.
+pub fn Round.silent(self) -> List<NodeId> {
+  @message.to.filter(district => not @proposals.has(district))
+}
+
 pub type Coordinator { pub readonly node: NodeId, pub readonly rounds: Map<MessageId, Round> }
 
 pub fn Coordinator.new(node: NodeId) -> Coordinator { Coordinator { node, rounds: Map() } }

@@ -77,6 +77,18 @@ pub proof fn outsiders_hear_nothing(cluster: Cluster, id: MessageId, outsider: N
   claim not cluster.nodes[outsider].coordinator.rounds.has(id)
 }
 
+// Rule 3. A district that has taken over is waiting for someone, and only for addressed districts.
+pub proof fn waits_only_for_the_addressed(cluster: Cluster, district: NodeId, id: MessageId) {
+  require cluster.awaits_final(district, id), cluster.nodes[district].coordinator.rounds.has(id)
+
+  round = cluster.nodes[district].coordinator.rounds[id]
+  claim not round.silent().is_empty()
+  claim every other: NodeId {
+    round.silent().has(other)
+      == (cluster.messages[id].to.has(other) and not round.proposals.has(other))
+  }
+}
+
 // Rule 4. A message is delivered at the largest of the addressed districts' proposals.
 pub proof fn final_is_the_largest_proposal(cluster: Cluster, district: NodeId, place: Place) {
   require district < cluster.nodes.size, cluster.nodes[district].ledger.delivered.has(place)
@@ -99,6 +111,19 @@ pub proof fn waits_only_for_a_reason(ledger: Ledger, id: MessageId) {
   claim ledger.blocker() is some(blocker)
     and ledger.entries[blocker].final is none
     and ledger.entries[blocker].place() < ledger.entries[id].place()
+}
+
+// Rule 5. Whatever a district has yet to deliver is the blocker or is behind it. The blocker was
+// addressed to that district, and has no final timestamp.
+pub proof fn blocker_is_to_blame(cluster: Cluster, district: NodeId, id: MessageId) {
+  require district < cluster.nodes.size, cluster.nodes[district].ledger.entries.has(id)
+
+  ledger = cluster.nodes[district].ledger
+  claim ledger.delivered.has(ledger.entries[id].place())
+    or (ledger.blocker() is some(blocker)
+      and cluster.messages[blocker].to.has(district)
+      and ledger.awaits_final(blocker)
+      and (blocker == id or ledger.entries[blocker].place() < ledger.entries[id].place()))
 }
 
 // Rule 6. The timers keep a run going until the message is delivered. So if a run has fallen

@@ -63,6 +63,8 @@ pub spec fn History.backs_rounds(self, coordinator: Coordinator) -> Bool {
     round.message.id == id
       and @has_sent(round.message)
       and @involves(id, coordinator.node)
+      and (round.message.to.is_empty()
+        or any district in round.message.to { not round.proposals.has(district) })
       and every district, proposal in round.proposals { @proposal(district, id) == proposal }
   }
 }

@@ -86,8 +86,7 @@ fn Report.what_is_missing(self, id: NodeId, message: MessageId) -> Text {
   round = @run.cluster.nodes[id].coordinator.rounds.get(message)
     else return "the final timestamp from {@node_seen_from(id, @scenario.labels[message].sender)}"
 
-  silent = round.message.to.filter(district => not round.proposals.has(district))
-  "a proposal from {silent.map(district => @node_seen_from(id, district)).join(" and ")}"
+  "a proposal from {round.silent().map(district => @node_seen_from(id, district)).join(" and ")}"
 }
 
 fn Report.node_seen_from(self, viewer: NodeId, id: NodeId) -> Text {
