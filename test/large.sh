@@ -36,3 +36,18 @@ awk '
 ' out
 
 tsort edges > /dev/null
+
+# The printed order has each message once, and agrees with each pair of neighboring deliveries.
+sed -n 's/^Overall order: //p' out | tr -d ' ' | tr ',' '\n' > order
+awk '
+  FILENAME == "order" {
+    if ($1 in place) { print "the overall order repeats", $1; exit 1 }
+    place[$1] = ++count
+    next
+  }
+  !($1 in place && $2 in place && place[$1] < place[$2]) {
+    print "the overall order lacks", $1, "before", $2
+    exit 1
+  }
+  END { if (count != 33000) { print "expected 33000 in the overall order, but got", count; exit 1 } }
+' order edges
