@@ -21,7 +21,6 @@ pub proof fn no_cycles(cluster: Cluster, ids: [MessageId]) {
   claim ids[0] != ids[ids.size - 1]
 
   chain_rises(cluster, ids)
-  places_agree(cluster)
 }
 
 // Rule 1. Every district that delivers a message gives it the same place.
@@ -167,7 +166,6 @@ pub proof fn request_comes_first(cluster: Cluster, district: NodeId, at: Size) {
   ledger = cluster.nodes[district].ledger
   (final, id) = delivered[at]
   request = cluster.messages[id].cancels else return
-  prove ledger.entries.has(request)
   request_is_earlier(cluster, id, request, final)
 
   // So the request's place is ahead of a delivery, where nothing can still be pending.

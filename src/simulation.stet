@@ -244,15 +244,10 @@ fn Simulation.follow(edit self, id: NodeId, work: Work) {
   claim @only_adds_jobs(old self)
   claim every message in work.timers { @has_timer(id, message) }
 
-  for ticket in work.tickets {
-    invariant @only_adds_jobs(old self)
+  for ticket in work.tickets { @carry(ticket) }
 
-    @carry(ticket)
-  }
-
-  for done, message in work.timers {
+  for message in work.timers {
     invariant @only_adds_jobs(old self)
-    invariant every earlier in work.timers[..done] { @has_timer(id, earlier) }
 
     @schedule(@now + @timeout, :time_out(id, message, @machines[id].crashes))
   }
@@ -269,8 +264,6 @@ fn Simulation.carry(edit self, ticket: Ticket) {
   }
 
   for index, delay in delays {
-    invariant @only_adds_jobs(old self)
-
     @schedule(@now + delay, :arrive(ticket, index == delays.size - 1))
   }
 }
