@@ -7,10 +7,10 @@
 ## Rules that must always hold
 1. **One order.** All the districts' deliveries fit one overall order, with no cycles.
 2. **At most once.** A district delivers a message at most once, whatever is repeated or restarted, and only if it was addressed.
-3. **Outsiders are left alone.** A district that wasn't addressed is never asked about a message, and the message's timestamp doesn't wait for it.
+3. **Outsiders are left alone.** A district that wasn't addressed is never asked about a message or sent a proposal or a final timestamp for it, and the message's timestamp doesn't wait for it.
 4. **A promise survives a restart.** A district never changes a proposal or takes back a delivery, and the final timestamp is the largest proposal.
 5. **Nothing waits without a reason.** A message with a final timestamp waits only while one without could precede it.
-6. **The sender can die.** Once any addressed district has a message, they all deliver it, provided that the districts end up running and in touch.
+6. **The sender can die.** Once any addressed district has a message, they all deliver it, provided that the districts end up running and in touch. So a running district always has a timer for each message that it holds with no final timestamp.
 7. **A cancellation never overtakes its request.** Otherwise a district could send an ambulance that has been called off.
 
 ## Other rules
@@ -19,6 +19,8 @@
 - A message may address any number of districts from one up. Only a dispatcher can send, and only while it's running.
 - Any dispatcher can cancel a request, more than once. A cancellation goes to the request's districts, and can't itself be canceled.
 - A cancellation carries its request. If the request was lost, the districts deliver it after all, and then the cancellation.
+- Saving a cancellation and the request that it carries takes two writes, the request first. A crash between them keeps the request alone. A scenario's `crash` never falls there, since it comes between envelopes.
+- Until a district has taken over, the report says that a message needs the final timestamp from its sender, even if the sender has restarted and forgotten it.
 - A link's state applies in both directions, to envelopes that are sent from then on. Loss and duplicates apply to slow links too.
 - An envelope that arrives while its node is down is lost. One that a node sent before it crashed still arrives.
 - A district that restarts waits one timeout before it asks about its pending messages.

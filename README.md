@@ -73,23 +73,44 @@ network. The disk is simulated too: a restart keeps a node's ledger, and loses a
 ## What's proved
 
 These hold for any number of districts, after any sequence of sends, delays, losses, duplicates,
-timeouts and restarts. They assume that no envelope is altered, and that each write to a ledger is
-atomic and survives. Most are stated in src/guarantees.stet.
+timeouts and restarts, including a crash between the two writes that a cancellation can take. They
+assume that no envelope is altered, and that each single write to a ledger is atomic and survives.
+Most are stated in src/guarantees.stet.
 
 - The districts' delivery orders, taken together, have no cycle.
+- The report has an `Overall order` line once anything is delivered. It lists each delivered message
+  once, and nothing else, in an order that fits every district's. The proof stops at the report's
+  text, and takes the messages' names from the parser.
 - A district delivers a message at most once, and only if it was addressed.
-- A district that wasn't addressed is never asked about a message. A final timestamp is announced as
-  soon as one node has collected the addressed districts' proposals.
+- Only a message's sender and its addressed districts ever get or send a question, a proposal or a
+  final timestamp for it. The final timestamp is announced as soon as one node has collected the
+  addressed districts' proposals, and nobody else's is waited for.
 - A message is delivered at the largest of those proposals. No proposal or delivery is ever taken back.
 - Once a district has recorded a message's final timestamp, it holds it back only behind one that
   was also addressed to it, isn't final and could precede it.
 - A district that delivers a cancellation has delivered its request first.
+- The sender can die:
+  - Each running district has a timer for every message that it holds with no final timestamp, also
+    after a restart. The timer is in the simulator's queue, and is due within one timeout.
+  - A district that times out on such a message asks every addressed district. A node answers each
+    question that it gets, keeps the proposals that it's collecting, and records a final timestamp.
+  - So if a run has nothing left to do, and a message's districts are all running, then either none
+    has heard of it or all have delivered it. That a run gets that far is only tested.
 
 ## What's only tested
 
-- That messages do get delivered, including when the sender dies and after restarts.
-- That a district that wasn't addressed gets no answers or announcements either, and that the death
-  of one that no message addresses changes nothing. One that's down can still delay a message
-  indirectly, through an earlier message that did address it: see NOTES.md.
-- Reading scenarios, the simulated network and timers, and all that's printed, including the
-  `Overall order` line.
+The drawn storms mix requests, cancellations, crashes, and cut and slow links on a lossy network,
+with timeouts from 20ms to 3s. A scenario can't put a crash between two writes, so that's tried on
+the nodes directly, in src/cluster.tests.
+
+- That the retries come to an end, so that messages do get delivered, once the districts are running
+  and in touch. That includes the simulator's part in firing timers and carrying envelopes.
+- That the death of a district that no message addresses changes nothing. One that's down can still
+  delay a message indirectly, through an earlier message that did address it: see NOTES.md.
+- The rest of the report, including what a message is `stuck behind` and whom it `needs`. It's
+  compared with a plain model, src/onlooker.tests, all through the storms. The blocking message and
+  the missing proposals come from proved functions, but putting them into words isn't proved.
+- Reading scenarios, which is also what keeps a district from being a sender, the network's delays
+  and losses, `--trace`, and writing the output.
+
+Indexes and sums that aren't proved safe are checked at run time, so a bug there stops the command.
