@@ -8,6 +8,10 @@ test "delays cover their whole range, and stay in it" {
   expect Set.of(sends) == Set.of<List<Duration>>([[3ms], [4ms], [5ms]])
 }
 
+test "a range of less than a millisecond still gives different delays" {
+  expect Set.of(thousand_sends(Conditions { least_delay: 100us, most_delay: 900us })).size > 1
+}
+
 test "about the stated share is lost or repeated" {
   expect 250 < thousand_sends(Conditions { loss: 30 }).count(delays => delays.is_empty()) < 350
   expect 250 < thousand_sends(Conditions { duplicates: 30 }).count(delays => delays.size == 2) < 350
