@@ -12,6 +12,18 @@ test "a range of less than a millisecond still gives different delays" {
   expect Set.of(thousand_sends(Conditions { least_delay: 100us, most_delay: 900us })).size > 1
 }
 
+test "any range's delays stay in it, and come near both its ends" (
+  least_micros: u16,
+  spread_micros: u16,
+) {
+  (least_delay, spread) = (1us * Int(least_micros), 1us * Int(spread_micros))
+  most_delay = least_delay + spread
+  delays = thousand_sends(Conditions { least_delay, most_delay }).flat_map(each => each)
+  expect delays.all(delay => least_delay <= delay <= most_delay)
+  expect delays.any(delay => delay <= least_delay + spread / 20)
+  expect delays.any(delay => delay >= most_delay - spread / 20)
+}
+
 test "about the stated share is lost or repeated" {
   expect 250 < thousand_sends(Conditions { loss: 30 }).count(delays => delays.is_empty()) < 350
   expect 250 < thousand_sends(Conditions { duplicates: 30 }).count(delays => delays.size == 2) < 350
