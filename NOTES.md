@@ -22,6 +22,7 @@
 - Saving a cancellation and the request that it carries takes two writes, the request first. A crash between them keeps the request alone. A scenario's `crash` never falls there, since it comes between envelopes.
 - Until a district has taken over, the report says that a message needs the final timestamp from its sender, even if the sender has restarted and forgotten it.
 - A link's state applies in both directions, to envelopes that are sent from then on. Loss and duplicates apply to slow links too.
+- A random delay moves in steps of a millisecond, or of a microsecond if the ends of its range aren't a whole number of milliseconds apart.
 - An envelope that arrives while its node is down is lost. One that a node sent before it crashed still arrives.
 - A district that restarts waits one timeout before it asks about its pending messages.
 - Events at the same time happen in the order that they're written, and before any envelope or timer that's due then.

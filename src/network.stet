@@ -35,8 +35,9 @@ pub fn Network.delays(edit self, from: NodeId, to: NodeId) -> List<Duration> {
 
 fn Network.happens(edit self, chance: Percent) -> Bool { @rng.below(100) < chance }
 
-// This moves in whole milliseconds, to keep the times that are printed short.
+// This moves in whole milliseconds if those cover the range, to keep the printed times short.
 fn Network.random_delay(edit self) -> Duration {
   spread = @conditions.most_delay - @conditions.least_delay
-  @conditions.least_delay + Duration.from_ms(@rng.between(0, spread.ms()))
+  step = if spread.round_down(1ms) == spread { 1ms } else { 1us }
+  @conditions.least_delay + step * @rng.between(0, spread / step)
 }
