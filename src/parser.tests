@@ -58,6 +58,7 @@ const preamble = """
 test "a mistake is refused with its line" {
   (line, problem) = each(
     ("dispatchers north", "north is declared twice"),
+    ("districts south # the coast", "a comment takes a whole line"),
     ("districts: south", "only a cover request has a colon"),
     ("delay 2s 1s", "the shorter delay has to come first"),
     ("delay 5", "5 isn't a time such as 250ms"),
