@@ -93,3 +93,13 @@ test "a line of no known shape is refused" {
 
   panic("the line was accepted")
 }
+
+// After a request's colon, everything is its text.
+test "a comment after any other line is refused, and never read as part of it" (words: List<u8>) {
+  comment = each("#", "# ") + words.map(word => "w{word}").join(" ")
+  lines = every_kind_of_line.lines()
+  for index, line in lines {
+    if line.is_blank() or line.has(':') { continue }
+    expect parse("{lines[..=index].join("\n")} {comment}") fails BadLine { number: index + 1, .. }
+  }
+}
