@@ -28,4 +28,5 @@
 - Events at the same time happen in the order that they're written, and before any envelope or timer that's due then.
 - A retry, for the default end of a run, is counted as the timeout plus the longest delay in the scenario.
 - Each time in a scenario, and `--until`, is from 0s to 100 years. Retries are all simulated, so a very long outage takes a while to run.
+- A district's or a dispatcher's name can't begin with `#`. A message's can.
 - Control characters in a scenario are replaced by U+FFFD.

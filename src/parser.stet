@@ -66,6 +66,7 @@ fn percent(word: Str) -> Percent {
 
 fn Parser.add_members(edit self, names: [Str], role: Role) {
   for name in names {
+    if name.starts_with("#") { fail Problem { text: "a comment takes a whole line" } }
     if @node_ids.has(name) { fail Problem { text: "{name} is declared twice" } }
     @node_ids[name] = @scenario.members.size
     @scenario.members.push(Member { name, role })
