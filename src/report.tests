@@ -81,6 +81,14 @@ test "before a takeover, a message waits for its sender or for its district to r
       """
 }
 
+// In the first, ana forgets the message. In the second, she announces it while north is down.
+test "a sender that has stopped working on a message isn't waited for" {
+  faults =
+    each("at 15ms crash ana\nat 16ms restart ana", "at 25ms crash north\nat 40ms restart north")
+  expect report_at(100ms, "at 0s cover m1 from ana to north\n{faults}")
+    .contains("  waiting  m1: cover  proposed 1  needs a district to take over from ana\n")
+}
+
 test "a cancellation names its request" {
   expect report_at(1s, "at 0s cover m1 from ana to north\nat 0s cancel m1 from ana as c1")
     .contains("  delivered  c1: cancel m1  final 2  at 30ms\n")
