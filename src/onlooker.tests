@@ -1,5 +1,5 @@
-// A slow, plain model of the report. It sees only the scenario and what --trace would print, and
-// shares no code with the nodes or the report.
+// A slow, plain model of the report. It sees only the scenario, what --trace would print and the
+// envelopes in flight, and shares no code with the nodes or the report.
 import time
 import ./protocol { Envelope, MessageId, NodeId }
 import ./scenario { Link, Scenario }
@@ -8,19 +8,14 @@ import ./simulation { Happening }
 data Sent { to: List<NodeId>, text: Text, cancels: MessageId? = none }
 
 // A message that a district has heard of.
-data Row {
-  id: MessageId,
-  timestamp: Int,
-  is_final: Bool = false,
-  delivered_at: Duration? = none,
-  answered: List<NodeId>? = none,  // Who has proposed since the district took over, if it has.
-}
+data Row { id: MessageId, timestamp: Int, is_final: Bool = false, delivered_at: Duration? = none }
 
 pub type Onlooker {
   scenario: Scenario,
   sent: List<Sent>,  // By message id, including those that are still to come.
   sent_count: Size = 0,
   rows: List<List<Row>>,  // By node id, and then in order of timestamp and id.
+  answered: Map<(NodeId, MessageId), List<NodeId>> = Map(),  // To each node that's collecting.
   down: Set<NodeId> = Set(),
   links: Map<(NodeId, NodeId), Link> = Map(),
 }
@@ -37,10 +32,13 @@ pub fn Onlooker.new(scenario: Scenario) -> Onlooker {
 
 pub fn Onlooker.see(edit self, at: Duration, happening: Happening) {
   match happening {
-    :sent(_) => @sent_count += 1
+    :sent(id) => {
+      @sent_count += 1
+      @answered[(@scenario.labels[id].sender, id)] = []
+    }
     :crashed(node) => {
       _ = @down.add(node)
-      for edit row in @rows[node] { row.answered = none }
+      @answered.retain(((collector, _), _) => collector != node)
     }
     :restarted(node) => _ = @down.swap_remove(node)
     :link_changed(a, b, link) => {
@@ -48,9 +46,7 @@ pub fn Onlooker.see(edit self, at: Duration, happening: Happening) {
       @links[(b, a)] = link
     }
     :arrived(envelope) => @see_arrival(at, envelope)
-    :timed_out(node, id) => if edit @rows[node].first_where(row => row.id == id) is some(row) {
-      if row.answered is none { row.answered = List<NodeId>() }
-    }
+    :timed_out(node, id) => if not @answered.has((node, id)) { @answered[(node, id)] = [] }
     :lost(_) | :missed(_) | :delivered(_, _) => {}
   }
 }
@@ -62,12 +58,16 @@ fn Onlooker.see_arrival(edit self, at: Duration, envelope: Envelope) {
       if @sent[message.id].cancels is some(request) { hear(edit rows, request) }
       hear(edit rows, message.id)
     }
-    :proposal(id, _) => if edit rows.first_where(row => row.id == id) is some(row) {
-      if edit row.answered is some(answered) { answered.push(envelope.from) }
+    :proposal(id, _) => if edit @answered.get((envelope.to, id)) is some(answered) {
+      answered.push(envelope.from)
+      if @sent[id].to.all(each => answered.has(each)) { @answered.swap_remove((envelope.to, id)) }
     }
-    :final(id, final) => if edit rows.first_where(row => row.id == id) is some(row) {
-      row.timestamp = final
-      row.is_final = true
+    :final(id, final) => {
+      @answered.swap_remove((envelope.to, id))
+      if edit rows.first_where(row => row.id == id) is some(row) {
+        row.timestamp = final
+        row.is_final = true
+      }
     }
   }
 
@@ -84,10 +84,12 @@ fn hear(edit rows: List<Row>, id: MessageId) {
 }
 
 // Returns the lines that the report should have, with one space between words.
-pub fn Onlooker.report(self, now: Duration, is_over: Bool) -> List<Text> {
+pub fn Onlooker.report(self, now: Duration, is_over: Bool, in_flight: [Envelope]) -> List<Text> {
   var lines = List<Text>()
   for node, member in @scenario.members {
-    if member.role is :district { lines += [@seen_from(node, node)] + @district(node) + [""] }
+    if member.role is :district {
+      lines += [@seen_from(node, node)] + @district(node, in_flight) + [""]
+    }
   }
 
   rows = @rows.flat_map(each => each).sorted_by(row => (row.timestamp, row.id))
@@ -116,13 +118,13 @@ pub fn Onlooker.report(self, now: Duration, is_over: Bool) -> List<Text> {
   lines
 }
 
-fn Onlooker.district(self, node: NodeId) -> List<Text> {
+fn Onlooker.district(self, node: NodeId, in_flight: [Envelope]) -> List<Text> {
   var lines = List<Text>()
   for row in @rows[node] {
     start = "{@title(row.id)} {if row.is_final { "final" } else { "proposed" }} {row.timestamp}"
     lines.push(match row.delivered_at {
       some(at) => "delivered {start} at {time.format_duration(at)}"
-      none => "waiting {start} {@why_waiting(node, row)}"
+      none => "waiting {start} {@why_waiting(node, row, in_flight)}"
     })
   }
 
@@ -135,20 +137,31 @@ fn Onlooker.district(self, node: NodeId) -> List<Text> {
   if lines.is_empty() { ["no messages"] } else { lines }
 }
 
-fn Onlooker.why_waiting(self, node: NodeId, row: Row) -> Text {
+fn Onlooker.why_waiting(self, node: NodeId, row: Row, in_flight: [Envelope]) -> Text {
   blocker = @rows[node].first_where(each => not each.is_final) else panic("nothing holds it up")
   behind = "stuck behind {@name(blocker.id)}"
   if row.is_final { return behind }
-  needs = "needs {@needs(node, row)}"
+  needs = "needs {@needs(node, row.id, in_flight)}"
   if blocker.id == row.id { needs } else { "{behind}, and {needs}" }
 }
 
-fn Onlooker.needs(self, node: NodeId, row: Row) -> Text {
+// This only has a district wait for a node that's collecting, or whose answer is on its way.
+fn Onlooker.needs(self, node: NodeId, id: MessageId, in_flight: [Envelope]) -> Text {
   if @down.has(node) { return "{@scenario.members[node].name} to restart" }
-  answered = row.answered
-    else return "the final timestamp from {@seen_from(node, @scenario.labels[row.id].sender)}"
-  silent = @sent[row.id].to.filter(district => not answered.has(district))
-  "a proposal from {silent.map(district => @seen_from(node, district)).join(" and ")}"
+  if @answered.get((node, id)) is some(answered) {
+    silent = @sent[id].to.filter(district => not answered.has(district))
+    return "a proposal from {silent.map(district => @seen_from(node, district)).join(" and ")}"
+  }
+
+  finals = in_flight.filter(each => each.packet is :final(about, _) and about == id)
+  sender = @scenario.labels[id].sender
+  for other in [sender] + @sent[id].to {
+    if @answered.has((other, id)) or finals.any(each => each.from == other and each.to == node) {
+      return "the final timestamp from {@seen_from(node, other)}"
+    }
+  }
+
+  "a district to take over from {@seen_from(node, sender)}"
 }
 
 fn Onlooker.seen_from(self, viewer: NodeId, node: NodeId) -> Text {

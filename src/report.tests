@@ -113,6 +113,6 @@ test "all through any storm, the report says what an onlooker would" (
     end = 16ms * pause * pause
     run.watch_until(end, (at, happening) => model.see(at, happening))
     expect write(scenario, run).lines().map(line => line.words().list().join(" "))
-      == model.report(end, run.is_over())
+      == model.report(end, run.is_over(), run.cluster.in_flight.values())
   }
 }
