@@ -6,12 +6,14 @@ import ./protocol { MessageId, NodeId }
 import ./scenario { Scenario }
 import ./simulation { Simulation }
 
-type Report { scenario: read Scenario, run: read Simulation }
+type Report { scenario: read Scenario, run: read Simulation, finals_in_flight: Set<FinalInFlight> }
+
+data FinalInFlight { from: NodeId, to: NodeId, message: MessageId }
 
 pub fn write(scenario: Scenario, run: Simulation) -> Text {
   claim result.contains(order_line(scenario, run.cluster.overall_order()))
 
-  report = Report { scenario, run }
+  report = Report { scenario, run, finals_in_flight: finals_in_flight(run) }
   unheard = report.unheard()
   var text = ""
   for id, member in scenario.members {
@@ -19,6 +21,17 @@ pub fn write(scenario: Scenario, run: Simulation) -> Text {
   }
 
   text + report.summary()
+}
+
+fn finals_in_flight(run: Simulation) -> Set<FinalInFlight> {
+  var finals = Set<FinalInFlight>()
+  for _, envelope in run.cluster.in_flight {
+    if envelope.packet is :final(message, _) {
+      _ = finals.add(FinalInFlight { from: envelope.from, to: envelope.to, message })
+    }
+  }
+
+  finals
 }
 
 // Lists, for each node, the messages that were addressed to it and haven't reached it.
@@ -82,11 +95,25 @@ fn Report.why_waiting(self, id: NodeId, entry: Entry) -> Text {
 fn Report.what_is_missing(self, id: NodeId, message: MessageId) -> Text {
   if @run.machines[id].is_down { return "{@scenario.node_name(id)} to restart" }
 
-  // Until the district takes over, the exchange is in the sender's hands.
-  round = @run.cluster.nodes[id].coordinator.rounds.get(message)
-    else return "the final timestamp from {@node_seen_from(id, @scenario.labels[message].sender)}"
+  if @run.cluster.nodes[id].coordinator.rounds.get(message) is some(round) {
+    silent = round.silent().map(district => @node_seen_from(id, district))
+    return "a proposal from {silent.join(" and ")}"
+  }
 
-  "a proposal from {round.silent().map(district => @node_seen_from(id, district)).join(" and ")}"
+  sender = @scenario.labels[message].sender
+  for other in [sender] + @run.cluster.messages[message].to {
+    is_on_its_way = @finals_in_flight.has(FinalInFlight { from: other, to: id, message })
+    if is_on_its_way or @is_collecting(other, message) {
+      return "the final timestamp from {@node_seen_from(id, other)}"
+    }
+  }
+
+  "a district to take over from {@node_seen_from(id, sender)}"
+}
+
+// A node that's down still has its rounds, but loses them when it restarts.
+fn Report.is_collecting(self, id: NodeId, message: MessageId) -> Bool {
+  not @run.machines[id].is_down and @run.cluster.nodes[id].coordinator.rounds.has(message)
 }
 
 fn Report.node_seen_from(self, viewer: NodeId, id: NodeId) -> Text {

@@ -59,7 +59,7 @@ test "each waiting message says what it's stuck behind" {
       """
 }
 
-test "before a takeover, a message waits for its sender or for its district to restart" {
+test "when its sender is down, a message waits for a takeover or for its district to restart" {
   expect report_at(100ms, """
     at 0s   cover m1 from ana to north east: Quay
     at 15ms crash ana
@@ -67,7 +67,7 @@ test "before a takeover, a message waits for its sender or for its district to r
     """)
     == """
       north
-        waiting  m1: cover Quay  proposed 1  needs the final timestamp from ana (down)
+        waiting  m1: cover Quay  proposed 1  needs a district to take over from ana (down)
 
       east (down)
         waiting  m1: cover Quay  proposed 1  needs east to restart
@@ -87,6 +87,15 @@ test "a sender that has stopped working on a message isn't waited for" {
     each("at 15ms crash ana\nat 16ms restart ana", "at 25ms crash north\nat 40ms restart north")
   expect report_at(100ms, "at 0s cover m1 from ana to north\n{faults}")
     .contains("  waiting  m1: cover  proposed 1  needs a district to take over from ana\n")
+}
+
+test "a district waits for whoever is collecting the proposals, or has sent it the answer" {
+  script = "at 0s cover m1 from ana to north east\nat 15ms crash ana"
+  expect report_at(12ms, script).contains("needs the final timestamp from ana\n")
+  expect report_at(25ms, script.replace("15ms", "21ms"))
+    .contains("needs the final timestamp from ana (down)\n")
+  expect report_at(525ms, "at 0s cut ana east\n{script}")
+    .contains("east\n  waiting  m1: cover  proposed 1  needs the final timestamp from north\n")
 }
 
 test "a cancellation names its request" {
