@@ -103,6 +103,13 @@ test "a cancellation names its request" {
     .contains("  delivered  c1: cancel m1  final 2  at 30ms\n")
 }
 
+test "one very long request doesn't widen the other lines" {
+  long = "x".repeat(5000)
+  text = report_at(1s, "at 0s cover m1 from ana to north: {long}\nat 0s cover m2 from ana to north")
+  expect text.lines()[2] == "  delivered  m2: cover  final 2  at 30ms"
+  expect text.lines()[1] == "  delivered  m1: cover {long}  final 1  at 30ms"
+}
+
 test "a slow link is named" {
   expect report_at(
     1s,
