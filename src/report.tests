@@ -1,6 +1,6 @@
 import ./onlooker { Onlooker }
 import ./parser
-import ./storms { Step, Storm, Timeout }
+import ./storms { Group, Step, Storm, Timeout }
 
 fn report_at(end: Duration, script: Str) -> Text {
   scenario = parser.parse("districts north east west\ndispatchers ana\ndelay 10ms\n{script}")
@@ -108,6 +108,21 @@ test "one very long request doesn't widen the other lines" {
   text = report_at(1s, "at 0s cover m1 from ana to north: {long}\nat 0s cover m2 from ana to north")
   expect text.lines()[2] == "  delivered  m2: cover  final 2  at 30ms"
   expect text.lines()[1] == "  delivered  m1: cover {long}  final 1  at 30ms"
+}
+
+// A message may be delivered, waiting or unheard, and its name may be long too.
+test "whatever the sizes of names and texts, padding adds little to any line" (
+  messages: List<(u8, u8, Group)>,
+) {
+  var script = "at 0s crash west\n"
+  for index, (name_size, text_size, group) in messages {
+    (name, text) = ("m".repeat(name_size), "x".repeat(Int(text_size) * 4))
+    script += "at {index}s cover {name}{index} from ana to {group.names}: {text}\n"
+  }
+
+  for line in report_at(1s * messages.size, script).lines() {
+    expect line.size <= line.words().list().join(" ").size + 100
+  }
 }
 
 test "a slow link is named" {
