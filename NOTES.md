@@ -21,6 +21,7 @@
 - A cancellation carries its request. If the request was lost, the districts deliver it after all, and then the cancellation.
 - Saving a cancellation and the request that it carries takes two writes, the request first. A crash between them keeps the request alone. A scenario's `crash` never falls there, since it comes between envelopes.
 - Until a district has taken over, the report says that a message needs the final timestamp from a node that's collecting the proposals or whose answer is on its way, naming the sender first. If there's none, it needs a district to take over.
+- The report lines up its columns, apart from a name and text that together are more than 80 columns wide.
 - A link's state applies in both directions, to envelopes that are sent from then on. Loss and duplicates apply to slow links too.
 - A random delay moves in steps of a millisecond, or of a microsecond if the ends of its range aren't a whole number of milliseconds apart.
 - An envelope that arrives while its node is down is lost. One that a node sent before it crashed still arrives.

@@ -6,6 +6,9 @@ import ./protocol { MessageId, NodeId }
 import ./scenario { Scenario }
 import ./simulation { Simulation }
 
+// A cell that's wider than this sticks out, so that it doesn't widen every other line.
+const max_column_width = 80
+
 type Report { scenario: read Scenario, run: read Simulation, finals_in_flight: Set<FinalInFlight> }
 
 data FinalInFlight { from: NodeId, to: NodeId, message: MessageId }
@@ -61,7 +64,26 @@ fn Report.district(self, id: NodeId, unheard: [MessageId]) -> Text {
 
   for message in unheard { rows.push(["", "unheard", @title(message)]) }
   if rows.is_empty() { rows.push(["", "no messages"]) }
-  "{@node_seen_from(id, id)}\n{unicode.format_table(rows, [])}"
+  "{@node_seen_from(id, id)}\n{aligned(rows)}"
+}
+
+fn aligned(rows: [List<Text>]) -> Text {
+  var widths = List<Int>()
+  for row in rows {
+    widths.grow_to(row.size, 0)
+    for column, cell in row {
+      width = unicode.display_width(cell)
+      if width <= max_column_width { widths[column] = max(widths[column], width) }
+    }
+  }
+
+  var text = ""
+  for row in rows {
+    cells = List.filled_by(row.size, column => unicode.pad_end(row[column], widths[column]))
+    text.add("{cells.join("  ").trim_end()}\n")
+  }
+
+  text
 }
 
 fn Report.title(self, id: MessageId) -> Text {
