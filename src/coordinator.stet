@@ -28,6 +28,13 @@ pub fn Round.silent(self) -> List<NodeId> {
 
 pub type Coordinator { pub readonly node: NodeId, pub readonly rounds: Map<MessageId, Round> }
 
+// If a round for the message was open earlier, it still is, and has lost no proposal.
+pub spec fn Coordinator.keeps_round(self, earlier: Coordinator, id: MessageId) -> Bool {
+  if earlier.rounds.get(id) is some(was) {
+    @rounds.get(id) is some(round) and every each, _ in was.proposals { round.proposals.has(each) }
+  }
+}
+
 pub fn Coordinator.new(node: NodeId) -> Coordinator { Coordinator { node, rounds: Map() } }
 
 // Opens a round for the message, or carries on with the one that's open. Districts that have

@@ -33,6 +33,7 @@ pub fn Node.new(id: NodeId) -> Node {
 // Asks the addressed districts for their proposals, and sets a timer to ask again.
 pub fn Node.send(edit self, message: Message) -> Effects {
   claim identical(@ledger, old @ledger)
+  claim every each: MessageId { @coordinator.keeps_round(old @coordinator, each) }
   claim every history: History {
     if history.backs_node(old self)
         and history.has_sent(message)
@@ -76,6 +77,12 @@ pub fn Node.receive(edit self, envelope: Envelope) -> Effects {
       }
     }
     :final(id, _) => not @ledger.awaits_final(id)
+  }
+
+  // A round can only be ended by its own last proposal, as above, or by its final timestamp.
+  claim every id: MessageId {
+    is_answer = envelope.packet is :proposal(about, _) | :final(about, _) and about == id
+    is_answer or @coordinator.keeps_round(old @coordinator, id)
   }
 
   // A crash can only come between two writes if the first was `recover_request`'s.
@@ -151,6 +158,7 @@ pub fn Node.recover_request(edit self, message: Message) -> List<MessageId> {
 // reached.
 pub fn Node.time_out(edit self, id: MessageId) -> Effects {
   claim identical(@ledger, old @ledger)
+  claim every each: MessageId { @coordinator.keeps_round(old @coordinator, each) }
   claim every history: History {
     if history.backs_node(old self) and @ledger.awaits_final(id) {
       message = @ledger.entries[id].message
