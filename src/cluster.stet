@@ -45,6 +45,18 @@ pub spec fn Cluster.times_new_waits(
   }
 }
 
+// The node has a question in flight to each of the message's districts, and a timer to ask again.
+pub spec fn Cluster.asks_around(self, asker: NodeId, message: Message, work: Work) -> Bool {
+  work.timers.has(message.id)
+    and work.tickets.size == message.to.size
+    and every at, ticket in work.tickets {
+      @in_flight.get(ticket) is some(envelope)
+        and envelope.from == asker
+        and envelope.to == message.to[at]
+        and envelope.packet == :ask(message)
+    }
+}
+
 // What the caller has to follow up: envelopes to carry, and timers for the node that just acted.
 pub data Work { tickets: List<Ticket>, timers: List<MessageId> }
 
@@ -58,6 +70,7 @@ pub fn Cluster.send(edit self, sender: NodeId, to: [NodeId], text: Str) -> Work 
   claim @messages == old @messages + [Message { id: old @messages.size, to, text }]
   claim @senders == old @senders + [sender]
   claim @times_new_waits(old self, sender, result.timers)
+  claim @asks_around(sender, @messages[old @messages.size], result)
 
   @submit(sender, Message { id: @messages.size, to, text })
 }
@@ -71,6 +84,7 @@ pub fn Cluster.cancel(edit self, sender: NodeId, request: MessageId) -> Work {
       + [Message { ..(old @messages)[request], id: old @messages.size, cancels: request }]
   claim @senders == old @senders + [sender]
   claim @times_new_waits(old self, sender, result.timers)
+  claim @asks_around(sender, @messages[old @messages.size], result)
 
   @submit(sender, Message { ..@messages[request], id: @messages.size, cancels: request })
 }
@@ -82,6 +96,7 @@ fn Cluster.submit(edit self, sender: NodeId, take message: Message) -> Work {
   claim @messages == old @messages + [old message]
   claim @senders == old @senders + [sender]
   claim @times_new_waits(old self, sender, result.timers)
+  claim @asks_around(sender, @messages[old @messages.size], result)
 
   spec before = @history()
   @messages.push(message)
@@ -94,6 +109,26 @@ fn Cluster.submit(edit self, sender: NodeId, take message: Message) -> Work {
 // The envelope stays in flight until it's discarded, so it can arrive more than once.
 pub fn Cluster.arrive(edit self, ticket: Ticket) -> Work {
   claim @times_new_waits(old self, (old @in_flight)[ticket].to, result.timers)
+
+  // A question gets its answer put in flight, the last proposal gets the announcements put in
+  // flight, and a final timestamp is recorded.
+  claim (old @in_flight).get(ticket) is some(came) and match came.packet {
+    :ask(message) => result.tickets is [only]
+      and @in_flight.get(only) is some(reply)
+      and reply.to == came.from
+      and reply.packet is :proposal(about, _) | :final(about, _)
+      and about == message.id
+    :proposal(id, _) => if (old @nodes)[came.to].coordinator.rounds.get(id) is some(was)
+        and every each in was.message.to { each == came.from or was.proposals.has(each) } {
+      result.tickets.size == was.message.to.size and every at, sent in result.tickets {
+        @in_flight.get(sent) is some(announcement)
+          and announcement.to == was.message.to[at]
+          and announcement.packet is :final(about, _)
+          and about == id
+      }
+    }
+    :final(id, _) => not @awaits_final(came.to, id)
+  }
 
   envelope = @in_flight[ticket]
   spec before = @history()
@@ -108,14 +143,7 @@ pub fn Cluster.time_out(edit self, id: NodeId, message: MessageId) -> Work {
   claim @times_new_waits(old self, id, result.timers)
 
   // A district that's still waiting asks every addressed district, and sets its timer again.
-  claim if @awaits_final(id, message) {
-    result.timers.has(message)
-      and result.tickets.size == @messages[message].to.size
-      and every at, ticket in result.tickets {
-        @in_flight.get(ticket)
-          == Envelope { from: id, to: @messages[message].to[at], packet: :ask(@messages[message]) }
-      }
-  }
+  claim if @awaits_final(id, message) { @asks_around(id, @messages[message], result) }
 
   spec before = @history()
   effects = @nodes[id].time_out(message)
