@@ -47,6 +47,11 @@ pub type Simulation {
     if (old self).keeps_timers() { @keeps_timers() }
   }
 
+  // Nothing in a run, such as a crash, takes back a proposal or a delivery, or changes the timeout.
+  claim every method {
+    @cluster.history().extends((old @cluster).history()) and @timeout == old @timeout
+  }
+
 // Each district that's running has a timer for every message that it holds with no final timestamp.
 pub spec fn Simulation.keeps_timers(self) -> Bool { @keeps_timers_during(none) }
 
@@ -84,7 +89,7 @@ spec fn Simulation.only_adds_jobs(self, earlier: Simulation) -> Bool {
 }
 
 pub fn Simulation.new(scenario: Scenario, seed: Int) -> Simulation {
-  claim result.keeps_timers()
+  claim result.keeps_timers() and result.timeout == scenario.timeout
 
   var simulation = Simulation {
     cluster: Cluster.new(scenario.members.size),
