@@ -15,6 +15,14 @@ fn play(script: Str, seed: Int = 1) -> Simulation {
   simulation
 }
 
+// What --trace would print.
+fn watch(script: Str, seed: Int = 1) -> List<(Duration, Happening)> {
+  scenario = parser.parse(cast + script)
+  var simulation = Simulation.new(scenario, seed), seen = List<(Duration, Happening)>()
+  simulation.watch_until(default_end(scenario), (at, happening) => seen.push((at, happening)))
+  seen
+}
+
 // When north, east and west delivered, in milliseconds.
 fn Simulation.times(self) -> List<List<Int>> {
   @machines[..3].map(machine => machine.delivery_times.map(at => at.ms()))
@@ -24,6 +32,11 @@ test "a message takes three delays: the question, the proposal and the final tim
   run = play("at 5ms cover m1 from ana to north east")
   expect run.times() == [[35], [35], []]
   expect run.is_over() and run.cluster.in_flight.is_empty()
+}
+
+test "a sender whose question reached nobody asks again" {
+  run = play("at 0s cut ana north\nat 0s cover m1 from ana to north\nat 700ms mend ana north")
+  expect run.times() == [[1030], [], []]
 }
 
 test "a district passes on a message whose sender reached only it, and died" {
@@ -73,6 +86,20 @@ test "a cancellation that arrives first is still delivered after its request" {
     """)
   expect deliveries(run.cluster, north) == [0, 1] and deliveries(run.cluster, east) == [0, 1]
   expect run.times() == [[531, 531], [531, 531], []]
+}
+
+test "the scenario's loss and duplicates reach the nodes, on slow links too" {
+  script = each("", "at 0s slow ana north 20ms\n") + "at 0s cover m1 from ana to north"
+  expect play("loss 100%\n{script}").times() == [[], [], []]
+
+  // One question, an answer to each of its copies, and one announcement all arrive twice.
+  expect watch("duplicates 100%\n{script}").count(((_, happening)) => happening is :arrived(_)) == 8
+}
+
+test "by default, a run has time for a hundred retries after its last event" {
+  script = "delay 1s 2s\ntimeout 3s\nat 1m crash ana"
+  expect default_end(parser.parse(cast + script)) == 1m + 500s
+  expect default_end(parser.parse(cast + script + "\nat 2m slow ana east 7s")) == 2m + 1000s
 }
 
 test "a run lasts long enough for a very slow link" {
@@ -134,5 +161,48 @@ test "the death of a district that's never addressed changes nothing" (
   expect with_south.times() == without_south.times()
   for id in [north, east, west] {
     expect deliveries(with_south.cluster, id) == deliveries(without_south.cluster, id)
+  }
+}
+
+test "in any storm, a node does nothing while it's down, and its timers die with it" (
+  timeout: Timeout,
+  steps: List<Step>,
+  seed: Int,
+) {
+  script = Storm(timeout, steps).with_repairs()
+  wait = parser.parse(cast + script).timeout
+  var down = Set<NodeId>(), restarted_at = Map<NodeId, Duration>()
+  for (at, happening) in watch(script, seed) {
+    match happening {
+      :crashed(id) => _ = down.add(id)
+      :restarted(id) => {
+        _ = down.swap_remove(id)
+        restarted_at[id] = at
+      }
+      :timed_out(id, _) => expect not down.has(id) and at >= (restarted_at.get(id) else 0s) + wait
+      :delivered(id, _) => expect not down.has(id)
+      :arrived(envelope) => expect not down.has(envelope.to)
+      :missed(envelope) => expect down.has(envelope.to)
+      :lost(envelope) => expect not down.has(envelope.from)
+      :sent(_) | :link_changed(_, _, _) => {}
+    }
+  }
+}
+
+test "in any storm, the trace shows each delivery once, in order and on time" (
+  timeout: Timeout,
+  steps: List<Step>,
+  seed: Int,
+) {
+  script = Storm(timeout, steps).with_repairs()
+  run = play(script, seed)
+  var traced = List.filled(run.machines.size, List<(MessageId, Duration)>())
+  for (at, happening) in watch(script, seed) {
+    if happening is :delivered(id, message) { traced[id].push((message, at)) }
+  }
+
+  for id, machine in run.machines {
+    expect traced[id].map(((message, _)) => message) == deliveries(run.cluster, id)
+    expect traced[id].map(((_, at)) => at) == machine.delivery_times
   }
 }
