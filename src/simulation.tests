@@ -77,6 +77,32 @@ test "a district that stays down holds up only the districts that share a messag
   expect run.cluster.nodes[west].ledger.entries.is_empty()
 }
 
+// Open question 1 of NOTES.md. West has delivered m1 and then m2, and east m2 and then m3. So if
+// north didn't wait for west, which m3 doesn't address, m3 before m1 would close a cycle.
+test "waiting behind a message to a district that's down is what prevents a cycle" {
+  run = play("""
+    at 0s    cover m1 from ana to north west
+    at 15ms  cut ana north
+    at 40ms  cover m2 from ben to west east
+    at 100ms crash west
+    at 100ms cover m3 from ben to east north
+    """)
+  expect [north, east, west].map(id => deliveries(run.cluster, id)) == [[], [1, 2], [0, 1]]
+  expect run.cluster.nodes[north].ledger.blocker() == 0
+  expect run.cluster.nodes[north].ledger.entries[2].final == 3
+}
+
+// Open question 2 of NOTES.md. Ana is running and in touch with both, but only announces once.
+test "a district that missed the announcement needs another district, and not the sender" {
+  run = play("""
+    at 0s   cover m1 from ana to north east
+    at 25ms crash east
+    at 40ms restart east
+    at 40ms {each("crash north", "cut north east")}
+    """)
+  expect run.times() == [[30], [], []] and not run.is_over()
+}
+
 test "a cancellation that arrives first is still delivered after its request" {
   run = play("""
     at 0s  slow ana north 5s
