@@ -32,7 +32,7 @@ Build it with `stet build`, and then:
 | `--trace` | First prints every envelope, crash, timeout and delivery. |
 
 It exits with 0 after a run, even if messages are waiting, with 2 for a bad option or scenario, and
-with 3 if the output couldn't be written.
+with 3 if the output couldn't be written. A closed pipe, as with `| head`, ends it with 141.
 
 ## Scenarios
 
@@ -75,6 +75,7 @@ network. The disk is simulated too: a restart keeps a node's ledger, and loses a
 These hold for any number of districts, after any sequence of sends, delays, losses, duplicates,
 timeouts and restarts, including a crash between the two writes that a cancellation can take. They
 assume that no envelope is altered, and that each single write to a ledger is atomic and survives.
+The simulator numbers the messages, so real dispatchers would need their own way to keep ids unique.
 Most are stated in src/guarantees.stet.
 
 - The districts' delivery orders, taken together, have no cycle.
@@ -89,11 +90,13 @@ Most are stated in src/guarantees.stet.
 - Once a district has recorded a message's final timestamp, it holds it back only behind one that
   was also addressed to it, isn't final and could precede it.
 - A district that delivers a cancellation has delivered its request first.
+- Sending a message asks every addressed district, and asks for a timer to try again.
 - The sender can die:
   - Each running district has a timer for every message that it holds with no final timestamp, also
-    after a restart. The timer is in the simulator's queue, and is due within one timeout.
+    after a restart. The timer is in the simulator's queue, and is due within the scenario's timeout.
   - A district that times out on such a message asks every addressed district. A node answers each
-    question that it gets, keeps the proposals that it's collecting, and records a final timestamp.
+    question that it gets, and records a final timestamp. It keeps the proposals that it's
+    collecting until it has them all, is told the final timestamp or restarts.
   - So if a run has nothing left to do, and a message's districts are all running, then either none
     has heard of it or all have delivered it. That a run gets that far is only tested.
 
@@ -105,6 +108,7 @@ the nodes directly, in src/cluster.tests.
 
 - That the retries come to an end, so that messages do get delivered, once the districts are running
   and in touch. That includes the simulator's part in firing timers and carrying envelopes.
+- That a node does nothing while it's down, and that its timers die with it.
 - That the death of a district that no message addresses changes nothing. One that's down can still
   delay a message indirectly, through an earlier message that did address it: see NOTES.md.
 - The rest of the report, including what a message is `stuck behind` and whom it `needs`. It's
