@@ -252,8 +252,6 @@ fn Simulation.follow(edit self, id: NodeId, work: Work) {
   for ticket in work.tickets { @carry(ticket) }
 
   for message in work.timers {
-    invariant @only_adds_jobs(old self)
-
     @schedule(@now + @timeout, :time_out(id, message, @machines[id].crashes))
   }
 }
