@@ -4,7 +4,7 @@
 1. **Can a district that wasn't addressed delay a message indirectly?** SPEC.md says that it "cannot hold it up", and also that a message "waits until nothing pending could precede it". The two pull apart when north has one message pending with west, which is down, and a later one with east. The later one gets its timestamp without west, but north can't deliver it until the first is settled, since the first might come before it. Delivering early could make a cycle, as a test in src/simulation.tests shows, so north waits. We read "cannot hold it up" as: a timestamp needs only the addressed districts, and a district only ever waits behind a message that was addressed to itself.
 2. **What if an addressed district never comes back, or two stay cut off from each other?** SPEC.md only covers the sender's death. A message can then wait for good, and so does everything behind it. Nobody is voted out, and no message is dropped. That can happen even after all the proposals were collected: the sender announces the final timestamp once and forgets it, so a district that missed it has to learn it from another district. The alternative for that case is for the sender to repeat it until each district confirms it.
 3. **Should retries slow down, or a run have a limit?** SPEC.md doesn't say. A node asks again at every timeout, and each retry is simulated, so a run's cost follows simulated time and not the scenario's size. One message takes about a second for each week that a district is down, and about 450 MB for a link that takes a week. With a district that stays down, `timeout 1us` or a link that takes a day makes the default run last over ten seconds. Backing off would cure most of that, but districts would catch up later after an outage.
-4. **Should one dispatcher's requests keep their order?** SPEC.md only asks for one order, so two requests from one dispatcher may be delivered in either order, though in the same order everywhere. A new request can also overtake the cancellation of the one that it replaces. To prevent that, a dispatcher would have to save what it has sent.
+4. **Should one dispatcher's requests keep their order?** SPEC.md only asks for one order, so two requests from one dispatcher may be delivered in either order, though in the same order everywhere. A new request can also overtake the cancellation of the one that it replaces. The alternative is for a dispatcher to hold each message until its last one is settled, so a district that is down could hold up all that it sends.
 5. **Is a message that hasn't reached a district "waiting" there?** We say no. It's listed as unheard, with no reason, and isn't counted in the last line. So a run can stop "with 0 messages waiting" while a sender is still trying. The alternative is to count those too, and say what each needs.
 
 ## Rules that must always hold
