@@ -1,28 +1,31 @@
 # Notes
 
-## Open questions
-1. **Can a district that wasn't addressed delay a message indirectly?** SPEC.md says that it "cannot hold it up", and also that a message "waits until nothing pending could precede it". The two pull apart when north has one message pending with west, which is down, and a later one with east. The later one gets its timestamp without west, but north can't deliver it until the first is settled, since the first might come before it. Delivering early could make a cycle, as a test in src/simulation.tests shows, so north waits. We read "cannot hold it up" as: a timestamp needs only the addressed districts, and a district only ever waits behind a message that was addressed to itself.
-2. **What if an addressed district never comes back, or two stay cut off from each other?** SPEC.md only covers the sender's death. A message can then wait for good, and so does everything behind it. Nobody is voted out, and no message is dropped. That can happen even after all the proposals were collected: the sender announces the final timestamp once and forgets it, so a district that missed it has to learn it from another district. The alternative for that case is for the sender to repeat it until each district confirms it.
-3. **Should retries slow down, or a run have a limit?** SPEC.md doesn't say. A node asks again at every timeout, and each retry is simulated, so a run's cost follows simulated time and not the scenario's size. One message takes about a second for each week that a district is down, and about 450 MB for a link that takes a week. With a district that stays down, `timeout 1us` or a link that takes a day makes the default run last over ten seconds. Backing off would cure most of that, but districts would catch up later after an outage.
-4. **Should one dispatcher's requests keep their order?** SPEC.md only asks for one order, so two requests from one dispatcher may be delivered in either order, though in the same order everywhere. A new request can also overtake the cancellation of the one that it replaces. The alternative is for a dispatcher to hold each message until its last one is settled, so a district that is down could hold up all that it sends.
-5. **Is a message that hasn't reached a district "waiting" there?** We say no. It's listed as unheard, with no reason, and isn't counted in the last line. So a run can stop "with 0 messages waiting" while a sender is still trying. The alternative is to count those too, and say what each needs.
-
 ## Rules that must always hold
 1. **One order.** All the districts' deliveries fit one overall order, with no cycles.
 2. **At most once.** A district delivers a message at most once, whatever is repeated or restarted, and only if it was addressed.
-3. **Outsiders are left alone.** A district that wasn't addressed is never asked about a message or sent a proposal or a final timestamp for it, and the message's timestamp doesn't wait for it.
+3. **Outsiders are left alone.** A district that wasn't addressed is never asked about a message or sent a proposal or a final timestamp for it. A timestamp needs only the addressed districts, and a district only waits behind a message that was addressed to itself. That's what SPEC.md's "cannot hold it up" means, so a district that's down can still delay a message through an earlier one that did address it.
 4. **A promise survives a restart.** A district never changes a proposal or takes back a delivery, and the final timestamp is the largest proposal.
 5. **Nothing waits without a reason.** A message with a final timestamp waits only while one without could precede it.
 6. **The sender can die.** Once any addressed district has a message, they all deliver it, provided that the districts end up running and in touch. So a running district always has a timer for each message that it holds with no final timestamp.
 7. **A cancellation never overtakes its request.** Otherwise a district could send an ambulance that has been called off.
+8. **A running sender is enough.** While a message's sender stays running and in touch with each addressed district, they all learn its final timestamp, even if they can't reach each other.
+9. **Confirmations and repeats do no harm.** They pass only between a message's sender and its addressed districts, and never change a timestamp or cause a second delivery.
 
 ## Other rules
-- A dispatcher saves nothing. If it crashes before any district has its message, the message is lost, even if it restarts, and the report lists it as unheard.
+- A district confirms each final timestamp that reaches it from the message's sender, whether it's news or not, and whether or not the message can be delivered yet. Districts don't confirm to each other. A confirmation can be delayed, lost or repeated like any envelope.
+- A sender that works out the final timestamp announces it at once. One that's told it by a district sends nothing until its next timeout, and being told doesn't count as that district's confirmation.
+- Either way, at each of its timeouts the sender then repeats the timestamp to each addressed district that hasn't confirmed, in the order that they're addressed, until all have. Those timeouts keep their beat, counted from when it sent the message. This applies to cancellations too.
+- A dispatcher saves nothing, so a crash ends its repeats, even if it restarts. If it crashes before any district has its message, the message is lost, and the report lists it as unheard.
+- If an addressed district never comes back, its messages wait. Nobody is voted out, and no message is dropped merely for being slow.
+- Retries keep their steady pace and never back off, so that districts catch up promptly after an outage.
+- No order is promised between two requests from one dispatcher, beyond their being in the same order everywhere.
 - A message may address any number of districts from one up, though a takeover among hundreds takes hundreds of megabytes. Only a dispatcher can send, and only while it's running.
 - Any dispatcher can cancel a request, more than once. A cancellation goes to the request's districts, and can't itself be canceled.
 - A cancellation carries its request. If the request was lost, the districts deliver it after all, and then the cancellation.
 - Saving a cancellation and the request that it carries takes two writes, the request first. A crash between them keeps the request alone. A scenario's `crash` never falls there, since it comes between envelopes.
-- Until a district has taken over, the report says that a message needs the final timestamp from a node that's collecting the proposals or whose answer is on its way, naming the sender first. If there's none, it needs a district to take over.
+- Until a district has taken over, the report says that a message needs the final timestamp from a node that's collecting the proposals or whose answer is on its way, or from a running sender that's still repeating to that district. It names the sender first. If there's none, it needs a district to take over.
+- The report's last line counts a message as unheard if it has been sent and none of its districts has heard of it, whether its sender is still trying or has crashed. One that's waiting at one district and unheard at another counts only as waiting. With none unheard, the line doesn't mention them.
+- That line is printed if a message is waiting or unheard, or if the run had more to do. So a sender that's still repeating to a district that delivered and then went down leaves a run stopped "with 0 messages waiting".
 - The report lines up its columns, apart from a name and text that together are more than 80 columns wide.
 - A link's state applies in both directions, to envelopes that are sent from then on. Loss and duplicates apply to slow links too.
 - A random delay moves in steps of a millisecond, or of a microsecond if the ends of its range aren't a whole number of milliseconds apart.

@@ -77,8 +77,8 @@ test "a district that stays down holds up only the districts that share a messag
   expect run.cluster.nodes[west].ledger.entries.is_empty()
 }
 
-// Open question 1 of NOTES.md. West has delivered m1 and then m2, and east m2 and then m3. So if
-// north didn't wait for west, which m3 doesn't address, m3 before m1 would close a cycle.
+// Rule 3 of NOTES.md. West has delivered m1 and then m2, and east m2 and then m3. So if north
+// didn't wait for west, which m3 doesn't address, m3 before m1 would close a cycle.
 test "waiting behind a message to a district that's down is what prevents a cycle" {
   run = play("""
     at 0s    cover m1 from ana to north west
