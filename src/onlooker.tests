@@ -110,9 +110,11 @@ pub fn Onlooker.report(self, now: Duration, is_over: Bool, in_flight: [Envelope]
     }
   )
 
-  if waiting.size > 0 or not is_over {
+  unheard = @sent_count - Set.of(rows.map(row => row.id)).size
+  if waiting.size > 0 or unheard > 0 or not is_over {
     count = if waiting.size == 1 { "1 message" } else { "{waiting.size} messages" }
-    lines.push("Stopped at {time.format_duration(now)}, with {count} waiting.")
+    rest = if unheard == 0 { "" } else { " and {unheard} unheard" }
+    lines.push("Stopped at {time.format_duration(now)}, with {count} waiting{rest}.")
   }
 
   lines

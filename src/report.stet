@@ -2,7 +2,7 @@
 import time
 import unicode
 import ./ledger { Entry }
-import ./protocol { MessageId, NodeId }
+import ./protocol { Message, MessageId, NodeId }
 import ./scenario { Scenario }
 import ./simulation { Simulation }
 
@@ -163,10 +163,16 @@ fn Report.summary(self) -> Text {
   var text = order_line(@scenario, @run.cluster.overall_order())
   waiting =
     Set.of(@run.cluster.nodes.flat_map(node => node.ledger.pending.keys().map(((_, id)) => id)))
-  if not waiting.is_empty() or not @run.is_over() {
-    count = waiting.size.with_noun("message", "messages")
-    text.add("Stopped at {time.format_duration(@run.now)}, with {count} waiting.\n")
+  unheard = @run.cluster.messages.count(message => @is_unheard_everywhere(message))
+  if not waiting.is_empty() or unheard > 0 or not @run.is_over() {
+    var counts = "{waiting.size.with_noun("message", "messages")} waiting"
+    if unheard > 0 { counts.add(" and {unheard.with_commas()} unheard") }
+    text.add("Stopped at {time.format_duration(@run.now)}, with {counts}.\n")
   }
 
   text
+}
+
+fn Report.is_unheard_everywhere(self, message: Message) -> Bool {
+  not message.to.any(id => @run.cluster.nodes[id].ledger.entries.has(message.id))
 }

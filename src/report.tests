@@ -98,6 +98,34 @@ test "a district waits for whoever is collecting the proposals, or has sent it t
     .contains("east\n  waiting  m1: cover  proposed 1  needs the final timestamp from north\n")
 }
 
+test "a message is counted as unheard from when it's sent until a district has it" {
+  script = "at 1s cover m1 from ana to north east"
+  expect report_at(999ms, script).ends_with("with 0 messages waiting.\n")
+  expect report_at(1s, script).ends_with("with 0 messages waiting and 1 unheard.\n")
+  expect report_at(1010ms, script).ends_with("with 1 message waiting.\n")
+}
+
+test "a lost request isn't unheard once its cancellation has carried it" {
+  expect report_at(1m, """
+    at 0s  cut ana north
+    at 0s  cover m1 from ana to north
+    at 1ms crash ana
+    at 2ms restart ana
+    at 2ms mend ana north
+    at 2ms cancel m1 from ana as c1
+    """)
+    .ends_with("Overall order: m1, c1\n")
+}
+
+test "both counts in the last line group their digits" {
+  var script = "at 0s crash west\n"
+  for index in 0..1000 {
+    script += "at 0s cover w{index} from ana to north west\nat 0s cover u{index} from ana to west\n"
+  }
+
+  expect report_at(10ms, script).ends_with("with 1,000 messages waiting and 1,000 unheard.\n")
+}
+
 test "a cancellation names its request" {
   expect report_at(1s, "at 0s cover m1 from ana to north\nat 0s cancel m1 from ana as c1")
     .contains("  delivered  c1: cancel m1  final 2  at 30ms\n")
