@@ -128,6 +128,7 @@ pub fn Cluster.arrive(edit self, ticket: Ticket) -> Work {
       }
     }
     :final(id, _) => not @awaits_final(came.to, id)
+    :confirm(_) => result.tickets.is_empty()
   }
 
   envelope = @in_flight[ticket]

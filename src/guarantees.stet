@@ -63,7 +63,7 @@ pub proof fn outsiders_hear_nothing(cluster: Cluster, id: MessageId, outsider: N
   claim every _, envelope in cluster.in_flight {
     is_about_it = match envelope.packet {
       :ask(message) => message.id == id or message.cancels == id
-      :proposal(about, _) | :final(about, _) => about == id
+      :proposal(about, _) | :final(about, _) | :confirm(about) => about == id
     }
 
     if is_about_it { envelope.to != outsider }

@@ -51,6 +51,7 @@ pub spec fn History.backs_packet(self, envelope: Envelope) -> Bool {
     :ask(message) => @has_sent(message) and message.to.has(envelope.to)
     :proposal(id, proposal) => @proposal(envelope.from, id) == proposal
     :final(id, final) => @is_final(id, final)
+    :confirm(_) => true
   }
 }
 

@@ -77,6 +77,7 @@ pub fn Node.receive(edit self, envelope: Envelope) -> Effects {
       }
     }
     :final(id, _) => not @ledger.awaits_final(id)
+    :confirm(_) => result.sends.is_empty()
   }
 
   // A round can only be ended by its own last proposal, as above, or by its final timestamp.
@@ -108,9 +109,12 @@ pub fn Node.receive(edit self, envelope: Envelope) -> Effects {
     :proposal(id, proposal) => Effects { sends: @coordinator.count(id, envelope.from, proposal) }
     :final(id, final) => {
       @coordinator.close(id)
-      if @ledger.entries.has(id) { @ledger.finalize(id, final) }  // A dispatcher has no entry.
-      Effects {}
+      if not @ledger.entries.has(id) { return Effects {} }  // A dispatcher has no entry.
+      @ledger.finalize(id, final)
+      if not @ledger.entries[id].message.is_sender(envelope.from) { return Effects {} }
+      Effects { sends: [Envelope { from: envelope.to, to: envelope.from, packet: :confirm(id) }] }
     }
+    :confirm(_) => Effects {}
   }
 }
 

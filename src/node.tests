@@ -32,6 +32,22 @@ test "a district that knows the final timestamp passes it on, and stops chasing 
   expect node.time_out(7) == Effects {} and node.restart() == Effects {}
 }
 
+test "a district confirms each final timestamp from the sender, and none from a district" {
+  var node = Node.new(north)
+  is_stuck = each(false, true)
+  if is_stuck {
+    _ = node.receive(to_north(ana, :ask(Message { ..cover(), id: 6 })))
+  }
+
+  _ = node.receive(to_north(ana, :ask(cover())))
+
+  for sender in [each(ana, east, north), ana, east, ana] {
+    sends: List<Envelope> = if sender == ana { [from_north(ana, :confirm(7))] } else { [] }
+    expect node.receive(to_north(sender, :final(7, 4))) == Effects { sends }
+    expect node.ledger.delivered.size == if is_stuck { 0 } else { 1 }
+  }
+}
+
 test "a district finishes the exchange when the sender goes quiet" {
   var node = north_having_proposed()
   asks = [north, east].map(district => from_north(district, :ask(cover())))

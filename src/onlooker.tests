@@ -69,6 +69,7 @@ fn Onlooker.see_arrival(edit self, at: Duration, envelope: Envelope) {
         row.is_final = true
       }
     }
+    :confirm(_) => {}
   }
 
   rows.sort_by(row => (row.timestamp, row.id))

@@ -18,6 +18,10 @@ pub fn Message.canceled_request(self) -> Message? {
   Message { id: try @cancels, to: @to, text: @text }
 }
 
+// Only a message's sender and its districts ever deal with it. So of those, the sender is the one
+// that isn't addressed.
+pub fn Message.is_sender(self, involved: NodeId) -> Bool { not @to.has(involved) }
+
 // A place in the overall order: by timestamp, and then by id.
 pub type Place = (Timestamp, MessageId)
 
@@ -25,11 +29,12 @@ pub type Packet =
   | ask(Message)                    // What timestamp do you propose for this?
   | proposal(MessageId, Timestamp)  // This one, and I'll never say otherwise.
   | final(MessageId, Timestamp)     // This is the largest of all the proposals.
+  | confirm(MessageId)              // I have the final timestamp, so you can stop repeating it.
 
 pub fn Packet.message_id(self) -> MessageId {
   match self {
     :ask(message) => message.id
-    :proposal(id, _) | :final(id, _) => id
+    :proposal(id, _) | :final(id, _) | :confirm(id) => id
   }
 }
 

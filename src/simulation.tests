@@ -118,8 +118,9 @@ test "the scenario's loss and duplicates reach the nodes, on slow links too" {
   script = each("", "at 0s slow ana north 20ms\n") + "at 0s cover m1 from ana to north"
   expect play("loss 100%\n{script}").times() == [[], [], []]
 
-  // One question, an answer to each of its copies, and one announcement all arrive twice.
-  expect watch("duplicates 100%\n{script}").count(((_, happening)) => happening is :arrived(_)) == 8
+  // One question and one announcement arrive twice, and so does the answer to each copy.
+  seen = watch("duplicates 100%\n{script}")
+  expect seen.count(((_, happening)) => happening is :arrived(_)) == 12
 }
 
 test "by default, a run has time for a hundred retries after its last event" {

@@ -40,6 +40,7 @@ fn describe_envelope(scenario: Scenario, envelope: Envelope) -> Text {
     :ask(_) => "ask about {name}"
     :proposal(_, proposal) => "propose {proposal} for {name}"
     :final(_, final) => "final {final} for {name}"
+    :confirm(_) => "confirm {name}"
   }
 
   "{scenario.node_name(envelope.from)} -> {scenario.node_name(envelope.to)}: {contents}"

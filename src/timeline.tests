@@ -38,3 +38,11 @@ test "every kind of happening is put into words" {
 
     """
 }
+
+test "a confirmation is put into words" {
+  scenario =
+    parser.parse("districts east\ndispatchers ana\ndelay 10ms\nat 0s cover m1 from ana to east")
+  var run = Simulation.new(scenario, 1), text = ""
+  run.watch_until(1m, (at, happening) => text.add(line(scenario, at, happening)))
+  expect text.ends_with("    30ms  east delivers m1\n    40ms  east -> ana: confirm m1\n")
+}
