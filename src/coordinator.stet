@@ -1,5 +1,6 @@
 // Collects the proposals for a message, and announces the largest. A dispatcher does this for the
-// messages that it sends, and a district does it for those that it has waited too long for.
+// messages that it sends, and a district does it for those that it has waited too long for. A
+// dispatcher then repeats the announcement until each district has confirmed it.
 //
 // A crash loses all of this. That's safe, since a district always repeats its proposal, so every
 // round for a message reaches the same answer.
@@ -26,7 +27,14 @@ pub fn Round.silent(self) -> List<NodeId> {
   @message.to.filter(district => not @proposals.has(district))
 }
 
-pub type Coordinator { pub readonly node: NodeId, pub readonly rounds: Map<MessageId, Round> }
+// A final timestamp that its sender is repeating. The districts are in the order they're addressed.
+pub data Repeat { final: Timestamp, unconfirmed: List<NodeId> }
+
+pub type Coordinator {
+  pub readonly node: NodeId,
+  pub readonly rounds: Map<MessageId, Round> = Map(),
+  pub readonly repeats: Map<MessageId, Repeat> = Map(),
+}
 
 // If a round for the message was open earlier, it still is, and has lost no proposal.
 pub spec fn Coordinator.keeps_round(self, earlier: Coordinator, id: MessageId) -> Bool {
@@ -35,7 +43,7 @@ pub spec fn Coordinator.keeps_round(self, earlier: Coordinator, id: MessageId) -
   }
 }
 
-pub fn Coordinator.new(node: NodeId) -> Coordinator { Coordinator { node, rounds: Map() } }
+pub fn Coordinator.new(node: NodeId) -> Coordinator { Coordinator { node } }
 
 // Opens a round for the message, or carries on with the one that's open. Districts that have
 // answered are asked again, since they may have learned the final timestamp from someone else.
@@ -85,11 +93,31 @@ pub fn Coordinator.count(
   round.proposals[district] = proposal
   final = round.final() else return []
   announcements = @to_each(round.message.to, :final(id, final))
-  @close(id)
+  @close(id, final)
   announcements
 }
 
-pub fn Coordinator.close(edit self, id: MessageId) { @rounds.swap_remove(id) }
+// Ends the round, if it's open. The message's sender goes on to repeat the final timestamp.
+pub fn Coordinator.close(edit self, id: MessageId, final: Timestamp) {
+  round = @rounds.swap_remove(id) else return
+  if round.message.is_sender(@node) {
+    @repeats[id] = Repeat { final, unconfirmed: round.message.to }
+  }
+}
+
+// Returns the final timestamp for each district that hasn't confirmed it, or none if this node
+// isn't repeating it.
+pub fn Coordinator.repeat(self, id: MessageId) -> List<Envelope>? {
+  repeat = try @repeats.get(id)
+  @to_each(repeat.unconfirmed, :final(id, repeat.final))
+}
+
+// Counts a district's confirmation. The last one ends the repeats.
+pub fn Coordinator.confirm(edit self, id: MessageId, district: NodeId) {
+  edit repeat = @repeats.get(id) else return
+  repeat.unconfirmed.retain(each => each != district)
+  if repeat.unconfirmed.is_empty() { @repeats.swap_remove(id) }
+}
 
 fn Coordinator.to_each(self, districts: [NodeId], packet: Packet) -> List<Envelope> {
   districts.map(district => Envelope { from: @node, to: district, packet })

@@ -108,13 +108,16 @@ pub fn Node.receive(edit self, envelope: Envelope) -> Effects {
     :ask(message) => @answer(envelope.from, message)
     :proposal(id, proposal) => Effects { sends: @coordinator.count(id, envelope.from, proposal) }
     :final(id, final) => {
-      @coordinator.close(id)
+      @coordinator.close(id, final)
       if not @ledger.entries.has(id) { return Effects {} }  // A dispatcher has no entry.
       @ledger.finalize(id, final)
       if not @ledger.entries[id].message.is_sender(envelope.from) { return Effects {} }
       Effects { sends: [Envelope { from: envelope.to, to: envelope.from, packet: :confirm(id) }] }
     }
-    :confirm(_) => Effects {}
+    :confirm(id) => {
+      @coordinator.confirm(id, envelope.from)
+      Effects {}
+    }
   }
 }
 
@@ -159,7 +162,7 @@ pub fn Node.recover_request(edit self, message: Message) -> List<MessageId> {
 
 // If the message still has no final timestamp, a dispatcher asks again, and a district takes over
 // as if it were the sender. That also brings the message to districts that the sender never
-// reached.
+// reached. If it has one, its sender repeats it to the districts that haven't confirmed.
 pub fn Node.time_out(edit self, id: MessageId) -> Effects {
   claim identical(@ledger, old @ledger)
   claim every each: MessageId { @coordinator.keeps_round(old @coordinator, each) }
@@ -181,6 +184,7 @@ pub fn Node.time_out(edit self, id: MessageId) -> Effects {
     }
   }
 
+  if @coordinator.repeat(id) is some(sends) { return Effects { sends, timers: [id] } }
   message = @unsettled(id) else return Effects {}
   @send(message)
 }

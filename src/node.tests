@@ -65,12 +65,24 @@ test "a restart keeps the proposal and forgets the round" {
   expect node.receive(to_north(east, :ask(cover()))).sends == [from_north(east, :proposal(7, 1))]
 }
 
-test "a dispatcher asks again until someone tells it the final timestamp" {
+test "a dispatcher asks again until it's told the final timestamp, and then repeats that" {
   var node = Node.new(ana)
   first = node.send(cover())
   expect first.sends.map(envelope => envelope.to) == [north, east]
   expect node.time_out(7) == first
 
-  _ = node.receive(Envelope { from: north, to: ana, packet: :final(7, 4) })
+  expect node.receive(from_north(ana, :final(7, 4))) == Effects {}
+  sends = [north, east].map(to => Envelope { from: ana, to, packet: :final(7, 4) })
+  expect node.time_out(7) == Effects { sends, timers: [7] }
+
+  if each(false, true) {
+    expect node.restart() == Effects {}
+    _ = node.receive(from_north(ana, :final(7, 4)))
+  } else {
+    for from in [north, east] {
+      expect node.receive(Envelope { from, to: ana, packet: :confirm(7) }) == Effects {}
+    }
+  }
+
   expect node.time_out(7) == Effects {} and node.ledger.delivered.is_empty()
 }

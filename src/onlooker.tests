@@ -47,7 +47,7 @@ pub fn Onlooker.see(edit self, at: Duration, happening: Happening) {
     }
     :arrived(envelope) => @see_arrival(at, envelope)
     :timed_out(node, id) => if not @answered.has((node, id)) { @answered[(node, id)] = [] }
-    :lost(_) | :missed(_) | :delivered(_, _) => {}
+    :lost(_) | :missed(_) | :repeated(_, _) | :delivered(_, _) => {}
   }
 }
 

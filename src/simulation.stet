@@ -21,8 +21,9 @@ pub type Happening =
   | link_changed(NodeId, NodeId, Link)
   | arrived(Envelope)
   | lost(Envelope)
-  | missed(Envelope)  // It came while its node was down.
-  | timed_out(NodeId, MessageId)
+  | missed(Envelope)              // It came while its node was down.
+  | timed_out(NodeId, MessageId)  // It asks around.
+  | repeated(NodeId, MessageId)   // It timed out, and repeats the final timestamp.
   | delivered(NodeId, MessageId)
 
 // What the simulation knows about a node, and the node itself doesn't.
@@ -241,7 +242,12 @@ fn Simulation.time_out(edit self, id: NodeId, message: MessageId) {
   }
 
   work = @cluster.time_out(id, message)
-  if not work.tickets.is_empty() { @happenings.push(:timed_out(id, message)) }
+  if @cluster.nodes[id].coordinator.repeats.has(message) {
+    @happenings.push(:repeated(id, message))
+  } else if not work.tickets.is_empty() {
+    @happenings.push(:timed_out(id, message))
+  }
+
   @follow(id, work)
 }
 

@@ -54,14 +54,17 @@ test "a message that reached nobody dies with its sender" {
   expect run.times() == [[], [], []] and run.is_over()
 }
 
+// It hears ana's next repeat, or if she has died, it asks around a timeout after its restart.
 test "a district that restarts catches up, and delivers nothing again" {
+  (fault, caught_up_at) = each(("", 1110), ("at 1s crash ana", 1520))
   run = play("""
     at 0s    cover m1 from ana to north east
     at 100ms cover m2 from ana to north east
     at 115ms crash east
     at 1s    restart east
+    {fault}
     """)
-  expect run.times() == [[30, 130], [30, 1520], []]
+  expect run.times() == [[30, 130], [30, caught_up_at], []]
   expect deliveries(run.cluster, east) == [0, 1]
 }
 
@@ -92,15 +95,35 @@ test "waiting behind a message to a district that's down is what prevents a cycl
   expect run.cluster.nodes[north].ledger.entries[2].final == 3
 }
 
-// Open question 2 of NOTES.md. Ana is running and in touch with both, but only announces once.
-test "a district that missed the announcement needs another district, and not the sender" {
+test "a district that missed the announcement gets it from the sender, with no other district" {
   run = play("""
     at 0s   cover m1 from ana to north east
     at 25ms crash east
     at 40ms restart east
     at 40ms {each("crash north", "cut north east")}
     """)
-  expect run.times() == [[30], [], []] and not run.is_over()
+  expect run.times() == [[30], [510], []] and run.is_over()
+}
+
+test "a cancellation's final timestamp is repeated by the dispatcher that canceled" {
+  run = play("""
+    at 0s     cut north east
+    at 0s     cover m1 from ana to north east
+    at 1s     crash ana
+    at 1100ms cancel m1 from ben as c1
+    at 1115ms cut ben east
+    at 1125ms mend ben east
+    """)
+  expect run.times() == [[30, 1130], [30, 1610], []] and run.is_over()
+}
+
+test "a lost confirmation brings a repeat, which is confirmed and delivers nothing again" {
+  script = "at 70ms cover m1 from ana to north east\nat 95ms cut ana east\nat 1s mend ana east"
+  repeats = watch(script).filter(((_, happening)) => happening is :repeated(_, _))
+  expect repeats.map(((at, _)) => at.ms()) == [570, 1070]
+
+  run = play(script)
+  expect run.times() == [[100], [100], []] and run.is_over()
 }
 
 test "a cancellation that arrives first is still delivered after its request" {
@@ -206,7 +229,8 @@ test "in any storm, a node does nothing while it's down, and its timers die with
         _ = down.swap_remove(id)
         restarted_at[id] = at
       }
-      :timed_out(id, _) => expect not down.has(id) and at >= (restarted_at.get(id) else 0s) + wait
+      :timed_out(id, _) | :repeated(id, _) =>
+        expect not down.has(id) and at >= (restarted_at.get(id) else 0s) + wait
       :delivered(id, _) => expect not down.has(id)
       :arrived(envelope) => expect not down.has(envelope.to)
       :missed(envelope) => expect down.has(envelope.to)

@@ -22,6 +22,9 @@ fn describe(scenario: Scenario, happening: Happening) -> Text {
       "{describe_envelope(scenario, envelope)} ({scenario.node_name(envelope.to)} is down)"
     :timed_out(id, message) =>
       "{scenario.node_name(id)} times out on {scenario.message_name(message)}, and asks around"
+    :repeated(id, message) =>
+      "{scenario.node_name(id)} times out on {scenario.message_name(message)}, "
+        + "and repeats the final timestamp"
     :delivered(id, message) => "{scenario.node_name(id)} delivers {scenario.message_name(message)}"
   }
 }
