@@ -286,6 +286,35 @@ test "a crash ends a sender's repeats, even if it restarts" with scenarios {
   })
 }
 
+test "a district that missed the announcement needs the final timestamp from the sender"
+    with scenarios {
+  input = """
+    districts north east
+    dispatchers ana
+    delay 10ms
+    at 0ms cut north east
+    at 0ms cover m1 from ana to north east: Mill Road
+    at 15ms cut ana north
+    at 25ms mend ana north
+    at 1s cover m2 from ana to north: the quay
+    """
+  with_tool(() => {
+    expect run_command("--until 100ms", input: input) == CommandResult {
+      stdout: """
+        north
+          waiting  m1: cover Mill Road  proposed 1  needs the final timestamp from ana
+
+        east
+          delivered  m1: cover Mill Road  final 1  at 30ms
+
+        Overall order: m1
+        Stopped at 100ms, with 1 message waiting.
+
+        """,
+    }
+  })
+}
+
 test "bad input is refused" with scenarios {
   with_tool(() => {
     write_file("binary", [0xff, 0xfe])

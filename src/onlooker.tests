@@ -16,6 +16,7 @@ pub type Onlooker {
   sent_count: Size = 0,
   rows: List<List<Row>>,  // By node id, and then in order of timestamp and id.
   answered: Map<(NodeId, MessageId), List<NodeId>> = Map(),  // To each node that's collecting.
+  confirmed: Map<MessageId, List<NodeId>> = Map(),  // To each sender that hasn't crashed since.
   down: Set<NodeId> = Set(),
   links: Map<(NodeId, NodeId), Link> = Map(),
 }
@@ -35,10 +36,12 @@ pub fn Onlooker.see(edit self, at: Duration, happening: Happening) {
     :sent(id) => {
       @sent_count += 1
       @answered[(@scenario.labels[id].sender, id)] = []
+      @confirmed[id] = []
     }
     :crashed(node) => {
       _ = @down.add(node)
       @answered.retain(((collector, _), _) => collector != node)
+      @confirmed.retain((id, _) => @scenario.labels[id].sender != node)
     }
     :restarted(node) => _ = @down.swap_remove(node)
     :link_changed(a, b, link) => {
@@ -69,7 +72,7 @@ fn Onlooker.see_arrival(edit self, at: Duration, envelope: Envelope) {
         row.is_final = true
       }
     }
-    :confirm(_) => {}
+    :confirm(id) => if edit @confirmed.get(id) is some(confirmed) { confirmed.push(envelope.from) }
   }
 
   rows.sort_by(row => (row.timestamp, row.id))
@@ -148,7 +151,8 @@ fn Onlooker.why_waiting(self, node: NodeId, row: Row, in_flight: [Envelope]) -> 
   if blocker.id == row.id { needs } else { "{behind}, and {needs}" }
 }
 
-// This only has a district wait for a node that's collecting, or whose answer is on its way.
+// This only has a district wait for a node that's collecting or repeating, or whose answer is on
+// its way.
 fn Onlooker.needs(self, node: NodeId, id: MessageId, in_flight: [Envelope]) -> Text {
   if @down.has(node) { return "{@scenario.members[node].name} to restart" }
   if @answered.get((node, id)) is some(answered) {
@@ -158,6 +162,10 @@ fn Onlooker.needs(self, node: NodeId, id: MessageId, in_flight: [Envelope]) -> T
 
   finals = in_flight.filter(each => each.packet is :final(about, _) and about == id)
   sender = @scenario.labels[id].sender
+  if @confirmed.get(id) is some(confirmed) and not confirmed.has(node) {
+    return "the final timestamp from {@seen_from(node, sender)}"
+  }
+
   for other in [sender] + @sent[id].to {
     if @answered.has((other, id)) or finals.any(each => each.from == other and each.to == node) {
       return "the final timestamp from {@seen_from(node, other)}"

@@ -125,7 +125,7 @@ fn Report.what_is_missing(self, id: NodeId, message: MessageId) -> Text {
   sender = @scenario.labels[message].sender
   for other in [sender] + @run.cluster.messages[message].to {
     is_on_its_way = @finals_in_flight.has(FinalInFlight { from: other, to: id, message })
-    if is_on_its_way or @is_collecting(other, message) {
+    if is_on_its_way or @is_working_on(other, message, id) {
       return "the final timestamp from {@node_seen_from(id, other)}"
     }
   }
@@ -133,9 +133,13 @@ fn Report.what_is_missing(self, id: NodeId, message: MessageId) -> Text {
   "a district to take over from {@node_seen_from(id, sender)}"
 }
 
-// A node that's down still has its rounds, but loses them when it restarts.
-fn Report.is_collecting(self, id: NodeId, message: MessageId) -> Bool {
-  not @run.machines[id].is_down and @run.cluster.nodes[id].coordinator.rounds.has(message)
+// The node is collecting the message's proposals, or repeating its final timestamp to the district.
+// One that's down still has its rounds and repeats, but loses them when it restarts.
+fn Report.is_working_on(self, id: NodeId, message: MessageId, district: NodeId) -> Bool {
+  if @run.machines[id].is_down { return false }
+  coordinator = @run.cluster.nodes[id].coordinator
+  coordinator.rounds.has(message)
+    or (coordinator.repeats.get(message) is some(repeat) and repeat.unconfirmed.has(district))
 }
 
 fn Report.node_seen_from(self, viewer: NodeId, id: NodeId) -> Text {

@@ -81,12 +81,34 @@ test "when its sender is down, a message waits for a takeover or for its distric
       """
 }
 
-// In the first, ana forgets the message. In the second, she announces it while north is down.
+const missed_announcement = "at 25ms crash north\nat 40ms restart north\n"
+
+// In the first, ana forgets the message while she's collecting, and in the second, while repeating.
 test "a sender that has stopped working on a message isn't waited for" {
-  faults =
-    each("at 15ms crash ana\nat 16ms restart ana", "at 25ms crash north\nat 40ms restart north")
+  faults = each(
+    "at 15ms crash ana\nat 16ms restart ana",
+    missed_announcement + "at 50ms crash ana\nat 60ms restart ana",
+  )
+
   expect report_at(100ms, "at 0s cover m1 from ana to north\n{faults}")
     .contains("  waiting  m1: cover  proposed 1  needs a district to take over from ana\n")
+}
+
+test "a sender that's repeating is waited for while it's running, until the district takes over" {
+  script = "at 0s cut north east\nat 0s cover m1 from ana to north east\n{missed_announcement}"
+  expect report_at(100ms, script).contains("needs the final timestamp from ana\n")
+  expect report_at(100ms, script + "at 50ms crash ana")
+    .contains("needs a district to take over from ana (down)\n")
+
+  cut_off = script + "at 50ms cut ana north"
+  expect report_at(539ms, cut_off).contains("needs the final timestamp from ana (cut off)\n")
+  expect report_at(540ms, cut_off).contains("needs a proposal from east (cut off)\n")
+}
+
+test "a run that stops while a sender is still repeating says so, though nothing is waiting" {
+  script = "at 0s cover m1 from ana to north\nat 25ms cut ana north"
+  expect report_at(1m, script)
+    .ends_with("Overall order: m1\nStopped at 1m0s, with 0 messages waiting.\n")
 }
 
 test "a district waits for whoever is collecting the proposals, or has sent it the answer" {
