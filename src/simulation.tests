@@ -197,7 +197,70 @@ test "in any storm, envelopes pass only between a message's sender and its distr
     id = envelope.packet.message_id()
     involved = run.cluster.messages[id].to + [scenario.labels[id].sender]
     expect involved.has(envelope.from) and involved.has(envelope.to)
+    if envelope.packet is :confirm(_) {
+      expect envelope.to == scenario.labels[id].sender and envelope.from != envelope.to
+    }
   }
+}
+
+// Rule 8 of NOTES.md. The districts may never finish a dead sender's messages, so this stops as
+// soon as the others have their timestamps.
+test "after any storm, a sender that kept running is enough for districts that are cut apart" (
+  timeout: Timeout,
+  steps: List<Step>,
+  seed: Int,
+) {
+  scenario = parser.parse(cast + Storm(timeout, steps).with_districts_apart())
+  var run = Simulation.new(scenario, seed), remembered = List<MessageId>()
+  run.watch_until(scenario.events.last()?.at else 0s, (_, happening) => {
+    if happening is :sent(id) { remembered.push(id) }
+    if happening is :crashed(node) { remembered.retain(id => scenario.labels[id].sender != node) }
+  })
+
+  while not remembered.all(id => run.is_final_everywhere(id)) {
+    expect run.now < default_end(scenario)
+    run.run_until(run.now + scenario.timeout)
+  }
+
+  expect_safe(run.cluster)
+}
+
+fn Simulation.is_final_everywhere(self, id: MessageId) -> Bool {
+  @cluster.messages[id].to.all(
+    district => @cluster.nodes[district].ledger.entries.get(id) is some(entry)
+      and entry.final is not none
+  )
+}
+
+test "in any storm, a sender keeps its beat until all have confirmed or it crashes, then stops" (
+  timeout: Timeout,
+  steps: List<Step>,
+  seed: Int,
+) {
+  script = Storm(timeout, steps).with_repairs()
+  scenario = parser.parse(cast + script)
+  messages = play(script, seed).cluster.messages
+  var next_beat = Map<MessageId, Duration>(), confirmed = Set<(MessageId, NodeId)>()
+  for (at, happening) in watch(script, seed) {
+    expect next_beat.all((_, due) => at <= due)
+    match happening {
+      :sent(id) => next_beat[id] = at + scenario.timeout
+      :crashed(node) => next_beat.retain((id, _) => scenario.labels[id].sender != node)
+      :timed_out(node, id) | :repeated(node, id) => if node == scenario.labels[id].sender {
+        expect next_beat.get(id) == at
+        next_beat[id] = at + scenario.timeout
+      } else {
+        expect happening is :timed_out(_, _)
+      }
+      :arrived(envelope) => if envelope.packet is :confirm(id) {
+        _ = confirmed.add((id, envelope.from))
+        if messages[id].to.all(each => confirmed.has((id, each))) { next_beat.swap_remove(id) }
+      }
+      else => {}
+    }
+  }
+
+  expect next_beat.is_empty()
 }
 
 test "the death of a district that's never addressed changes nothing" (

@@ -96,3 +96,10 @@ pub fn Storm.with_repairs(self) -> Text {
 
   script
 }
+
+// The script and its repairs, and then every district is cut off from the others for good.
+pub fn Storm.with_districts_apart(self) -> Text {
+  var script = @with_repairs()
+  for pair in ["north east", "east west", "west north"] { script += "at {@now}ms cut {pair}\n" }
+  script
+}
