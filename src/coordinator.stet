@@ -55,10 +55,10 @@ pub fn Coordinator.ask(edit self, message: Message) -> List<Envelope> {
   claim @rounds.get(message.id) is some(round)
     and identical(round, (old @rounds).get(message.id) else Round { message })
   claim every history: History {
-    if history.backs_rounds(old self)
+    if history.backs_coordinator(old self)
         and history.has_sent(message)
         and history.involves(message.id, @node) {
-      history.backs_rounds(self) and history.backs_envelopes(result)
+      history.backs_coordinator(self) and history.backs_envelopes(result)
     }
   }
 
@@ -84,8 +84,8 @@ pub fn Coordinator.count(
   }
 
   claim every history: History {
-    if history.backs_rounds(old self) and history.proposal(district, id) == proposal {
-      history.backs_rounds(self) and history.backs_envelopes(result)
+    if history.backs_coordinator(old self) and history.proposal(district, id) == proposal {
+      history.backs_coordinator(self) and history.backs_envelopes(result)
     }
   }
 
@@ -99,6 +99,12 @@ pub fn Coordinator.count(
 
 // Ends the round, if it's open. The message's sender goes on to repeat the final timestamp.
 pub fn Coordinator.close(edit self, id: MessageId, final: Timestamp) {
+  claim every history: History {
+    if history.backs_coordinator(old self) and history.is_final(id, final) {
+      history.backs_coordinator(self)
+    }
+  }
+
   round = @rounds.swap_remove(id) else return
   if round.message.is_sender(@node) {
     @repeats[id] = Repeat { final, unconfirmed: round.message.to }
@@ -114,6 +120,12 @@ pub fn Coordinator.repeat(self, id: MessageId) -> List<Envelope>? {
 
 // Counts a district's confirmation. The last one ends the repeats.
 pub fn Coordinator.confirm(edit self, id: MessageId, district: NodeId) {
+  claim every history: History {
+    if history.backs_coordinator(old self) and history.knows_final(district, id) {
+      history.backs_coordinator(self)
+    }
+  }
+
   edit repeat = @repeats.get(id) else return
   repeat.unconfirmed.retain(each => each != district)
   if repeat.unconfirmed.is_empty() { @repeats.swap_remove(id) }

@@ -172,6 +172,32 @@ pub proof fn request_comes_first(cluster: Cluster, district: NodeId, at: Size) {
   prove delivered.has(ledger.entries[request].place())
 }
 
+// Rule 9. A confirmation only goes to the message's sender, from an addressed district that has
+// recorded the final timestamp.
+pub proof fn confirmations_are_true(cluster: Cluster) {
+  claim every _, envelope in cluster.in_flight {
+    if envelope.packet is :confirm(id) {
+      envelope.to == cluster.senders[id]
+        and cluster.messages[id].to.has(envelope.from)
+        and not cluster.messages[id].to.has(envelope.to)
+        and cluster.nodes[envelope.from].ledger.has_final(id)
+    }
+  }
+}
+
+// Rule 9. Only a message's sender repeats, only to addressed districts, and only the timestamp that
+// any of them has already recorded.
+pub proof fn repeats_do_no_harm(cluster: Cluster, node: NodeId, id: MessageId) {
+  require node < cluster.nodes.size, cluster.nodes[node].coordinator.repeats.has(id)
+
+  repeat = cluster.nodes[node].coordinator.repeats[id]
+  claim node == cluster.senders[id]
+  claim every district in repeat.unconfirmed { cluster.messages[id].to.has(district) }
+  claim every other in cluster.nodes {
+    if other.ledger.has_final(id) { other.ledger.entries[id].final == repeat.final }
+  }
+}
+
 // Every proposal for a request is below its cancellation's final timestamp.
 proof fn request_is_earlier(cluster: Cluster, id: MessageId, request: MessageId, final: Timestamp) {
   require cluster.history().is_final(id, final), cluster.messages[id].cancels == request

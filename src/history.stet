@@ -31,6 +31,23 @@ pub spec fn History.proposal(self, district: NodeId, id: MessageId) -> Timestamp
   entry.proposal
 }
 
+pub spec fn History.knows_final(self, district: NodeId, id: MessageId) -> Bool {
+  @nodes.get(district) is some(node) and node.ledger.has_final(id)
+}
+
+// The first node sent the message and isn't one of its districts, and the second is one.
+pub spec fn History.is_sender_and_district(
+  self,
+  id: MessageId,
+  sender: NodeId,
+  district: NodeId,
+) -> Bool {
+  @senders.get(id) == sender
+    and @messages.get(id) is some(message)
+    and not message.to.has(sender)
+    and message.to.has(district)
+}
+
 // Every addressed district has proposed a timestamp for the message, and this is the largest.
 pub spec fn History.is_final(self, id: MessageId, final: Timestamp) -> Bool {
   @messages.get(id) is some(message)
@@ -51,7 +68,8 @@ pub spec fn History.backs_packet(self, envelope: Envelope) -> Bool {
     :ask(message) => @has_sent(message) and message.to.has(envelope.to)
     :proposal(id, proposal) => @proposal(envelope.from, id) == proposal
     :final(id, final) => @is_final(id, final)
-    :confirm(_) => true
+    :confirm(id) =>
+      @is_sender_and_district(id, envelope.to, envelope.from) and @knows_final(envelope.from, id)
   }
 }
 
@@ -70,6 +88,24 @@ pub spec fn History.backs_rounds(self, coordinator: Coordinator) -> Bool {
   }
 }
 
+// A sender repeats the true timestamp, and only lets off a district that has recorded it.
+pub spec fn History.backs_repeats(self, coordinator: Coordinator) -> Bool {
+  every id, repeat in coordinator.repeats {
+    @is_final(id, repeat.final)
+      and not repeat.unconfirmed.is_empty()
+      and (every district in repeat.unconfirmed {
+        @is_sender_and_district(id, coordinator.node, district)
+      })
+      and every district in @messages[id].to {
+        repeat.unconfirmed.has(district) or @knows_final(district, id)
+      }
+  }
+}
+
+pub spec fn History.backs_coordinator(self, coordinator: Coordinator) -> Bool {
+  @backs_rounds(coordinator) and @backs_repeats(coordinator)
+}
+
 pub spec fn History.backs_ledger(self, node: Node) -> Bool {
   every id, entry in node.ledger.entries {
     @has_sent(entry.message)
@@ -79,7 +115,7 @@ pub spec fn History.backs_ledger(self, node: Node) -> Bool {
 }
 
 pub spec fn History.backs_node(self, node: Node) -> Bool {
-  @backs_rounds(node.coordinator) and @backs_ledger(node)
+  @backs_coordinator(node.coordinator) and @backs_ledger(node)
 }
 
 pub spec fn History.extends(self, earlier: History) -> Bool {
@@ -101,7 +137,10 @@ pub proof fn stays_backed(earlier: History, later: History) {
   }
 }
 
-// The history has all the proposals in this node's ledger.
+// The history has all the proposals and final timestamps in this node's ledger.
 pub spec fn History.records(self, node: Node) -> Bool {
-  every id, entry in node.ledger.entries { @proposal(node.coordinator.node, id) == entry.proposal }
+  every id, entry in node.ledger.entries {
+    @proposal(node.coordinator.node, id) == entry.proposal
+      and (entry.final is none or @knows_final(node.coordinator.node, id))
+  }
 }

@@ -44,6 +44,10 @@ pub spec fn Ledger.awaits_final(self, id: MessageId) -> Bool {
   @entries.get(id) is some(entry) and entry.final is none
 }
 
+pub spec fn Ledger.has_final(self, id: MessageId) -> Bool {
+  @entries.get(id) is some(entry) and entry.final is not none
+}
+
 pub spec fn Ledger.delivered_in_order(self, first: MessageId, second: MessageId) -> Bool {
   any j in 0..@delivered.size {
     @delivered[j].1 == second and any i in 0..j { @delivered[i].1 == first }

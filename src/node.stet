@@ -14,12 +14,14 @@ pub type Node { pub readonly ledger: Ledger, pub readonly coordinator: Coordinat
     }
   }
 
-// Nothing that an earlier state promised or delivered has been taken back.
+// Nothing that an earlier state promised, recorded or delivered has been taken back.
 pub spec fn Node.follows(self, earlier: Node) -> Bool {
   @coordinator.node == earlier.coordinator.node
     and earlier.ledger.delivered.is_prefix_of(@ledger.delivered)
     and every id, was in earlier.ledger.entries {
-      @ledger.entries.get(id) is some(entry) and entry.proposal == was.proposal
+      @ledger.entries.get(id) is some(entry)
+        and entry.proposal == was.proposal
+        and (was.final is none or entry.final == was.final)
     }
 }
 
