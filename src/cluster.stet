@@ -31,16 +31,20 @@ pub spec fn Cluster.awaits_final(self, district: NodeId, id: MessageId) -> Bool 
   @nodes.get(district) is some(node) and node.ledger.awaits_final(id)
 }
 
-// Every message that a district awaits was awaited earlier, or is one of `actor`'s new timers.
+pub spec fn Cluster.needs_timer(self, id: NodeId, message: MessageId) -> Bool {
+  @nodes.get(id) is some(node) and node.needs_timer(message)
+}
+
+// Every timer that a node needs was needed earlier, or is one of `actor`'s new ones.
 pub spec fn Cluster.times_new_waits(
   self,
   earlier: Cluster,
   actor: NodeId,
   timers: [MessageId],
 ) -> Bool {
-  every district: NodeId, id: MessageId {
-    if @awaits_final(district, id) {
-      earlier.awaits_final(district, id) or (district == actor and timers.has(id))
+  every node: NodeId, id: MessageId {
+    if @needs_timer(node, id) {
+      earlier.needs_timer(node, id) or (node == actor and timers.has(id))
     }
   }
 }
@@ -131,6 +135,16 @@ pub fn Cluster.arrive(edit self, ticket: Ticket) -> Work {
     :confirm(_) => result.tickets.is_empty()
   }
 
+  // A district confirms each final timestamp from the sender. No other gets any answer.
+  claim if (old @in_flight).get(ticket) is some(came) and came.packet is :final(id, _) {
+    if @history().is_sender_and_district(id, came.from, came.to) {
+      result.tickets is [only]
+        and @in_flight.get(only) == Envelope { from: came.to, to: came.from, packet: :confirm(id) }
+    } else {
+      result.tickets.is_empty()
+    }
+  }
+
   envelope = @in_flight[ticket]
   spec before = @history()
   effects = @nodes[envelope.to].receive(envelope)
@@ -146,6 +160,18 @@ pub fn Cluster.time_out(edit self, id: NodeId, message: MessageId) -> Work {
   // A district that's still waiting asks every addressed district, and sets its timer again.
   claim if @awaits_final(id, message) { @asks_around(id, @messages[message], result) }
 
+  // A sender repeats the final timestamp to those that haven't confirmed it, or else asks again.
+  claim if @nodes[id].coordinator.repeats.get(message) is some(repeat) {
+    result.tickets.size == repeat.unconfirmed.size and every at, ticket in result.tickets {
+      @in_flight.get(ticket)
+        == Envelope { from: id, to: repeat.unconfirmed[at], packet: :final(message, repeat.final) }
+    }
+  } else if @nodes[id].coordinator.rounds.has(message) {
+    @asks_around(id, @messages[message], result)
+  }
+
+  claim if @needs_timer(id, message) { result.timers.has(message) }
+
   spec before = @history()
   effects = @nodes[id].time_out(message)
   proof stays_backed(before, History { messages: @messages, senders: @senders, nodes: @nodes })
@@ -155,6 +181,7 @@ pub fn Cluster.time_out(edit self, id: NodeId, message: MessageId) -> Work {
 pub fn Cluster.restart(edit self, id: NodeId) -> Work {
   claim @times_new_waits(old self, id, result.timers)
   claim every message: MessageId { result.timers.has(message) == @awaits_final(id, message) }
+  claim every message: MessageId { not @nodes[id].coordinator.works_on(message) }
 
   spec before = @history()
   effects = @nodes[id].restart()

@@ -43,6 +43,11 @@ pub spec fn Coordinator.keeps_round(self, earlier: Coordinator, id: MessageId) -
   }
 }
 
+// It's collecting the message's proposals, or repeating its final timestamp.
+pub spec fn Coordinator.works_on(self, id: MessageId) -> Bool {
+  @rounds.has(id) or @repeats.has(id)
+}
+
 pub fn Coordinator.new(node: NodeId) -> Coordinator { Coordinator { node } }
 
 // Opens a round for the message, or carries on with the one that's open. Districts that have
@@ -120,6 +125,10 @@ pub fn Coordinator.repeat(self, id: MessageId) -> List<Envelope>? {
 
 // Counts a district's confirmation. The last one ends the repeats.
 pub fn Coordinator.confirm(edit self, id: MessageId, district: NodeId) {
+  claim if (old @repeats).get(id) is some(was) {
+    (@repeats.get(id)?.unconfirmed else []) == was.unconfirmed.filter(each => each != district)
+  }
+
   claim every history: History {
     if history.backs_coordinator(old self) and history.knows_final(district, id) {
       history.backs_coordinator(self)

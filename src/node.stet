@@ -25,6 +25,10 @@ pub spec fn Node.follows(self, earlier: Node) -> Bool {
     }
 }
 
+pub spec fn Node.needs_timer(self, id: MessageId) -> Bool {
+  @ledger.awaits_final(id) or @coordinator.works_on(id)
+}
+
 // What a node asks for in response to an event. Each timer is a later call of `time_out`.
 pub data Effects { sends: List<Envelope> = [], timers: List<MessageId> = [] }
 
@@ -58,8 +62,13 @@ pub fn Node.receive(edit self, envelope: Envelope) -> Effects {
     if @ledger.awaits_final(id) { (old @ledger).awaits_final(id) or result.timers.has(id) }
   }
 
+  // An envelope never starts a round or repeats from nothing, so the timer that's running will do.
+  claim every id: MessageId {
+    if @coordinator.works_on(id) { (old @coordinator).works_on(id) }
+  }
+
   // Each step of the exchange leads to the next, whoever is asking: a question is answered, a
-  // proposal is counted and a final timestamp is recorded.
+  // proposal is counted, a final timestamp is recorded and a confirmation is counted.
   claim match envelope.packet {
     :ask(message) => result.sends is [reply]
       and reply.to == envelope.from
@@ -79,7 +88,10 @@ pub fn Node.receive(edit self, envelope: Envelope) -> Effects {
       }
     }
     :final(id, _) => not @ledger.awaits_final(id)
-    :confirm(_) => result.sends.is_empty()
+    :confirm(id) => result.sends.is_empty()
+      and if @coordinator.repeats.get(id) is some(repeat) {
+        not repeat.unconfirmed.has(envelope.from)
+      }
   }
 
   // A round can only be ended by its own last proposal, as above, or by its final timestamp.

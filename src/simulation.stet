@@ -53,7 +53,8 @@ pub type Simulation {
     @cluster.history().extends((old @cluster).history()) and @timeout == old @timeout
   }
 
-// Each district that's running has a timer for every message that it holds with no final timestamp.
+// Each node that's running has a timer for every message that it holds with no final timestamp, is
+// collecting proposals for or is repeating.
 pub spec fn Simulation.keeps_timers(self) -> Bool { @keeps_timers_during(none) }
 
 // The same, except that the job that's running may be one of those timers.
@@ -61,7 +62,7 @@ spec fn Simulation.keeps_timers_during(self, job: Job?) -> Bool {
   @runs_on_time()
     and @machines.size == @cluster.nodes.size
     and every id: NodeId, message: MessageId {
-      if @cluster.awaits_final(id, message) and not @machines[id].is_down {
+      if @cluster.needs_timer(id, message) and not @machines[id].is_down {
         @has_timer(id, message) or job == :time_out(id, message, @machines[id].crashes)
       }
     }
