@@ -14,17 +14,36 @@ pub type Cluster {
   pub readonly senders: ProofOnly<List<NodeId>> = proof_only([]),  // By message id too.
   pub readonly in_flight: Map<Ticket, Envelope> = Map(),
   next_ticket: Ticket = 0,
+
+  // For each restart, the node and how many messages had been sent by then.
+  pub readonly restarts: ProofOnly<List<(NodeId, Size)>> = proof_only([]),
 }
   claim @senders.size == @messages.size
   claim every id, message in @messages { message.id == id }
   claim every id, node in @nodes { node.coordinator.node == id and @history().backs_node(node) }
   claim every _, envelope in @in_flight { @history().backs_envelope(envelope) }
 
+  // Unless it restarts, a sender works on its message until each district has the final timestamp.
+  claim every id in 0..@messages.size {
+    if @has_steady_sender(id) {
+      @nodes.get(@senders[id]) is some(sender)
+        and (sender.coordinator.works_on(id) or @history().all_know_final(id))
+    }
+  }
+
   // No message, proposal or delivery is ever changed or taken back, even by a restart.
   claim every method { @history().extends((old self).history()) }
 
 pub spec fn Cluster.history(self) -> History {
   History { messages: @messages, senders: @senders, nodes: @nodes }
+}
+
+// The message's sender isn't one of its districts, and hasn't restarted since it sent it.
+pub spec fn Cluster.has_steady_sender(self, id: MessageId) -> Bool {
+  @senders.get(id) is some(sender)
+    and @messages.get(id) is some(message)
+    and not message.to.has(sender)
+    and every (node, sent_count) in @restarts { node != sender or sent_count <= id }
 }
 
 pub spec fn Cluster.awaits_final(self, district: NodeId, id: MessageId) -> Bool {
@@ -185,6 +204,7 @@ pub fn Cluster.restart(edit self, id: NodeId) -> Work {
 
   spec before = @history()
   effects = @nodes[id].restart()
+  @restarts = proof_only(@restarts + [(id, @messages.size)])
   proof stays_backed(before, History { messages: @messages, senders: @senders, nodes: @nodes })
   @post(effects)
 }

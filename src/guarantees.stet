@@ -172,6 +172,18 @@ pub proof fn request_comes_first(cluster: Cluster, district: NodeId, at: Size) {
   prove delivered.has(ledger.entries[request].place())
 }
 
+// Rule 8. A sender's timer keeps a run going until each district has the final timestamp. Nothing
+// is asked of the links between the districts.
+pub proof fn a_running_sender_never_gives_up(run: Simulation, id: MessageId) {
+  require run.keeps_timers(), run.cluster.has_steady_sender(id)
+  require run.machines.get(run.cluster.senders[id]) is some(machine) and not machine.is_down
+
+  claim run.has_timer(run.cluster.senders[id], id)
+    or every district in run.cluster.messages[id].to {
+      run.cluster.nodes[district].ledger.has_final(id)
+    }
+}
+
 // Rule 9. A confirmation only goes to the message's sender, from an addressed district that has
 // recorded the final timestamp.
 pub proof fn confirmations_are_true(cluster: Cluster) {

@@ -35,6 +35,10 @@ pub spec fn History.knows_final(self, district: NodeId, id: MessageId) -> Bool {
   @nodes.get(district) is some(node) and node.ledger.has_final(id)
 }
 
+pub spec fn History.all_know_final(self, id: MessageId) -> Bool {
+  @messages.get(id) is some(message) and every district in message.to { @knows_final(district, id) }
+}
+
 // The first node sent the message and isn't one of its districts, and the second is one.
 pub spec fn History.is_sender_and_district(
   self,

@@ -67,6 +67,16 @@ pub fn Node.receive(edit self, envelope: Envelope) -> Effects {
     if @coordinator.works_on(id) { (old @coordinator).works_on(id) }
   }
 
+  // A sender only stops working on a message once all its districts have the final timestamp.
+  claim every history: History, id: MessageId {
+    if history.backs_node(old self)
+        and history.backs_envelope(envelope)
+        and (old @coordinator).works_on(id)
+        and not history.messages[id].to.has(@coordinator.node) {
+      @coordinator.works_on(id) or history.all_know_final(id)
+    }
+  }
+
   // Each step of the exchange leads to the next, whoever is asking: a question is answered, a
   // proposal is counted, a final timestamp is recorded and a confirmation is counted.
   claim match envelope.packet {

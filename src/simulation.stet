@@ -69,7 +69,7 @@ spec fn Simulation.keeps_timers_during(self, job: Job?) -> Bool {
 }
 
 // It was set since the node's latest crash, and is due within one timeout.
-spec fn Simulation.has_timer(self, id: NodeId, message: MessageId) -> Bool {
+pub spec fn Simulation.has_timer(self, id: NodeId, message: MessageId) -> Bool {
   @machines.get(id) is some(machine) and any due in @agenda.items() {
     due.job == :time_out(id, message, machine.crashes) and due.at <= @now + @timeout
   }
