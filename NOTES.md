@@ -27,6 +27,7 @@
 - The report's last line counts a message as unheard if it has been sent and none of its districts has heard of it, whether its sender is still trying or has crashed. One that's waiting at one district and unheard at another counts only as waiting. With none unheard, the line doesn't mention them.
 - That line is printed if a message is waiting or unheard, or if the run had more to do. So a sender that's still repeating to a district that delivered and then went down leaves a run stopped "with 0 messages waiting".
 - The report lines up its columns, apart from a name and text that together are more than 80 columns wide.
+- The trace shows an envelope as lost when it's sent, so a lost confirmation comes just before any deliveries that the same final timestamp allows.
 - A link's state applies in both directions, to envelopes that are sent from then on. Loss and duplicates apply to slow links too.
 - A random delay moves in steps of a millisecond, or of a microsecond if the ends of its range aren't a whole number of milliseconds apart.
 - An envelope that arrives while its node is down is lost. One that a node sent before it crashed still arrives.

@@ -21,8 +21,9 @@ Build it with `stet build`, and then:
     Overall order: m2
     Stopped at 5s, with 2 messages waiting.
 
-`unheard` means that a message was addressed to the district and hasn't reached it. Also try
-`tmp/main examples/ring.txt` and `tmp/main examples/sender-dies.txt --trace`.
+`unheard` means that a message was addressed to the district and hasn't reached it. The last line
+counts the messages that none of their districts has heard of, as in `with 1 message waiting and 2
+unheard`. Also try `tmp/main examples/ring.txt` and `tmp/main examples/sender-dies.txt --trace`.
 
 | Option | Meaning |
 |-|-|
@@ -30,6 +31,10 @@ Build it with `stet build`, and then:
 | `--seed N` | Picks the random delays, losses and duplicates. The same seed gives the same run. |
 | `--until TIME` | Stops at that simulated time. The default leaves time for 100 retries after the last event. |
 | `--trace` | First prints every envelope, crash, timeout and delivery. |
+
+**A run's cost follows simulated time,** and not just the scenario's size. Retries and repeats never
+slow down, and each is simulated. So a long outage, a very slow link or a tiny `timeout` can make a
+few lines take a lot of time and memory. Use `--until` to stop such a run sooner.
 
 It exits with 0 after a run, even if messages are waiting, with 2 for a bad option or scenario, and
 with 3 if the output couldn't be written. A closed pipe, as with `| head`, ends it with 141.
@@ -62,7 +67,8 @@ everything, and `mend` undoes either.
 
 1. The sender asks each addressed district for a timestamp.
 2. A district proposes one that's later than any it has seen, and saves it before it answers.
-3. With every proposal in, the sender announces the largest as final.
+3. With every proposal in, the sender announces the largest as final. Each district confirms it, and
+   at every `timeout` the sender repeats it to those that haven't.
 4. A district delivers a final message once nothing pending could precede it. Ties go by message id.
 5. A district that has waited `timeout` for a final timestamp takes the sender's part, and keeps
    trying. Proposals never change, so everyone who does that gets the same answer.
@@ -83,10 +89,11 @@ Most are stated in src/guarantees.stet.
   once, and nothing else, in an order that fits every district's. The proof stops at the report's
   text, and takes the messages' names from the parser.
 - A district delivers a message at most once, and only if it was addressed.
-- Only a message's sender and its addressed districts ever get or send a question, a proposal or a
-  final timestamp for it. The final timestamp is announced as soon as one node has collected the
-  addressed districts' proposals, and nobody else's is waited for.
-- A message is delivered at the largest of those proposals. No proposal or delivery is ever taken back.
+- Only a message's sender and its addressed districts ever get or send a question, a proposal, a
+  final timestamp or a confirmation for it. The final timestamp is announced as soon as one node has
+  collected the addressed districts' proposals, and nobody else's is waited for.
+- A message is delivered at the largest of those proposals. No proposal, recorded final timestamp or
+  delivery is ever changed or taken back.
 - Once a district has recorded a message's final timestamp, it holds it back only behind one that
   was also addressed to it, isn't final and could precede it.
 - A district that delivers a cancellation has delivered its request first.
@@ -99,6 +106,15 @@ Most are stated in src/guarantees.stet.
     collecting until it has them all, is told the final timestamp or restarts.
   - So if a run has nothing left to do, and a message's districts are all running, then either none
     has heard of it or all have delivered it. That a run gets that far is only tested.
+- A district confirms each final timestamp that it gets from the sender, and no other. A
+  confirmation only goes to the sender, from a district that has recorded the timestamp.
+- Only a message's sender repeats its final timestamp, and only to addressed districts. Each timeout
+  sends it to the districts that it's still waiting on, and a confirmation takes just that district
+  off the list. A restart ends the repeats.
+- A sender that hasn't crashed doesn't give up. Until every addressed district has recorded the
+  final timestamp, it has a timer for the message, and each timeout asks again or repeats the
+  timestamp. That doesn't depend on the links between the districts. That the repeats get through
+  is only tested.
 
 ## What's only tested
 
@@ -108,12 +124,15 @@ the nodes directly, in src/cluster.tests.
 
 - That the retries come to an end, so that messages do get delivered, once the districts are running
   and in touch. That includes the simulator's part in firing timers and carrying envelopes.
+- That a sender which stays running and in touch gets its final timestamp to districts that are cut
+  off from each other, that its timeouts keep their beat, and that it repeats in the order addressed.
 - That a node does nothing while it's down, and that its timers die with it.
 - That the death of a district that no message addresses changes nothing. One that's down can still
   delay a message indirectly, through an earlier message that did address it: see NOTES.md.
-- The rest of the report, including what a message is `stuck behind` and whom it `needs`. It's
-  compared with a plain model, src/onlooker.tests, all through the storms. The blocking message and
-  the missing proposals come from proved functions, but putting them into words isn't proved.
+- The rest of the report, including what a message is `stuck behind`, whom it `needs` and the last
+  line's counts. It's compared with a plain model, src/onlooker.tests, all through the storms. The
+  blocking message and the missing proposals come from proved functions, but putting them into words
+  isn't proved.
 - Reading scenarios, which is also what keeps a district from being a sender, the network's delays
   and losses, `--trace`, and writing the output.
 
