@@ -1,33 +1,49 @@
 # Notes
 
+## Open questions
+1. **What does an unsealed row need while its message is being withdrawn?** The ticket only gives new words for a sealed row. So a district that the withdrawal hasn't reached, and that hasn't taken over, still `needs the final timestamp from ana`, though what it gets may be `withdrawn`. `needs the outcome from ana` would be more exact.
+
 ## Rules that must always hold
+A message's *outcome* is its final timestamp or its withdrawal.
+
 1. **One order.** All the districts' deliveries fit one overall order, with no cycles.
 2. **At most once.** A district delivers a message at most once, whatever is repeated or restarted, and only if it was addressed.
-3. **Outsiders are left alone.** A district that wasn't addressed is never asked about a message or sent a proposal or a final timestamp for it. A timestamp needs only the addressed districts, and a district only waits behind a message that was addressed to itself. That's what SPEC.md's "cannot hold it up" means, so a district that's down can still delay a message through an earlier one that did address it.
-4. **A promise survives a restart.** A district never changes a proposal or takes back a delivery, and the final timestamp is the largest proposal.
+3. **Outsiders are left alone.** A district that wasn't addressed is never asked about a message or sent anything about it. A timestamp needs only the addressed districts, and a district only waits behind a message that was addressed to itself. That's what SPEC.md's "cannot hold it up" means, so a district that's down can still delay a message through an earlier one that did address it.
+4. **A promise survives a restart.** A district never changes a proposal or takes back a delivery, a seal or a drop, and the final timestamp is the largest proposal.
 5. **Nothing waits without a reason.** A message with a final timestamp waits only while one without could precede it.
-6. **The sender can die.** Once any addressed district has a message, they all deliver it, provided that the districts end up running and in touch. So a running district always has a timer for each message that it holds with no final timestamp.
+6. **The sender can die.** Once any addressed district has a message, they all deliver it, or all that have heard of it drop it, provided that the districts end up running and in touch. So a running district always has a timer for each message that it holds with no outcome.
 7. **A cancellation never overtakes its request.** Otherwise a district could send an ambulance that has been called off.
-8. **A running sender is enough.** While a message's sender stays running and in touch with each addressed district, they all learn its final timestamp, even if they can't reach each other.
+8. **A running sender is enough.** While a message's sender stays running and in touch with each addressed district, they all learn its outcome, even if they can't reach each other.
 9. **Confirmations and repeats do no harm.** They pass only between a message's sender and its addressed districts, and never change a timestamp or cause a second delivery.
+10. **Dropped or delivered, never both.** No message is dropped by one district and delivered by another, whatever is lost, delayed or restarted.
+11. **A withdrawal doesn't wait for the dead.** It needs no district that has been down since before the message was sent, so long as the others, one at least, stay running and in touch. Once one has sealed, it doesn't need the sender either.
+
+## Withdrawals
+- Only a message's sender can withdraw it, once, and not if it has crashed since sending it. If it knows the outcome, it's too late. Otherwise it stops collecting proposals for good, and asks for seals, at once and at each timeout.
+- A district that's asked to seal answers with the outcome if it knows it. Otherwise, if it has sent its proposal to no other district, it drops the message. Otherwise it seals it, and names those districts. So it saves whom it has told, and any final timestamp that it works out, before it sends either.
+- A sealed message keeps its place, and every question about it is answered `sealed`, until the outcome arrives. A withdrawal that the district announces itself arrives as an envelope too, at the same instant.
+- Whoever is asking for seals announces the withdrawal once some district, and all that it names, have answered `sealed`. A district starts asking at its first timeout after it seals, and ignores any `sealed` until then.
+- A withdrawal is announced, given in answer, confirmed and repeated just as a final timestamp is, below. A district that gets it drops the message, even an unheard one.
+- Dropping a request drops its cancellations in the same write, even final ones, and any that the district is asked about later. The trace lists them after the request, in sending order. The district still confirms a final timestamp for one, and it stays dropped.
+- Withdrawing a cancellation leaves its request as it was. A district that missed the request doesn't recover it from a seal, a withdrawal or a cancellation that it has dropped.
 
 ## Other rules
 - A district confirms each final timestamp that reaches it from the message's sender, whether it's news or not, and whether or not the message can be delivered yet. Districts don't confirm to each other. A confirmation can be delayed, lost or repeated like any envelope.
 - A sender that works out the final timestamp announces it at once. One that's told it by a district sends nothing until its next timeout, and being told doesn't count as that district's confirmation.
 - Either way, at each of its timeouts the sender then repeats the timestamp to each addressed district that hasn't confirmed, in the order that they're addressed, until all have. Those timeouts keep their beat, counted from when it sent the message. This applies to cancellations too.
 - A dispatcher saves nothing, so a crash ends its repeats, even if it restarts. If it crashes before any district has its message, the message is lost, and the report lists it as unheard.
-- If an addressed district never comes back, its messages wait. Nobody is voted out, and no message is dropped merely for being slow.
+- If an addressed district never comes back, its messages wait, unless they're withdrawn. Even a withdrawal can wait for good, if that district was sent the others' proposals. Nobody is voted out, and no message is dropped merely for being slow.
 - Retries keep their steady pace and never back off, so that districts catch up promptly after an outage.
 - No order is promised between two requests from one dispatcher, beyond their being in the same order everywhere.
 - A message may address any number of districts from one up, though a takeover among hundreds takes hundreds of megabytes. Only a dispatcher can send, and only while it's running.
 - Any dispatcher can cancel a request, more than once. A cancellation goes to the request's districts, and can't itself be canceled.
 - A cancellation carries its request. If the request was lost, the districts deliver it after all, and then the cancellation.
 - Saving a cancellation and the request that it carries takes two writes, the request first. A crash between them keeps the request alone. A scenario's `crash` never falls there, since it comes between envelopes.
-- Until a district has taken over, the report says that a message needs the final timestamp from a node that's collecting the proposals or whose answer is on its way, or from a running sender that's still repeating to that district. It names the sender first. If there's none, it needs a district to take over.
-- The report's last line counts a message as unheard if it has been sent and none of its districts has heard of it, whether its sender is still trying or has crashed. One that's waiting at one district and unheard at another counts only as waiting. With none unheard, the line doesn't mention them.
+- Until a district has taken over, the report says that an unsealed message needs the final timestamp from a node that's collecting proposals or seals or whose answer is on its way, or from a running sender that's still repeating to that district. It names the sender first. If there's none, it needs a district to take over.
+- The report's last line counts a message as unheard if it has been sent and none of its districts has heard of it, whether its sender is still trying or has crashed. One that's waiting at one district and unheard at another counts only as waiting, and a district that has dropped one has heard of it. With none unheard, the line doesn't mention them.
 - That line is printed if a message is waiting or unheard, or if the run had more to do. So a sender that's still repeating to a district that delivered and then went down leaves a run stopped "with 0 messages waiting".
 - The report lines up its columns, apart from a name and text that together are more than 80 columns wide.
-- The trace shows an envelope as lost when it's sent, so a lost confirmation comes just before any deliveries that the same final timestamp allows.
+- The trace shows an envelope as lost when it's sent, so a lost answer or confirmation comes just before any drops and deliveries that the same envelope brings.
 - A link's state applies in both directions, to envelopes that are sent from then on. Loss and duplicates apply to slow links too.
 - A random delay moves in steps of a millisecond, or of a microsecond if the ends of its range aren't a whole number of milliseconds apart.
 - An envelope that arrives while its node is down is lost. One that a node sent before it crashed still arrives.
