@@ -1,5 +1,6 @@
-// All that a district keeps on disk: what it has proposed, what's final and what it has delivered.
-// Each method is one atomic write, which is finished before the district tells anyone about it.
+// All that a district keeps on disk: what it has proposed, what's final, and what it has delivered
+// or dropped. Each method is one atomic write, which is finished before the district tells anyone
+// about it.
 import sorted { SortedMap }
 import ./protocol { Message, MessageId, Place, Timestamp }
 
@@ -13,14 +14,20 @@ pub type Ledger {
   pub readonly entries: Map<MessageId, Entry> = Map(),
   pub readonly pending: SortedMap<Place, ()> = SortedMap.new(),
   pub readonly delivered: List<Place> = [],
+  pub readonly dropped: Set<MessageId> = Set(),  // In order. One that was unheard has no entry.
+  cancellations: Map<MessageId, List<MessageId>> = Map(),  // Those with an entry, by their request.
 }
   claim @pending.is_valid()
   claim every id, entry in @entries {
     entry.message.id == id and entry.proposal <= entry.place().0 <= @clock
   }
 
-  // Each message is either pending or delivered, in its place. Only final ones are delivered.
-  claim every _, entry in @entries { @pending.has(entry.place()) or @delivered.has(entry.place()) }
+  // Unless it's dropped, each message is either pending or delivered, in its place. Only final ones
+  // are delivered.
+  claim every id, entry in @entries {
+    @dropped.has(id) or @pending.has(entry.place()) or @delivered.has(entry.place())
+  }
+  claim every next in @pending.entries() { not @dropped.has(next.key.1) }
   claim every next in @pending.entries() { @entries.get(next.key.1)?.place() == next.key }
   claim every place in @delivered {
     @entries.get(place.1) is some(entry) and entry.final == place.0
@@ -39,9 +46,9 @@ pub type Ledger {
     @entries.get(first.key.1) is some(entry) and entry.final is none
   }
 
-// The district has the message, but not its final timestamp.
+// The district has the message, but neither its final timestamp nor its withdrawal.
 pub spec fn Ledger.awaits_final(self, id: MessageId) -> Bool {
-  @entries.get(id) is some(entry) and entry.final is none
+  @entries.get(id) is some(entry) and entry.final is none and not @dropped.has(id)
 }
 
 pub spec fn Ledger.has_final(self, id: MessageId) -> Bool {
@@ -63,6 +70,8 @@ pub fn Ledger.new() -> Ledger {
 // Proposes a timestamp that's later than any seen here. Returns false, and changes nothing, if the
 // message already has one.
 pub fn Ledger.propose(edit self, message: Message) -> ignorable Bool {
+  proved require not @is_withdrawn(message)
+
   claim result == not (old @entries).has(message.id)
   claim @delivered == old @delivered
   claim every id: MessageId {
@@ -80,10 +89,12 @@ pub fn Ledger.propose(edit self, message: Message) -> ignorable Bool {
   @clock += 1
   @entries[message.id] = Entry { message, proposal: @clock }
   _ = @pending.put((@clock, message.id), ())
+  if message.cancels is some(request) { @cancellations.get_or_insert(request, []).push(message.id) }
   true
 }
 
-// Records a message's final timestamp, and delivers whatever that lets through.
+// Records a message's final timestamp, and delivers whatever that lets through. A cancellation that
+// was dropped with its request can still get one, and stays dropped.
 pub fn Ledger.finalize(edit self, id: MessageId, final: Timestamp) {
   proved require @entries.has(id) and final >= @entries[id].proposal
 
@@ -98,34 +109,59 @@ pub fn Ledger.finalize(edit self, id: MessageId, final: Timestamp) {
   edit entry = @entries[id]
   if entry.final is not none { return }
   entry.final = final
-  _ = @pending.remove((entry.proposal, id))
-  _ = @pending.put((final, id), ())
 
   // This keeps later proposals from landing ahead of a message that has been delivered.
   @clock = max(@clock, final)
 
-  while @pending.first() is some(first) and @entries[first.key.1].final is not none {
-    invariant @pending.is_valid() and (old @delivered).is_prefix_of(@delivered)
-    invariant every _, each in @entries {
-      @pending.has(each.place()) or @delivered.has(each.place())
-    }
+  if @dropped.has(id) { return }
+  _ = @pending.remove((entry.proposal, id))
+  _ = @pending.put((final, id), ())
+  deliver_ready(@entries, edit @pending, edit @delivered)
+}
 
-    invariant every next in @pending.entries() { @entries.get(next.key.1)?.place() == next.key }
-    invariant every place in @delivered {
-      @entries.get(place.1) is some(each) and each.final == place.0
-    }
-
-    invariant every j in 0..@delivered.size {
-      every i in 0..j { @delivered[i] < @delivered[j] }
-    }
-
-    invariant every place in @delivered {
-      every next in @pending.entries() { place < next.key }
-    }
-
-    @delivered.push(first.key)
-    _ = @pending.pop_first()
+// Drops a message and its cancellations, and then delivers whatever that lets through.
+pub fn Ledger.drop(edit self, id: MessageId) {
+  for each in [id] + (@cancellations.get(id) else []).sorted() {
+    _ = @dropped.add(each)
+    if @entries.get(each) is some(entry) { _ = @pending.remove(entry.place()) }
   }
+
+  deliver_ready(@entries, edit @pending, edit @delivered)
+}
+
+// Delivers the final messages at the head of the queue.
+fn deliver_ready(
+  entries: Map<MessageId, Entry>,
+  edit pending: SortedMap<Place, ()>,
+  edit delivered: List<Place>,
+) {
+  while pending.first() is some(first) and entries[first.key.1].final is not none {
+    invariant pending.is_valid() and (old delivered).is_prefix_of(delivered)
+    invariant every was in (old pending).entries() {
+      pending.has(was.key) or delivered.has(was.key)
+    }
+
+    invariant every next in pending.entries() { (old pending).has(next.key) }
+    invariant every place in delivered {
+      entries.get(place.1) is some(each) and each.final == place.0
+    }
+
+    invariant every j in 0..delivered.size {
+      every i in 0..j { delivered[i] < delivered[j] }
+    }
+
+    invariant every place in delivered {
+      every next in pending.entries() { place < next.key }
+    }
+
+    delivered.push(first.key)
+    _ = pending.pop_first()
+  }
+}
+
+// The district has dropped the message, or the request that it cancels.
+pub fn Ledger.is_withdrawn(self, message: Message) -> Bool {
+  @dropped.has(message.id) or (message.cancels is some(request) and @dropped.has(request))
 }
 
 // Returns the message at the head of the queue, which everything else that's pending is stuck

@@ -46,16 +46,43 @@ test "repeats change nothing" {
   expect ledger.blocker() is none
 }
 
+test "a drop frees what was stuck behind the message" {
+  var ledger = having_proposed([0, 1, 2])
+  ledger.finalize(1, 2)
+  ledger.drop(0)
+  expect ledger.delivered == [(2, 1)] and ledger.without_final() == [2]
+}
+
+test "a request's cancellations are dropped with it, whenever their final timestamps come" {
+  var ledger = having_proposed([0])
+  for id in [2, 1] { ledger.propose(Message { ..message(id), cancels: 0 }) }
+  ledger.finalize(2, 2)
+  ledger.drop(0)
+  ledger.finalize(1, 3)
+  expect ledger.dropped.keys() == [0, 1, 2]
+  expect ledger.delivered.is_empty() and ledger.blocker() is none
+  expect ledger.is_withdrawn(Message { ..message(3), cancels: 0 })
+}
+
+test "dropping a cancellation leaves its request and the other cancellations" {
+  var ledger = having_proposed([0])
+  for id in [1, 2] { ledger.propose(Message { ..message(id), cancels: 0 }) }
+  ledger.drop(1)
+  ledger.finalize(2, 3)
+  ledger.finalize(0, 1)
+  expect ledger.dropped.keys() == [1] and ledger.delivered == [(1, 0), (3, 2)]
+}
+
 type Few = Int where 0 <= it <= 4
-type Step = propose(Few) | finalize(Few, later_by: Few)
+type Step = propose(Few) | finalize(Few, later_by: Few) | drop(Few)
 data Row { id: Int, time: Int, is_final: Bool = false }
 
 // The model keeps every message in one list, and delivers the final ones at its sorted front.
 test "a ledger agrees with a plain list" (steps: List<Step>) {
-  var ledger = Ledger.new(), rows = List<Row>()
+  var ledger = Ledger.new(), rows = List<Row>(), dropped = List<Int>()
   for step in steps {
     match step {
-      :propose(id) => {
+      :propose(id) => if not dropped.has(id) {
         ledger.propose(message(id))
         latest = rows.map(row => row.time).max() else 0
         if not rows.any(row => row.id == id) { rows.push(Row { id, time: latest + 1 }) }
@@ -66,12 +93,17 @@ test "a ledger agrees with a plain list" (steps: List<Step>) {
         row.is_final = true
         ledger.finalize(id, row.time)
       }
+      :drop(id) => if not ledger.delivered.any(place => place.1 == id) {
+        ledger.drop(id)
+        dropped.push(id)
+      }
     }
 
     rows.sort_by(row => (row.time, row.id))
-    ready = rows.find_where(row => not row.is_final) else rows.size
-    expect ledger.delivered.map(place => place.0) == rows[..ready].map(row => row.time)
-    expect ledger.delivered.map(place => Int(place.1)) == rows[..ready].map(row => row.id)
-    expect ledger.pending.size == rows.size - ready
+    kept = rows.filter(row => not dropped.has(row.id))
+    ready = kept.find_where(row => not row.is_final) else kept.size
+    expect ledger.delivered.map(place => place.0) == kept[..ready].map(row => row.time)
+    expect ledger.delivered.map(place => Int(place.1)) == kept[..ready].map(row => row.id)
+    expect ledger.pending.size == kept.size - ready
   }
 }
