@@ -24,7 +24,7 @@ A message's *outcome* is its final timestamp or its withdrawal.
 - A sealed message keeps its place, and every question about it is answered `sealed`, until the outcome arrives. A withdrawal that the district announces itself arrives as an envelope too, at the same instant.
 - Whoever is asking for seals announces the withdrawal once some district, and all that it names, have answered `sealed`. A district starts asking at its first timeout after it seals, and ignores any `sealed` until then.
 - A withdrawal is announced, given in answer, confirmed and repeated just as a final timestamp is, below. A district that gets it drops the message, even an unheard one.
-- Dropping a request drops its cancellations in the same write, even final ones, and any that the district is asked about later. The trace lists them after the request, in sending order. The district still confirms a final timestamp for one, and it stays dropped.
+- Dropping a request drops its cancellations in the same write, even final ones, and any that the district is asked about later. The trace lists them after the request, in sending order. The district still confirms a final timestamp for one, and otherwise ignores it, so its clock doesn't move.
 - Withdrawing a cancellation leaves its request as it was. A district that missed the request doesn't recover it from a seal, a withdrawal or a cancellation that it has dropped.
 
 ## Other rules

@@ -134,13 +134,13 @@ pub fn Cluster.arrive(edit self, ticket: Ticket) -> Work {
   claim @times_new_waits(old self, (old @in_flight)[ticket].to, result.timers)
 
   // A question gets its answer put in flight, the last proposal gets the announcements put in
-  // flight, and a final timestamp is recorded.
+  // flight, and an outcome is recorded.
   claim (old @in_flight).get(ticket) is some(came) and match came.packet {
     :ask(message) => result.tickets is [only]
       and @in_flight.get(only) is some(reply)
       and reply.to == came.from
-      and reply.packet is :proposal(about, _) | :final(about, _)
-      and about == message.id
+      and reply.packet is :proposal(_, _) | :final(_, _) | :withdrawn(_)
+      and reply.packet.message_id() == message.id
     :proposal(id, _) => if (old @nodes)[came.to].coordinator.rounds.get(id) is some(was)
         and every each in was.message.to { each == came.from or was.proposals.has(each) } {
       result.tickets.size == was.message.to.size and every at, sent in result.tickets {
@@ -151,11 +151,15 @@ pub fn Cluster.arrive(edit self, ticket: Ticket) -> Work {
       }
     }
     :final(id, _) => not @awaits_final(came.to, id)
+    :withdrawn(message) =>
+      message.is_sender(came.to) or @nodes[came.to].ledger.dropped.has(message.id)
     :confirm(_) => result.tickets.is_empty()
   }
 
-  // A district confirms each final timestamp from the sender. No other gets any answer.
-  claim if (old @in_flight).get(ticket) is some(came) and came.packet is :final(id, _) {
+  // A district confirms each outcome from the sender. No other gets any answer.
+  claim if (old @in_flight).get(ticket) is some(came)
+      and came.packet is :final(_, _) | :withdrawn(_) {
+    id = came.packet.message_id()
     if @history().is_sender_and_district(id, came.from, came.to) {
       result.tickets is [only]
         and @in_flight.get(only) == Envelope { from: came.to, to: came.from, packet: :confirm(id) }
@@ -179,11 +183,11 @@ pub fn Cluster.time_out(edit self, id: NodeId, message: MessageId) -> Work {
   // A district that's still waiting asks every addressed district, and sets its timer again.
   claim if @awaits_final(id, message) { @asks_around(id, @messages[message], result) }
 
-  // A sender repeats the final timestamp to those that haven't confirmed it, or else asks again.
+  // A sender repeats the outcome to those that haven't confirmed it, or else asks again.
   claim if @nodes[id].coordinator.repeats.get(message) is some(repeat) {
     result.tickets.size == repeat.unconfirmed.size and every at, ticket in result.tickets {
       @in_flight.get(ticket)
-        == Envelope { from: id, to: repeat.unconfirmed[at], packet: :final(message, repeat.final) }
+        == Envelope { from: id, to: repeat.unconfirmed[at], packet: repeat.outcome }
     }
   } else if @nodes[id].coordinator.rounds.has(message) {
     @asks_around(id, @messages[message], result)

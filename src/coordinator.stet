@@ -27,8 +27,8 @@ pub fn Round.silent(self) -> List<NodeId> {
   @message.to.filter(district => not @proposals.has(district))
 }
 
-// A final timestamp that its sender is repeating. The districts are in the order they're addressed.
-pub data Repeat { final: Timestamp, unconfirmed: List<NodeId> }
+// An outcome that its sender is repeating. The districts are in the order they're addressed.
+pub data Repeat { outcome: Packet, unconfirmed: List<NodeId> }
 
 pub type Coordinator {
   pub readonly node: NodeId,
@@ -98,29 +98,33 @@ pub fn Coordinator.count(
   round.proposals[district] = proposal
   final = round.final() else return []
   announcements = @to_each(round.message.to, :final(id, final))
-  @close(id, final)
+  @close(:final(id, final))
   announcements
 }
 
-// Ends the round, if it's open. The message's sender goes on to repeat the final timestamp.
-pub fn Coordinator.close(edit self, id: MessageId, final: Timestamp) {
+// Ends the round, if it's open. The message's sender goes on to repeat the outcome.
+pub fn Coordinator.close(edit self, outcome: Packet) {
   claim every history: History {
-    if history.backs_coordinator(old self) and history.is_final(id, final) {
+    if history.backs_coordinator(old self) and history.backs_outcome(outcome) {
       history.backs_coordinator(self)
     }
   }
 
+  id = outcome.message_id()
   round = @rounds.swap_remove(id) else return
   if round.message.is_sender(@node) {
-    @repeats[id] = Repeat { final, unconfirmed: round.message.to }
+    @repeats[id] = Repeat { outcome, unconfirmed: round.message.to }
   }
 }
 
-// Returns the final timestamp for each district that hasn't confirmed it, or none if this node
+// Ends a district's round, if it's open, with nothing to announce.
+pub fn Coordinator.stop(edit self, id: MessageId) { @rounds.swap_remove(id) }
+
+// Returns the outcome for each district that hasn't confirmed it, or none if this node
 // isn't repeating it.
 pub fn Coordinator.repeat(self, id: MessageId) -> List<Envelope>? {
   repeat = try @repeats.get(id)
-  @to_each(repeat.unconfirmed, :final(id, repeat.final))
+  @to_each(repeat.unconfirmed, repeat.outcome)
 }
 
 // Counts a district's confirmation. The last one ends the repeats.

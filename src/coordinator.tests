@@ -35,7 +35,7 @@ test "a proposal for a round that was closed or forgotten is ignored" {
   var coordinator = Coordinator.new(dispatcher)
   _ = coordinator.ask(cover())
   _ = coordinator.count(7, 0, 4)
-  coordinator.close(7, 4)
+  coordinator.close(:final(7, 4))
   expect coordinator.count(7, 2, 1).is_empty() and coordinator.rounds.is_empty()
 }
 
@@ -43,18 +43,18 @@ test "the sender repeats the final timestamp, in the order addressed, until all 
   var coordinator = Coordinator.new(dispatcher)
   _ = coordinator.ask(Message { ..cover(), to: [3, 1, 0, 2] })
   expect coordinator.repeat(7) is none
-  coordinator.close(7, 4)
+  coordinator.close(:final(7, 4))
 
   for (district, rest) in [(3, "1 0 2"), (3, "1 0 2"), (0, "1 2"), (1, "2")] {
     coordinator.confirm(7, district)
-    coordinator.close(7, 4)  // Being told again doesn't undo a confirmation.
+    coordinator.close(:final(7, 4))  // Being told again doesn't undo a confirmation.
     repeats = coordinator.repeat(7) else panic("a district has yet to confirm")
     expect repeats.map(envelope => "{envelope.to}").join(" ") == rest
     expect repeats.all(envelope => envelope.packet == :final(7, 4))
   }
 
   coordinator.confirm(7, 2)
-  coordinator.close(7, 4)
+  coordinator.close(:final(7, 4))
   expect coordinator.repeat(7) is none
 }
 

@@ -62,7 +62,7 @@ pub proof fn outsiders_hear_nothing(cluster: Cluster, id: MessageId, outsider: N
 
   claim every _, envelope in cluster.in_flight {
     is_about_it = match envelope.packet {
-      :ask(message) => message.id == id or message.cancels == id
+      :ask(message) | :withdrawn(message) => message.id == id or message.cancels == id
       :proposal(about, _) | :final(about, _) | :confirm(about) => about == id
     }
 
@@ -206,7 +206,9 @@ pub proof fn repeats_do_no_harm(cluster: Cluster, node: NodeId, id: MessageId) {
   claim node == cluster.senders[id]
   claim every district in repeat.unconfirmed { cluster.messages[id].to.has(district) }
   claim every other in cluster.nodes {
-    if other.ledger.has_final(id) { other.ledger.entries[id].final == repeat.final }
+    if other.ledger.has_final(id) and repeat.outcome is :final(_, final) {
+      other.ledger.entries[id].final == final
+    }
   }
 }
 

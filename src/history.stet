@@ -5,7 +5,7 @@
 // stale, however late or often an envelope arrives.
 import ./coordinator { Coordinator }
 import ./node { Node }
-import ./protocol { Envelope, Message, MessageId, NodeId, Timestamp }
+import ./protocol { Envelope, Message, MessageId, NodeId, Packet, Timestamp }
 
 pub spec data History { messages: List<Message>, senders: List<NodeId>, nodes: List<Node> }
 
@@ -71,9 +71,17 @@ pub spec fn History.backs_packet(self, envelope: Envelope) -> Bool {
   match envelope.packet {
     :ask(message) => @has_sent(message) and message.to.has(envelope.to)
     :proposal(id, proposal) => @proposal(envelope.from, id) == proposal
-    :final(id, final) => @is_final(id, final)
+    :final(_, _) | :withdrawn(_) => @backs_outcome(envelope.packet)
     :confirm(id) =>
       @is_sender_and_district(id, envelope.to, envelope.from) and @knows_final(envelope.from, id)
+  }
+}
+
+pub spec fn History.backs_outcome(self, outcome: Packet) -> Bool {
+  match outcome {
+    :final(id, final) => @is_final(id, final)
+    :withdrawn(message) => @has_sent(message)
+    else => false
   }
 }
 
@@ -95,7 +103,8 @@ pub spec fn History.backs_rounds(self, coordinator: Coordinator) -> Bool {
 // A sender repeats the true timestamp, and only lets off a district that has recorded it.
 pub spec fn History.backs_repeats(self, coordinator: Coordinator) -> Bool {
   every id, repeat in coordinator.repeats {
-    @is_final(id, repeat.final)
+    repeat.outcome.message_id() == id
+      and @backs_outcome(repeat.outcome)
       and not repeat.unconfirmed.is_empty()
       and (every district in repeat.unconfirmed {
         @is_sender_and_district(id, coordinator.node, district)

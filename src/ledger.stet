@@ -94,7 +94,7 @@ pub fn Ledger.propose(edit self, message: Message) -> ignorable Bool {
 }
 
 // Records a message's final timestamp, and delivers whatever that lets through. A cancellation that
-// was dropped with its request can still get one, and stays dropped.
+// was dropped with its request can still be sent one, which is ignored.
 pub fn Ledger.finalize(edit self, id: MessageId, final: Timestamp) {
   proved require @entries.has(id) and final >= @entries[id].proposal
 
@@ -104,29 +104,32 @@ pub fn Ledger.finalize(edit self, id: MessageId, final: Timestamp) {
   }
 
   claim (old @entries).get(id) is some(was)
-    and @entries.get(id) == Entry { ..was, final: was.final else final }
+    and @entries.get(id)
+      == if @dropped.has(id) { was } else { Entry { ..was, final: was.final else final } }
 
   edit entry = @entries[id]
-  if entry.final is not none { return }
+  if entry.final is not none or @dropped.has(id) { return }
   entry.final = final
+  _ = @pending.remove((entry.proposal, id))
+  _ = @pending.put((final, id), ())
 
   // This keeps later proposals from landing ahead of a message that has been delivered.
   @clock = max(@clock, final)
 
-  if @dropped.has(id) { return }
-  _ = @pending.remove((entry.proposal, id))
-  _ = @pending.put((final, id), ())
   deliver_ready(@entries, edit @pending, edit @delivered)
 }
 
-// Drops a message and its cancellations, and then delivers whatever that lets through.
-pub fn Ledger.drop(edit self, id: MessageId) {
-  for each in [id] + (@cancellations.get(id) else []).sorted() {
+// Drops a message and its cancellations, and then delivers whatever that lets through. Returns
+// those that it drops, including any that it had dropped already.
+pub fn Ledger.drop(edit self, id: MessageId) -> ignorable List<MessageId> {
+  ids = [id] + (@cancellations.get(id) else []).sorted()
+  for each in ids {
     _ = @dropped.add(each)
     if @entries.get(each) is some(entry) { _ = @pending.remove(entry.place()) }
   }
 
   deliver_ready(@entries, edit @pending, edit @delivered)
+  ids
 }
 
 // Delivers the final messages at the head of the queue.

@@ -82,10 +82,13 @@ pub fn Node.receive(edit self, envelope: Envelope) -> Effects {
   claim match envelope.packet {
     :ask(message) => result.sends is [reply]
       and reply.to == envelope.from
-      and @ledger.entries.get(message.id) is some(entry)
-      and match entry.final {
-        some(final) => reply.packet == :final(message.id, final)
-        none => reply.packet == :proposal(message.id, entry.proposal)
+      and if @ledger.dropped.has(message.id) {
+        reply.packet == :withdrawn(message)
+      } else {
+        @ledger.entries.get(message.id) is some(entry) and match entry.final {
+          some(final) => reply.packet == :final(message.id, final)
+          none => reply.packet == :proposal(message.id, entry.proposal)
+        }
       }
     :proposal(id, _) => if (old @coordinator.rounds).get(id) is some(was) {
       if every each in was.message.to { each == envelope.from or was.proposals.has(each) } {
@@ -98,6 +101,7 @@ pub fn Node.receive(edit self, envelope: Envelope) -> Effects {
       }
     }
     :final(id, _) => not @ledger.awaits_final(id)
+    :withdrawn(message) => message.is_sender(@coordinator.node) or @ledger.dropped.has(message.id)
     :confirm(id) => result.sends.is_empty()
       and if @coordinator.repeats.get(id) is some(repeat) {
         not repeat.unconfirmed.has(envelope.from)
@@ -132,17 +136,36 @@ pub fn Node.receive(edit self, envelope: Envelope) -> Effects {
     :ask(message) => @answer(envelope.from, message)
     :proposal(id, proposal) => Effects { sends: @coordinator.count(id, envelope.from, proposal) }
     :final(id, final) => {
-      @coordinator.close(id, final)
+      @coordinator.close(envelope.packet)
       if not @ledger.entries.has(id) { return Effects {} }  // A dispatcher has no entry.
       @ledger.finalize(id, final)
-      if not @ledger.entries[id].message.is_sender(envelope.from) { return Effects {} }
-      Effects { sends: [Envelope { from: envelope.to, to: envelope.from, packet: :confirm(id) }] }
+      confirm(envelope, @ledger.entries[id].message)
+    }
+    :withdrawn(message) => {
+      @coordinator.close(envelope.packet)
+      if message.is_sender(@coordinator.node) { return Effects {} }
+      @drop(message.id)
+      confirm(envelope, message)
     }
     :confirm(id) => {
       @coordinator.confirm(id, envelope.from)
       Effects {}
     }
   }
+}
+
+// A district confirms an outcome only if it came from the message's sender.
+fn confirm(outcome: Envelope, message: Message) -> Effects {
+  if not message.is_sender(outcome.from) { return Effects {} }
+  Effects { sends: [Envelope { from: outcome.to, to: outcome.from, packet: :confirm(message.id) }] }
+}
+
+fn Node.drop(edit self, id: MessageId) {
+  for each in @ledger.drop(id) { @coordinator.stop(each) }
+}
+
+fn Node.reply(self, asker: NodeId, take packet: Packet) -> List<Envelope> {
+  [Envelope { from: @coordinator.node, to: asker, packet }]
 }
 
 fn Node.answer(edit self, asker: NodeId, message: Message) -> Effects {
@@ -156,6 +179,11 @@ fn Node.answer(edit self, asker: NodeId, message: Message) -> Effects {
     }
   }
 
+  if @ledger.is_withdrawn(message) {
+    @drop(message.id)
+    return Effects { sends: @reply(asker, :withdrawn(message)) }
+  }
+
   var timers = @recover_request(message)
   if @ledger.propose(message) { timers.push(message.id) }
   entry = @ledger.entries[message.id]
@@ -164,7 +192,7 @@ fn Node.answer(edit self, asker: NodeId, message: Message) -> Effects {
     none => :proposal(message.id, entry.proposal)
   }
 
-  Effects { sends: [Envelope { from: @coordinator.node, to: asker, packet }], timers }
+  Effects { sends: @reply(asker, packet), timers }
 }
 
 // Makes the first of the two writes that a cancellation can take, and returns the timers for it.
@@ -181,10 +209,11 @@ pub fn Node.recover_request(edit self, message: Message) -> List<MessageId> {
   }
 
   request = message.canceled_request() else return []
+  if @ledger.is_withdrawn(message) { return [] }
   if @ledger.propose(request) { [request.id] } else { [] }
 }
 
-// If the message still has no final timestamp, a dispatcher asks again, and a district takes over
+// If the message still has no outcome, a dispatcher asks again, and a district takes over
 // as if it were the sender. That also brings the message to districts that the sender never
 // reached. If it has one, its sender repeats it to the districts that haven't confirmed.
 pub fn Node.time_out(edit self, id: MessageId) -> Effects {
@@ -216,7 +245,7 @@ pub fn Node.time_out(edit self, id: MessageId) -> Effects {
 fn Node.unsettled(self, id: MessageId) -> Message? {
   if @coordinator.rounds.get(id) is some(round) { return round.message }
   entry = try @ledger.entries.get(id)
-  if entry.final is none { entry.message } else { none }
+  if entry.final is none and not @ledger.dropped.has(id) { entry.message } else { none }
 }
 
 // Starts again from what's on disk. The old timers are gone, so it asks for new ones.

@@ -86,3 +86,55 @@ test "a dispatcher asks again until it's told the final timestamp, and then repe
 
   expect node.time_out(7) == Effects {} and node.ledger.delivered.is_empty()
 }
+
+fn cancel() -> Message { Message { ..cover(), id: 8, cancels: 7 } }
+
+test "a district drops a withdrawn message, heard or not, and confirms only to the sender" {
+  var node = each(Node.new(north), north_having_proposed())
+  _ = node.time_out(7)
+  for sender in [each(ana, east), ana, east] {
+    sends: List<Envelope> = if sender == ana { [from_north(ana, :confirm(7))] } else { [] }
+    expect node.receive(to_north(sender, :withdrawn(cover()))) == Effects { sends }
+    expect node.ledger.dropped.keys() == [7]
+  }
+
+  expect node.time_out(7) == Effects {} and node.restart() == Effects {}
+  for message in [cover(), cancel()] {
+    expect node.receive(to_north(east, :ask(message)))
+      == Effects { sends: [from_north(east, :withdrawn(message))] }
+  }
+
+  expect node.ledger.dropped.keys() == [7, 8]
+}
+
+test "a cancellation that's dropped with its request isn't chased, and its sender is let off" {
+  var node = Node.new(north)
+  _ = node.receive(to_north(ana, :ask(cancel())))
+  _ = node.time_out(8)
+  _ = node.receive(to_north(east, :withdrawn(cover())))
+  expect node.time_out(8) == Effects {}
+  expect node.receive(to_north(ana, :final(8, 2))).sends == [from_north(ana, :confirm(8))]
+  expect node.ledger.delivered.is_empty()
+}
+
+test "a withdrawn cancellation doesn't bring its request, or keep it out" {
+  var node = Node.new(north)
+  _ = node.receive(to_north(ana, :withdrawn(cancel())))
+  _ = node.receive(to_north(ana, :ask(cancel())))
+  expect node.ledger.entries.is_empty()
+  expect node.receive(to_north(ana, :ask(cover()))).sends == [from_north(ana, :proposal(7, 1))]
+}
+
+test "a dispatcher that's told of a withdrawal repeats it until it's confirmed" {
+  var node = Node.new(ana)
+  _ = node.send(cancel())
+  expect node.receive(from_north(ana, :withdrawn(cancel()))) == Effects {}
+  sends = [north, east].map(to => Envelope { from: ana, to, packet: :withdrawn(cancel()) })
+  expect node.time_out(8) == Effects { sends, timers: [8] }
+
+  for from in [north, east] {
+    _ = node.receive(Envelope { from, to: ana, packet: :confirm(8) })
+  }
+
+  expect node.time_out(8) == Effects {} and node.ledger.dropped.is_empty()
+}

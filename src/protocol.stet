@@ -25,15 +25,17 @@ pub fn Message.is_sender(self, involved: NodeId) -> Bool { not @to.has(involved)
 // A place in the overall order: by timestamp, and then by id.
 pub type Place = (Timestamp, MessageId)
 
+// A message's outcome is its `final` timestamp, or that it's `withdrawn`.
 pub type Packet =
   | ask(Message)                    // What timestamp do you propose for this?
   | proposal(MessageId, Timestamp)  // This one, and I'll never say otherwise.
   | final(MessageId, Timestamp)     // This is the largest of all the proposals.
-  | confirm(MessageId)              // I have the final timestamp, so you can stop repeating it.
+  | withdrawn(Message)              // Nobody will ever deliver this, so drop it.
+  | confirm(MessageId)              // I have the outcome, so you can stop repeating it.
 
 pub fn Packet.message_id(self) -> MessageId {
   match self {
-    :ask(message) => message.id
+    :ask(message) | :withdrawn(message) => message.id
     :proposal(id, _) | :final(id, _) | :confirm(id) => id
   }
 }

@@ -43,6 +43,7 @@ fn describe_envelope(scenario: Scenario, envelope: Envelope) -> Text {
     :ask(_) => "ask about {name}"
     :proposal(_, proposal) => "propose {proposal} for {name}"
     :final(_, final) => "final {final} for {name}"
+    :withdrawn(_) => "withdrawn {name}"
     :confirm(_) => "confirm {name}"
   }
 
