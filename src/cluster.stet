@@ -136,10 +136,10 @@ pub fn Cluster.arrive(edit self, ticket: Ticket) -> Work {
   // A question gets its answer put in flight, the last proposal gets the announcements put in
   // flight, and an outcome is recorded.
   claim (old @in_flight).get(ticket) is some(came) and match came.packet {
-    :ask(message) => result.tickets is [only]
+    :ask(message) | :seal(message) => result.tickets is [only]
       and @in_flight.get(only) is some(reply)
       and reply.to == came.from
-      and reply.packet is :proposal(_, _) | :final(_, _) | :withdrawn(_)
+      and reply.packet is :proposal(_, _) | :final(_, _) | :sealed(_, _) | :withdrawn(_)
       and reply.packet.message_id() == message.id
     :proposal(id, _) => if (old @nodes)[came.to].coordinator.rounds.get(id) is some(was)
         and every each in was.message.to { each == came.from or was.proposals.has(each) } {
@@ -153,7 +153,7 @@ pub fn Cluster.arrive(edit self, ticket: Ticket) -> Work {
     :final(id, _) => not @awaits_final(came.to, id)
     :withdrawn(message) =>
       message.is_sender(came.to) or @nodes[came.to].ledger.dropped.has(message.id)
-    :confirm(_) => result.tickets.is_empty()
+    :sealed(_, _) | :confirm(_) => result.tickets.is_empty()
   }
 
   // A district confirms each outcome from the sender. No other gets any answer.

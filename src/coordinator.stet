@@ -117,8 +117,10 @@ pub fn Coordinator.close(edit self, outcome: Packet) {
   }
 }
 
-// Ends a district's round, if it's open, with nothing to announce.
-pub fn Coordinator.stop(edit self, id: MessageId) { @rounds.swap_remove(id) }
+// Ends a district's rounds for these messages, with nothing to announce.
+pub fn Coordinator.stop(edit self, ids: [MessageId]) {
+  for id in ids { @rounds.swap_remove(id) }
+}
 
 // Returns the outcome for each district that hasn't confirmed it, or none if this node
 // isn't repeating it.

@@ -62,8 +62,9 @@ pub proof fn outsiders_hear_nothing(cluster: Cluster, id: MessageId, outsider: N
 
   claim every _, envelope in cluster.in_flight {
     is_about_it = match envelope.packet {
-      :ask(message) | :withdrawn(message) => message.id == id or message.cancels == id
-      :proposal(about, _) | :final(about, _) | :confirm(about) => about == id
+      :ask(message) | :seal(message) | :withdrawn(message) =>
+        message.id == id or message.cancels == id
+      :proposal(about, _) | :final(about, _) | :sealed(about, _) | :confirm(about) => about == id
     }
 
     if is_about_it { envelope.to != outsider }

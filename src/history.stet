@@ -69,9 +69,10 @@ pub spec fn History.backs_envelope(self, envelope: Envelope) -> Bool {
 
 pub spec fn History.backs_packet(self, envelope: Envelope) -> Bool {
   match envelope.packet {
-    :ask(message) => @has_sent(message) and message.to.has(envelope.to)
+    :ask(message) | :seal(message) => @has_sent(message) and message.to.has(envelope.to)
     :proposal(id, proposal) => @proposal(envelope.from, id) == proposal
     :final(_, _) | :withdrawn(_) => @backs_outcome(envelope.packet)
+    :sealed(id, _) => @nodes.get(envelope.from) is some(node) and node.ledger.sealed.has(id)
     :confirm(id) =>
       @is_sender_and_district(id, envelope.to, envelope.from) and @knows_final(envelope.from, id)
   }

@@ -2,7 +2,7 @@
 // or dropped. Each method is one atomic write, which is finished before the district tells anyone
 // about it.
 import sorted { SortedMap }
-import ./protocol { Message, MessageId, Place, Timestamp }
+import ./protocol { Message, MessageId, NodeId, Place, Timestamp }
 
 pub data Entry { message: Message, proposal: Timestamp, final: Timestamp? = none }
 
@@ -16,6 +16,12 @@ pub type Ledger {
   pub readonly delivered: List<Place> = [],
   pub readonly dropped: Set<MessageId> = Set(),  // In order. One that was unheard has no entry.
   cancellations: Map<MessageId, List<MessageId>> = Map(),  // Those with an entry, by their request.
+  pub readonly told: Set<(MessageId, NodeId)> = Set(),  // The other districts sent each proposal.
+  pub readonly sealed: Set<MessageId> = Set(),
+
+  // The final timestamps that this district has announced. Each is only recorded in its entry when
+  // the announcement gets back here, but from the start it rules out a seal.
+  pub readonly worked_out: Map<MessageId, Timestamp> = Map(),
 }
   claim @pending.is_valid()
   claim every id, entry in @entries {
@@ -91,6 +97,36 @@ pub fn Ledger.propose(edit self, message: Message) -> ignorable Bool {
   _ = @pending.put((@clock, message.id), ())
   if message.cancels is some(request) { @cancellations.get_or_insert(request, []).push(message.id) }
   true
+}
+
+// Does the same, and notes that another district is being sent the proposal.
+pub fn Ledger.propose_to(edit self, district: NodeId, message: Message) -> Bool {
+  proved require not @is_withdrawn(message)
+
+  _ = @told.add((message.id, district))
+  @propose(message)
+}
+
+// Returns the other districts that were ever sent the proposal, in the order they're addressed.
+pub fn Ledger.districts_told(self, message: Message) -> List<NodeId> {
+  message.to.filter(district => @told.has((message.id, district)))
+}
+
+pub fn Ledger.note_worked_out(edit self, id: MessageId, final: Timestamp) {
+  @worked_out[id] = final
+}
+
+// Returns the final timestamp, if the district has recorded it or worked it out.
+pub fn Ledger.known_final(self, id: MessageId) -> Timestamp? {
+  @entries.get(id)?.final else @worked_out.get(id)
+}
+
+// Promises never to send the proposal again, or to work out the final timestamp. If no other
+// district has the proposal, none of them can work it out either, so this drops the message too.
+// Returns what it drops.
+pub fn Ledger.seal(edit self, message: Message) -> List<MessageId> {
+  _ = @sealed.add(message.id)
+  if @districts_told(message).is_empty() { @drop(message.id) } else { [] }
 }
 
 // Records a message's final timestamp, and delivers whatever that lets through. A cancellation that

@@ -3,7 +3,7 @@
 import ./coordinator { Coordinator }
 import ./history { History }
 import ./ledger { Ledger }
-import ./protocol { Envelope, Message, MessageId, NodeId, Packet }
+import ./protocol { Envelope, Message, MessageId, NodeId, Packet, Timestamp }
 
 // The ledger is on disk, and the coordinator is only in memory.
 pub type Node { pub readonly ledger: Ledger, pub readonly coordinator: Coordinator }
@@ -84,6 +84,8 @@ pub fn Node.receive(edit self, envelope: Envelope) -> Effects {
       and reply.to == envelope.from
       and if @ledger.dropped.has(message.id) {
         reply.packet == :withdrawn(message)
+      } else if @ledger.sealed.has(message.id) and not @ledger.has_final(message.id) {
+        reply.packet == :sealed(message.id, @ledger.districts_told(message))
       } else {
         @ledger.entries.get(message.id) is some(entry) and match entry.final {
           some(final) => reply.packet == :final(message.id, final)
@@ -101,6 +103,8 @@ pub fn Node.receive(edit self, envelope: Envelope) -> Effects {
       }
     }
     :final(id, _) => not @ledger.awaits_final(id)
+    :seal(_) => result.sends is [reply] and reply.to == envelope.from
+    :sealed(_, _) => result.sends.is_empty()
     :withdrawn(message) => message.is_sender(@coordinator.node) or @ledger.dropped.has(message.id)
     :confirm(id) => result.sends.is_empty()
       and if @coordinator.repeats.get(id) is some(repeat) {
@@ -134,7 +138,9 @@ pub fn Node.receive(edit self, envelope: Envelope) -> Effects {
 
   match envelope.packet {
     :ask(message) => @answer(envelope.from, message)
-    :proposal(id, proposal) => Effects { sends: @coordinator.count(id, envelope.from, proposal) }
+    :proposal(id, proposal) => Effects { sends: @count(id, envelope.from, proposal) }
+    :seal(message) => Effects { sends: @reply(envelope.from, @seal(message)) }
+    :sealed(_, _) => Effects {}
     :final(id, final) => {
       @coordinator.close(envelope.packet)
       if not @ledger.entries.has(id) { return Effects {} }  // A dispatcher has no entry.
@@ -160,9 +166,7 @@ fn confirm(outcome: Envelope, message: Message) -> Effects {
   Effects { sends: [Envelope { from: outcome.to, to: outcome.from, packet: :confirm(message.id) }] }
 }
 
-fn Node.drop(edit self, id: MessageId) {
-  for each in @ledger.drop(id) { @coordinator.stop(each) }
-}
+fn Node.drop(edit self, id: MessageId) { @coordinator.stop(@ledger.drop(id)) }
 
 fn Node.reply(self, asker: NodeId, take packet: Packet) -> List<Envelope> {
   [Envelope { from: @coordinator.node, to: asker, packet }]
@@ -179,20 +183,50 @@ fn Node.answer(edit self, asker: NodeId, message: Message) -> Effects {
     }
   }
 
-  if @ledger.is_withdrawn(message) {
-    @drop(message.id)
-    return Effects { sends: @reply(asker, :withdrawn(message)) }
-  }
+  if @ledger.is_withdrawn(message) { @drop(message.id) }
+  if @settled_answer(message) is some(packet) { return Effects { sends: @reply(asker, packet) } }
 
   var timers = @recover_request(message)
-  if @ledger.propose(message) { timers.push(message.id) }
-  entry = @ledger.entries[message.id]
-  packet: Packet = match entry.final {
-    some(final) => :final(message.id, final)
-    none => :proposal(message.id, entry.proposal)
+  is_new = if asker == @coordinator.node or message.is_sender(asker) {
+    @ledger.propose(message)
+  } else {
+    @ledger.propose_to(asker, message)
   }
 
-  Effects { sends: @reply(asker, packet), timers }
+  if is_new { timers.push(message.id) }
+  proposal = @ledger.entries[message.id].proposal
+  Effects { sends: @reply(asker, :proposal(message.id, proposal)), timers }
+}
+
+// Returns what the district says in place of its proposal, once it has the outcome or has sealed.
+fn Node.settled_answer(self, message: Message) -> Packet? {
+  if @ledger.dropped.has(message.id) { return :withdrawn(message) }
+  if @ledger.entries.get(message.id)?.final is some(final) { return :final(message.id, final) }
+  if @ledger.sealed.has(message.id) { return :sealed(message.id, @ledger.districts_told(message)) }
+  none
+}
+
+// Seals the message unless the district knows its outcome, and returns the answer.
+fn Node.seal(edit self, message: Message) -> Packet {
+  if @ledger.is_withdrawn(message) {
+    @drop(message.id)
+  } else if @ledger.known_final(message.id) is some(final) {
+    return :final(message.id, final)
+  } else if not @ledger.sealed.has(message.id) {
+    @coordinator.stop([message.id] + @ledger.seal(message))
+  }
+
+  @settled_answer(message) else panic("it has been sealed or dropped")
+}
+
+// Counts a proposal. A district saves the final timestamp that it works out before it announces it.
+fn Node.count(edit self, id: MessageId, district: NodeId, proposal: Timestamp) -> List<Envelope> {
+  announcements = @coordinator.count(id, district, proposal)
+  if announcements is [first, ..] and first.packet is :final(_, final) {
+    if @ledger.entries.has(id) { @ledger.note_worked_out(id, final) }
+  }
+
+  announcements
 }
 
 // Makes the first of the two writes that a cancellation can take, and returns the timers for it.

@@ -138,3 +138,60 @@ test "a dispatcher that's told of a withdrawal repeats it until it's confirmed" 
 
   expect node.time_out(8) == Effects {} and node.ledger.dropped.is_empty()
 }
+
+fn Node.answer_to(edit self, asker: NodeId, question: Packet) -> Packet {
+  [reply] = @receive(to_north(asker, question)).sends else panic("a question gets one answer")
+  expect reply.to == asker
+  reply.packet
+}
+
+test "a district that has told no other district drops a message that it's asked to seal" {
+  var node = Node.new(north)
+  for asker in [ana, north][..each(0..=2)] { _ = node.answer_to(asker, :ask(cover())) }
+  expect node.answer_to(each(ana, east), :seal(cover())) == :withdrawn(cover())
+  expect node.ledger.dropped.has(7) and node.ledger.blocker() is none
+}
+
+test "a district that has told another seals the message, which can still be delivered" {
+  var node = north_having_proposed()
+  _ = node.answer_to(east, :ask(cover()))
+  for question in [Packet.seal(cover()), :ask(cover()), :seal(cover())] {
+    expect node.restart() == Effects { timers: [7] }
+    expect node.answer_to(ana, question) == :sealed(7, [east])
+    expect node.ledger.blocker() == 7
+  }
+
+  _ = node.receive(to_north(east, :final(7, 4)))
+  expect node.ledger.delivered == [(4, 7)]
+  expect node.answer_to(ana, each(Packet.seal(cover()), :ask(cover()))) == :final(7, 4)
+}
+
+test "a seal names those that were told before it, in the order addressed" {
+  message = Message { ..cover(), to: [5, north, 4, 3] }
+  var node = Node.new(north)
+  for asker in [3, 5, 3] { _ = node.answer_to(asker, :ask(message)) }
+  expect node.answer_to(ana, :seal(message)) == :sealed(7, [5, 3])
+  expect node.answer_to(4, :ask(message)) == :sealed(7, [5, 3])
+}
+
+fn north_lacking_one_proposal() -> Node {
+  var node = north_having_proposed()
+  _ = node.time_out(7)
+  _ = node.receive(to_north(north, :proposal(7, 1)))
+  node
+}
+
+test "a district stops collecting proposals once it has sealed or dropped the message" {
+  var node = north_lacking_one_proposal()
+  if each(false, true) { _ = node.answer_to(east, :ask(cover())) }
+  _ = node.answer_to(ana, :seal(cover()))
+  expect node.receive(to_north(east, :proposal(7, 3))) == Effects {}
+}
+
+test "a district that has announced the final timestamp doesn't seal, even after a restart" {
+  var node = north_lacking_one_proposal()
+  _ = node.receive(to_north(east, :proposal(7, 3)))
+  if each(false, true) { _ = node.restart() }
+  expect node.answer_to(ana, :seal(cover())) == :final(7, 3)
+  expect node.ledger.sealed.is_empty() and node.ledger.dropped.is_empty()
+}

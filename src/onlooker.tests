@@ -72,7 +72,7 @@ fn Onlooker.see_arrival(edit self, at: Duration, envelope: Envelope) {
         row.is_final = true
       }
     }
-    :withdrawn(_) => panic("no scenario can withdraw a message yet")
+    :seal(_) | :sealed(_, _) | :withdrawn(_) => panic("no scenario can withdraw a message yet")
     :confirm(id) => if edit @confirmed.get(id) is some(confirmed) { confirmed.push(envelope.from) }
   }
 

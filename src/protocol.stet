@@ -27,16 +27,18 @@ pub type Place = (Timestamp, MessageId)
 
 // A message's outcome is its `final` timestamp, or that it's `withdrawn`.
 pub type Packet =
-  | ask(Message)                    // What timestamp do you propose for this?
-  | proposal(MessageId, Timestamp)  // This one, and I'll never say otherwise.
-  | final(MessageId, Timestamp)     // This is the largest of all the proposals.
-  | withdrawn(Message)              // Nobody will ever deliver this, so drop it.
-  | confirm(MessageId)              // I have the outcome, so you can stop repeating it.
+  | ask(Message)                     // What timestamp do you propose for this?
+  | proposal(MessageId, Timestamp)   // This one, and I'll never say otherwise.
+  | final(MessageId, Timestamp)      // This is the largest of all the proposals.
+  | seal(Message)                    // This is being withdrawn, so stop working out its timestamp.
+  | sealed(MessageId, List<NodeId>)  // I have, and only these other districts had my proposal.
+  | withdrawn(Message)               // Nobody will ever deliver this, so drop it.
+  | confirm(MessageId)               // I have the outcome, so you can stop repeating it.
 
 pub fn Packet.message_id(self) -> MessageId {
   match self {
-    :ask(message) | :withdrawn(message) => message.id
-    :proposal(id, _) | :final(id, _) | :confirm(id) => id
+    :ask(message) | :seal(message) | :withdrawn(message) => message.id
+    :proposal(id, _) | :final(id, _) | :sealed(id, _) | :confirm(id) => id
   }
 }
 

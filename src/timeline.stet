@@ -43,6 +43,8 @@ fn describe_envelope(scenario: Scenario, envelope: Envelope) -> Text {
     :ask(_) => "ask about {name}"
     :proposal(_, proposal) => "propose {proposal} for {name}"
     :final(_, final) => "final {final} for {name}"
+    :seal(_) => "seal {name}"
+    :sealed(_, told) => "sealed {name}, told {told.map(id => scenario.node_name(id)).join(" and ")}"
     :withdrawn(_) => "withdrawn {name}"
     :confirm(_) => "confirm {name}"
   }
