@@ -3,7 +3,7 @@
 import ./guarantees
 import ./history { History, stays_backed }
 import ./node { Effects, Node }
-import ./protocol { Envelope, Message, MessageId, NodeId }
+import ./protocol { Envelope, Message, MessageId, NodeId, Packet }
 
 // Names an envelope that's in flight. The caller never hands in an envelope, so it can't forge one.
 pub type Ticket = Size
@@ -68,16 +68,25 @@ pub spec fn Cluster.times_new_waits(
   }
 }
 
-// The node has a question in flight to each of the message's districts, and a timer to ask again.
+// The work is an envelope in flight to each of the message's districts.
+pub spec fn Cluster.sends_to_each(
+  self,
+  from: NodeId,
+  message: Message,
+  packet: Packet,
+  work: Work,
+) -> Bool {
+  work.tickets.size == message.to.size and every at, ticket in work.tickets {
+    @in_flight.get(ticket) is some(envelope)
+      and envelope.from == from
+      and envelope.to == message.to[at]
+      and envelope.packet == packet
+  }
+}
+
+// The node asks each of the message's districts for its proposal, and has a timer to ask again.
 pub spec fn Cluster.asks_around(self, asker: NodeId, message: Message, work: Work) -> Bool {
-  work.timers.has(message.id)
-    and work.tickets.size == message.to.size
-    and every at, ticket in work.tickets {
-      @in_flight.get(ticket) is some(envelope)
-        and envelope.from == asker
-        and envelope.to == message.to[at]
-        and envelope.packet == :ask(message)
-    }
+  work.timers.has(message.id) and @sends_to_each(asker, message, :ask(message), work)
 }
 
 // What the caller has to follow up: envelopes to carry, and timers for the node that just acted.
@@ -129,6 +138,14 @@ fn Cluster.submit(edit self, sender: NodeId, take message: Message) -> Work {
   @post(effects)
 }
 
+// Sends nothing if it's too late.
+pub fn Cluster.withdraw(edit self, sender: NodeId, message: MessageId) -> Work {
+  spec before = @history()
+  effects = @nodes[sender].withdraw(message)
+  proof stays_backed(before, History { messages: @messages, senders: @senders, nodes: @nodes })
+  @post(effects)
+}
+
 // The envelope stays in flight until it's discarded, so it can arrive more than once.
 pub fn Cluster.arrive(edit self, ticket: Ticket) -> Work {
   claim @times_new_waits(old self, (old @in_flight)[ticket].to, result.timers)
@@ -153,7 +170,10 @@ pub fn Cluster.arrive(edit self, ticket: Ticket) -> Work {
     :final(id, _) => not @awaits_final(came.to, id)
     :withdrawn(message) =>
       message.is_sender(came.to) or @nodes[came.to].ledger.dropped.has(message.id)
-    :sealed(_, _) | :confirm(_) => result.tickets.is_empty()
+    :sealed(_, _) => every sent in result.tickets {
+      @in_flight.get(sent)?.packet is some(:withdrawn(_))
+    }
+    :confirm(_) => result.tickets.is_empty()
   }
 
   // A district confirms each outcome from the sender. No other gets any answer.
@@ -181,7 +201,9 @@ pub fn Cluster.time_out(edit self, id: NodeId, message: MessageId) -> Work {
   claim @times_new_waits(old self, id, result.timers)
 
   // A district that's still waiting asks every addressed district, and sets its timer again.
-  claim if @awaits_final(id, message) { @asks_around(id, @messages[message], result) }
+  claim if @awaits_final(id, message) {
+    @sends_to_each(id, @messages[message], @nodes[id].question(@messages[message]), result)
+  }
 
   // A sender repeats the outcome to those that haven't confirmed it, or else asks again.
   claim if @nodes[id].coordinator.repeats.get(message) is some(repeat) {
@@ -191,6 +213,8 @@ pub fn Cluster.time_out(edit self, id: NodeId, message: MessageId) -> Work {
     }
   } else if @nodes[id].coordinator.rounds.has(message) {
     @asks_around(id, @messages[message], result)
+  } else if @nodes[id].coordinator.seal_rounds.has(message) {
+    @sends_to_each(id, @messages[message], :seal(@messages[message]), result)
   }
 
   claim if @needs_timer(id, message) { result.timers.has(message) }

@@ -1,9 +1,10 @@
 // Collects the proposals for a message, and announces the largest. A dispatcher does this for the
 // messages that it sends, and a district does it for those that it has waited too long for. A
-// dispatcher then repeats the announcement until each district has confirmed it.
+// dispatcher then repeats the announcement until each district has confirmed it. To withdraw a
+// message, either of them collects seals in place of proposals.
 //
-// A crash loses all of this. That's safe, since a district always repeats its proposal, so every
-// round for a message reaches the same answer.
+// A crash loses all of this. That's safe, since a district never goes back on a proposal or a
+// seal, so every round for a message reaches the same answer.
 import ./history { History }
 import ./protocol { Envelope, Message, MessageId, NodeId, Packet, Timestamp }
 
@@ -27,12 +28,22 @@ pub fn Round.silent(self) -> List<NodeId> {
   @message.to.filter(district => not @proposals.has(district))
 }
 
+// `sealed` has each district that has answered so, with those that it named.
+pub data SealRound { message: Message, sealed: Map<NodeId, List<NodeId>> = Map() }
+
+// The final timestamp takes every proposal. So it's out of reach once some district has sealed, and
+// so have all that it sent its proposal to.
+pub fn SealRound.is_enough(self) -> Bool {
+  @sealed.any((_, told) => told.all(district => @sealed.has(district)))
+}
+
 // An outcome that its sender is repeating. The districts are in the order they're addressed.
 pub data Repeat { outcome: Packet, unconfirmed: List<NodeId> }
 
 pub type Coordinator {
   pub readonly node: NodeId,
   pub readonly rounds: Map<MessageId, Round> = Map(),
+  pub readonly seal_rounds: Map<MessageId, SealRound> = Map(),
   pub readonly repeats: Map<MessageId, Repeat> = Map(),
 }
 
@@ -43,9 +54,9 @@ pub spec fn Coordinator.keeps_round(self, earlier: Coordinator, id: MessageId) -
   }
 }
 
-// It's collecting the message's proposals, or repeating its final timestamp.
+// It's collecting the message's proposals or seals, or repeating its outcome.
 pub spec fn Coordinator.works_on(self, id: MessageId) -> Bool {
-  @rounds.has(id) or @repeats.has(id)
+  @rounds.has(id) or @seal_rounds.has(id) or @repeats.has(id)
 }
 
 pub fn Coordinator.new(node: NodeId) -> Coordinator { Coordinator { node } }
@@ -102,6 +113,30 @@ pub fn Coordinator.count(
   announcements
 }
 
+// Stops collecting the message's proposals, and opens a round of seals or carries on with it.
+pub fn Coordinator.ask_for_seals(edit self, message: Message) -> List<Envelope> {
+  @rounds.swap_remove(message.id)
+  if not @seal_rounds.has(message.id) { @seal_rounds[message.id] = SealRound { message } }
+  @to_each(message.to, :seal(message))
+}
+
+// Counts a district's seal. Once there are enough, it closes the round and returns the
+// announcements.
+pub fn Coordinator.count_seal(
+  edit self,
+  id: MessageId,
+  district: NodeId,
+  told: [NodeId],
+) -> List<Envelope> {
+  edit round = @seal_rounds.get(id) else return []
+  round.sealed[district] = told
+  if not round.is_enough() { return [] }
+  outcome = Packet.withdrawn(round.message)
+  announcements = @to_each(round.message.to, outcome)
+  @close(outcome)
+  announcements
+}
+
 // Ends the round, if it's open. The message's sender goes on to repeat the outcome.
 pub fn Coordinator.close(edit self, outcome: Packet) {
   claim every history: History {
@@ -111,15 +146,16 @@ pub fn Coordinator.close(edit self, outcome: Packet) {
   }
 
   id = outcome.message_id()
-  round = @rounds.swap_remove(id) else return
-  if round.message.is_sender(@node) {
-    @repeats[id] = Repeat { outcome, unconfirmed: round.message.to }
-  }
+  message = @rounds.swap_remove(id)?.message else @seal_rounds.swap_remove(id)?.message else return
+  if message.is_sender(@node) { @repeats[id] = Repeat { outcome, unconfirmed: message.to } }
 }
 
 // Ends a district's rounds for these messages, with nothing to announce.
 pub fn Coordinator.stop(edit self, ids: [MessageId]) {
-  for id in ids { @rounds.swap_remove(id) }
+  for id in ids {
+    @rounds.swap_remove(id)
+    @seal_rounds.swap_remove(id)
+  }
 }
 
 // Returns the outcome for each district that hasn't confirmed it, or none if this node

@@ -64,3 +64,29 @@ test "a district that has taken over announces only once" {
   _ = coordinator.count(7, 0, 4)
   expect coordinator.count(7, 2, 1).size == 2 and coordinator.repeat(7) is none
 }
+
+test "a sender that asks for seals no longer counts proposals" {
+  var coordinator = Coordinator.new(dispatcher)
+  _ = coordinator.ask(cover())
+  _ = coordinator.count(7, 0, 4)
+  expect coordinator.ask_for_seals(cover()) == to_both(:seal(cover()))
+  expect coordinator.count(7, 2, 1).is_empty()
+}
+
+// District 3 never answers. District 0 hasn't told it, so it doesn't matter that the others have.
+test "the withdrawal is announced once some district and all that it names have sealed" {
+  message = Message { ..cover(), to: [0, 1, 2, 3] }
+  told: List<List<NodeId>> = [[1, 2], [3], [0, 3]]
+  (first, second, last) = each((0, 1, 2), (2, 0, 1), (1, 2, 0))
+  var coordinator = Coordinator.new(dispatcher)
+  for district in [first, second, second] {
+    _ = coordinator.ask_for_seals(message)  // Asking again keeps the seals so far.
+    expect coordinator.count_seal(7, district, told[district]).is_empty()
+  }
+
+  announcements =
+    message.to.map(to => Envelope { from: dispatcher, to, packet: :withdrawn(message) })
+  expect coordinator.count_seal(7, last, told[last]) == announcements
+  expect coordinator.count_seal(7, last, told[last]).is_empty()
+  expect coordinator.repeat(7) == announcements
+}

@@ -29,6 +29,10 @@ pub spec fn Node.needs_timer(self, id: MessageId) -> Bool {
   @ledger.awaits_final(id) or @coordinator.works_on(id)
 }
 
+pub spec fn Node.question(self, message: Message) -> Packet {
+  if @wants_seals(message.id) { :seal(message) } else { :ask(message) }
+}
+
 // What a node asks for in response to an event. Each timer is a later call of `time_out`.
 pub data Effects { sends: List<Envelope> = [], timers: List<MessageId> = [] }
 
@@ -49,6 +53,14 @@ pub fn Node.send(edit self, message: Message) -> Effects {
   }
 
   Effects { sends: @coordinator.ask(message), timers: [message.id] }
+}
+
+// Asks the addressed districts to seal a message that this node sent, unless it has the outcome or
+// has forgotten the message. The timer that's running will ask again.
+pub fn Node.withdraw(edit self, id: MessageId) -> Effects {
+  round = @coordinator.rounds.get(id) else return Effects {}
+  if not round.message.is_sender(@coordinator.node) { return Effects {} }
+  Effects { sends: @coordinator.ask_for_seals(round.message) }
 }
 
 pub fn Node.receive(edit self, envelope: Envelope) -> Effects {
@@ -104,7 +116,7 @@ pub fn Node.receive(edit self, envelope: Envelope) -> Effects {
     }
     :final(id, _) => not @ledger.awaits_final(id)
     :seal(_) => result.sends is [reply] and reply.to == envelope.from
-    :sealed(_, _) => result.sends.is_empty()
+    :sealed(_, _) => every sent in result.sends { sent.packet is :withdrawn(_) }
     :withdrawn(message) => message.is_sender(@coordinator.node) or @ledger.dropped.has(message.id)
     :confirm(id) => result.sends.is_empty()
       and if @coordinator.repeats.get(id) is some(repeat) {
@@ -140,7 +152,7 @@ pub fn Node.receive(edit self, envelope: Envelope) -> Effects {
     :ask(message) => @answer(envelope.from, message)
     :proposal(id, proposal) => Effects { sends: @count(id, envelope.from, proposal) }
     :seal(message) => Effects { sends: @reply(envelope.from, @seal(message)) }
-    :sealed(_, _) => Effects {}
+    :sealed(id, told) => Effects { sends: @coordinator.count_seal(id, envelope.from, told) }
     :final(id, final) => {
       @coordinator.close(envelope.packet)
       if not @ledger.entries.has(id) { return Effects {} }  // A dispatcher has no entry.
@@ -257,10 +269,14 @@ pub fn Node.time_out(edit self, id: MessageId) -> Effects {
     if history.backs_node(old self) and @ledger.awaits_final(id) {
       message = @ledger.entries[id].message
       result.timers.has(id)
-        and @coordinator.rounds.has(id)
+        and (if @wants_seals(id) {
+          @coordinator.seal_rounds.has(id)
+        } else {
+          @coordinator.rounds.has(id)
+        })
         and result.sends.map(envelope => envelope.to) == message.to
         and every envelope in result.sends {
-          envelope.from == @coordinator.node and envelope.packet == :ask(message)
+          envelope.from == @coordinator.node and envelope.packet == @question(message)
         }
     }
   }
@@ -273,11 +289,18 @@ pub fn Node.time_out(edit self, id: MessageId) -> Effects {
 
   if @coordinator.repeat(id) is some(sends) { return Effects { sends, timers: [id] } }
   message = @unsettled(id) else return Effects {}
-  @send(message)
+  if not @wants_seals(id) { return @send(message) }
+  Effects { sends: @coordinator.ask_for_seals(message), timers: [id] }
+}
+
+// The node is withdrawing the message or has sealed it, so it asks for seals and not proposals.
+pub fn Node.wants_seals(self, id: MessageId) -> Bool {
+  @coordinator.seal_rounds.has(id) or @ledger.sealed.has(id)
 }
 
 fn Node.unsettled(self, id: MessageId) -> Message? {
   if @coordinator.rounds.get(id) is some(round) { return round.message }
+  if @coordinator.seal_rounds.get(id) is some(round) { return round.message }
   entry = try @ledger.entries.get(id)
   if entry.final is none and not @ledger.dropped.has(id) { entry.message } else { none }
 }

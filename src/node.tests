@@ -195,3 +195,37 @@ test "a district that has announced the final timestamp doesn't seal, even after
   expect node.answer_to(ana, :seal(cover())) == :final(7, 3)
   expect node.ledger.sealed.is_empty() and node.ledger.dropped.is_empty()
 }
+
+test "a district that has sealed asks for seals from its next timeout, even after a restart" {
+  var node = north_lacking_one_proposal()
+  _ = node.answer_to(east, :ask(cover()))
+  _ = node.answer_to(ana, :seal(cover()))
+  _ = node.receive(to_north(east, :sealed(7, [north])))  // It isn't asking yet.
+  if each(false, true) { _ = node.restart() }
+
+  sends = [north, east].map(district => from_north(district, :seal(cover())))
+  expect node.time_out(7) == Effects { sends, timers: [7] }
+  expect node.receive(to_north(north, :sealed(7, [east]))) == Effects {}
+  expect node.receive(to_north(east, :sealed(7, [north]))).sends
+    == [north, east].map(district => from_north(district, :withdrawn(cover())))
+}
+
+test "a dispatcher that withdraws asks for seals until it has either outcome, and repeats that" {
+  var node = Node.new(ana)
+  _ = node.send(cover())
+  sends = [north, east].map(to => Envelope { from: ana, to, packet: :seal(cover()) })
+  expect node.withdraw(7) == Effects { sends }
+  expect node.time_out(7) == Effects { sends, timers: [7] }
+
+  outcome = each(Packet.final(7, 4), :withdrawn(cover()))
+  expect node.receive(from_north(ana, outcome)) == Effects {}
+  expect node.time_out(7).sends.map(envelope => envelope.packet) == [outcome, outcome]
+}
+
+test "a dispatcher that knows the outcome is too late to withdraw" {
+  var node = Node.new(ana)
+  _ = node.send(cancel())
+  _ = node.receive(from_north(ana, each(Packet.final(8, 4), :withdrawn(cancel()))))
+  repeats = node.time_out(8)
+  expect node.withdraw(8) == Effects {} and node.time_out(8) == repeats
+}
