@@ -18,6 +18,7 @@ pub fn expect_safe(cluster: Cluster) {
   for district, node in cluster.nodes {
     addressed = cluster.messages.filter(message => message.to.has(district)).map(each => each.id)
     expect node.ledger.entries.keys().all(id => addressed.has(id))
+    expect node.ledger.dropped.all(id => addressed.has(id) and not order.has(id))
 
     delivered = deliveries(cluster, district)
     expect delivered == order.filter(id => delivered.has(id))
@@ -35,10 +36,14 @@ pub fn expect_safe(cluster: Cluster) {
   expect graph.dependency_order(cluster.messages.map(message => message.id), edges) is :sorted(_)
 }
 
-// Checks that a message which any district has heard of was delivered by all that it addresses.
+// Checks that a message which any district has heard of was delivered by all that it addresses, or
+// else dropped by all that have heard of it.
 pub fn expect_finished(cluster: Cluster) {
   for message in cluster.messages {
-    if cluster.nodes.any(node => node.ledger.entries.has(message.id)) {
+    hearers = message.to.filter(district => cluster.nodes[district].ledger.entries.has(message.id))
+    if cluster.nodes.any(node => node.ledger.dropped.has(message.id)) {
+      expect hearers.all(district => cluster.nodes[district].ledger.dropped.has(message.id))
+    } else if not hearers.is_empty() {
       expect message.to.all(district => deliveries(cluster, district).has(message.id))
     }
   }

@@ -35,6 +35,11 @@ fn Chaos.cancel(edit self) {
   @follow(sender, @cluster.cancel(sender, request.id))
 }
 
+fn Chaos.withdraw(edit self) {
+  id: MessageId = @rng.below(@senders.size)
+  @follow(@senders[id], @cluster.withdraw(@senders[id], id))
+}
+
 fn Chaos.arrive(edit self, ticket: Ticket) {
   @follow(@cluster.in_flight[ticket].to, @cluster.arrive(ticket))
 }
@@ -110,6 +115,30 @@ test "the rules hold at every step, and the districts can then finish alone" (
   }
 
   chaos.finish_without_senders()
+  expect_safe(chaos.cluster)
+  expect_finished(chaos.cluster)
+}
+
+// With few messages and many timeouts, districts have often taken over before a withdrawal comes.
+// Finishing takes one round of timeouts to spread a seal, and another to spread the outcome.
+test "the rules hold while messages are withdrawn, and the districts can then finish alone" (
+  seed: Int,
+  steps: u8,
+) {
+  var chaos = Chaos { cluster: Cluster.new(node_count), rng: random.new(seed) }
+  chaos.send()
+  for _ in 0..40 + Int(steps) {
+    match chaos.rng.below(10) {
+      0 => chaos.withdraw()
+      1 => chaos.fire_timer()
+      2..=4 => chaos.step()
+      else => chaos.carry()
+    }
+
+    expect_safe(chaos.cluster)
+  }
+
+  for _ in 0..2 { chaos.finish_without_senders() }
   expect_safe(chaos.cluster)
   expect_finished(chaos.cluster)
 }
