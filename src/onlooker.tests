@@ -50,7 +50,13 @@ pub fn Onlooker.see(edit self, at: Duration, happening: Happening) {
     }
     :arrived(envelope) => @see_arrival(at, envelope)
     :timed_out(node, id) => if not @answered.has((node, id)) { @answered[(node, id)] = [] }
-    :lost(_) | :missed(_) | :repeated(_, _) | :delivered(_, _) => {}
+    :withdrew(_) => panic("no storm withdraws a message yet")
+    :too_late(_)
+      | :lost(_)
+      | :missed(_)
+      | :repeated(_, _, _)
+      | :dropped(_, _)
+      | :delivered(_, _) => {}
   }
 }
 
@@ -72,7 +78,7 @@ fn Onlooker.see_arrival(edit self, at: Duration, envelope: Envelope) {
         row.is_final = true
       }
     }
-    :seal(_) | :sealed(_, _) | :withdrawn(_) => panic("no scenario can withdraw a message yet")
+    :seal(_) | :sealed(_, _) | :withdrawn(_) => panic("no storm withdraws a message yet")
     :confirm(id) => if edit @confirmed.get(id) is some(confirmed) { confirmed.push(envelope.from) }
   }
 

@@ -14,6 +14,8 @@ type Parser {
   message_ids: Map<Text, MessageId> = Map(),
   cancellations: Set<MessageId> = Set(),
   down: Set<NodeId> = Set(),  // As of the latest event.
+  withdrawn: Set<MessageId> = Set(),
+  sent_by_crash: Map<NodeId, Size> = Map(),  // How many messages preceded each node's latest crash.
 }
 
 pub fn parse(text: Str) -> Scenario {
@@ -92,6 +94,7 @@ fn Parser.add_event(edit self, at: Span, words: [Str], text: Str) {
   action = match words {
     ["cover", name, "from", sender, "to", _, ..] => @cover(name, sender, words[5..], text)
     ["cancel", request, "from", sender, "as", name] => @cancel(request, sender, name)
+    ["withdraw", name, "from", sender] => @withdraw(name, sender)
     ["crash", name] => @crash(name)
     ["restart", name] => @restart(name)
     ["slow", a, b, delay] => @link(a, b, :slow(span(delay)))
@@ -99,8 +102,8 @@ fn Parser.add_event(edit self, at: Span, words: [Str], text: Str) {
     ["mend", a, b] => @link(a, b, :normal)
     else => fail Problem {
       text: "expected cover NAME from DISPATCHER to DISTRICT..., "
-        + "cancel REQUEST from DISPATCHER as NAME, crash NODE, restart NODE, "
-        + "slow NODE NODE TIME, cut NODE NODE or mend NODE NODE",
+        + "cancel REQUEST from DISPATCHER as NAME, withdraw NAME from DISPATCHER, "
+        + "crash NODE, restart NODE, slow NODE NODE TIME, cut NODE NODE or mend NODE NODE",
     }
   }
 
@@ -115,11 +118,26 @@ fn Parser.cover(edit self, name: Str, sender: Str, districts: [Str], text: Str) 
 }
 
 fn Parser.cancel(edit self, request: Str, sender: Str, name: Str) -> Action {
-  id = @message_ids.get(request) else fail Problem { text: "{request} hasn't been sent" }
+  id = @message(request)
   if @cancellations.has(id) { fail Problem { text: "{request} isn't a cover request" } }
   label = @add_label(name, sender)
   _ = @cancellations.add(@message_ids[name])
   :cancel(label.sender, id)
+}
+
+fn Parser.withdraw(edit self, name: Str, sender: Str) -> Action {
+  id = @message(name)
+  node = @node_in_role(sender, :dispatcher)
+  if @scenario.labels[id].sender != node { fail Problem { text: "{sender} didn't send {name}" } }
+  if @sent_by_crash.get(node) is some(count) and id < count {
+    fail Problem { text: "{sender} has crashed since sending {name}" }
+  }
+
+  if not @withdrawn.add(id) {
+    fail Problem { text: "{sender} has already tried to withdraw {name}" }
+  }
+
+  :withdraw(node, id)
 }
 
 fn Parser.add_label(edit self, name: Str, sender: Str) -> Label {
@@ -137,6 +155,7 @@ fn Parser.add_label(edit self, name: Str, sender: Str) -> Label {
 fn Parser.crash(edit self, name: Str) -> Action {
   id = @node(name)
   if not @down.add(id) { fail Problem { text: "{name} is already down" } }
+  @sent_by_crash[id] = @scenario.labels.size
   :crash(id)
 }
 
@@ -149,6 +168,10 @@ fn Parser.restart(edit self, name: Str) -> Action {
 fn Parser.link(self, a: Str, b: Str, link: Link) -> Action {
   if a == b { fail Problem { text: "a link joins two different nodes" } }
   :set_link(@node(a), @node(b), link)
+}
+
+fn Parser.message(self, name: Str) -> MessageId {
+  @message_ids.get(name) else fail Problem { text: "{name} hasn't been sent" }
 }
 
 fn Parser.node(self, name: Str) -> NodeId {

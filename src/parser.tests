@@ -16,6 +16,7 @@ const every_kind_of_line = """
   at 1m   restart ana
   at 1m   mend east north
   at 1m   cancel m1 from ana as c1
+  at 1m   withdraw c1 from ana
   """
 
 test "every kind of line is read" {
@@ -36,6 +37,7 @@ test "every kind of line is read" {
       Event { at: 1m, action: :restart(2) },
       Event { at: 1m, action: :set_link(1, 0, :normal) },
       Event { at: 1m, action: :cancel(2, 0) },
+      Event { at: 1m, action: :withdraw(2, 1) },
     ],
   }
 }
@@ -76,12 +78,24 @@ test "a mistake is refused with its line" {
     ("at 1s cancel m2 from ana as m2", "m2 hasn't been sent"),
     ("at 1s cancel c1 from ana as c2", "c1 isn't a cover request"),
     ("at 1s cancel m1 from ben as c2", "ben is down, and can't send"),
+    ("at 1s withdraw m2 from ana", "m2 hasn't been sent"),
+    ("at 1s withdraw m1 from north", "north isn't a dispatcher"),
+    ("at 1s withdraw c1 from ana", "ana didn't send c1"),
+    ("at 1s withdraw c1 from ben", "ben has crashed since sending c1"),
     ("at 1s crash west", "west hasn't been declared"),
     ("at 1s crash ben", "ben is already down"),
     ("at 1s restart ana", "ana isn't down"),
     ("at 1s cut east east", "a link joins two different nodes"),
   )
   expect parse("{preamble}\n{line}") fails BadLine { number: 6, problem }
+}
+
+test "a message can only be withdrawn once" {
+  line = "at 2s withdraw m1 from ana"
+  expect parse("{preamble}\n{line}\n{line}") fails BadLine {
+    number: 7,
+    problem: "ana has already tried to withdraw m1",
+  }
 }
 
 test "a line of no known shape is refused" {

@@ -21,6 +21,7 @@ pub type Link = normal | slow(Span) | cut
 pub type Action =
   | cover(sender: NodeId, to: List<NodeId>, text: Text)
   | cancel(sender: NodeId, request: MessageId)
+  | withdraw(sender: NodeId, message: MessageId)
   | crash(NodeId)
   | restart(NodeId)
   | set_link(NodeId, NodeId, Link)

@@ -16,14 +16,17 @@ fn is_sooner(a: Scheduled, b: Scheduled) -> Bool { (a.at, a.sequence) < (b.at, b
 
 pub type Happening =
   | sent(MessageId)
+  | withdrew(MessageId)
+  | too_late(MessageId)  // Its sender would have withdrawn it, but knew the outcome.
   | crashed(NodeId)
   | restarted(NodeId)
   | link_changed(NodeId, NodeId, Link)
   | arrived(Envelope)
   | lost(Envelope)
-  | missed(Envelope)              // It came while its node was down.
-  | timed_out(NodeId, MessageId)  // It asks around.
-  | repeated(NodeId, MessageId)   // It timed out, and repeats the final timestamp.
+  | missed(Envelope)                                  // It came while its node was down.
+  | timed_out(NodeId, MessageId)                      // It asks around.
+  | repeated(NodeId, MessageId, is_withdrawal: Bool)  // It timed out, and repeats the outcome.
+  | dropped(NodeId, MessageId)
   | delivered(NodeId, MessageId)
 
 // What the simulation knows about a node, and the node itself doesn't.
@@ -31,6 +34,7 @@ pub data Machine {
   is_down: Bool = false,
   crashes: Size = 0,                    // A timer that was set before the latest crash never fires.
   delivery_times: List<Duration> = [],  // One for each delivery in its ledger.
+  drops: Size = 0,                      // How many of its ledger's drops have been traced.
 }
 
 pub type Simulation {
@@ -53,8 +57,8 @@ pub type Simulation {
     @cluster.history().extends((old @cluster).history()) and @timeout == old @timeout
   }
 
-// Each node that's running has a timer for every message that it holds with no final timestamp, is
-// collecting proposals for or is repeating.
+// Each node that's running has a timer for every message that it holds with no outcome, is
+// collecting proposals or seals for or is repeating.
 pub spec fn Simulation.keeps_timers(self) -> Bool { @keeps_timers_during(none) }
 
 // The same, except that the job that's running may be one of those timers.
@@ -190,6 +194,7 @@ fn Simulation.act(edit self, action: Action) {
       @happenings.push(:sent(@cluster.messages.size))
       @follow(sender, @cluster.cancel(sender, request))
     }
+    :withdraw(sender, message) => @withdraw(sender, message)
     :crash(id) => {
       @happenings.push(:crashed(id))
       @machines[id].is_down = true
@@ -207,6 +212,14 @@ fn Simulation.act(edit self, action: Action) {
   }
 }
 
+fn Simulation.withdraw(edit self, sender: NodeId, message: MessageId) {
+  claim if (old self).keeps_timers() { @keeps_timers() }
+
+  work = @cluster.withdraw(sender, message)
+  @happenings.push(if work.tickets.is_empty() { :too_late(message) } else { :withdrew(message) })
+  @follow(sender, work)
+}
+
 fn Simulation.arrive(edit self, ticket: Ticket, is_last_copy: Bool) {
   claim if (old self).keeps_timers() { @keeps_timers() }
 
@@ -220,10 +233,19 @@ fn Simulation.arrive(edit self, ticket: Ticket, is_last_copy: Bool) {
 
     // The new timers cover whatever the envelope brought. Saying so here keeps the search short.
     prove if (old self).keeps_timers() { @keeps_timers() }
+    @note_drops(to)
     @note_deliveries(to)
   }
 
   if is_last_copy { @cluster.discard(ticket) }
+}
+
+fn Simulation.note_drops(edit self, id: NodeId) {
+  claim if (old self).keeps_timers() { @keeps_timers() }
+
+  dropped = @cluster.nodes[id].ledger.dropped
+  for at in @machines[id].drops..dropped.size { @happenings.push(:dropped(id, dropped.key_at(at))) }
+  @machines[id].drops = dropped.size
 }
 
 fn Simulation.note_deliveries(edit self, id: NodeId) {
@@ -243,8 +265,8 @@ fn Simulation.time_out(edit self, id: NodeId, message: MessageId) {
   }
 
   work = @cluster.time_out(id, message)
-  if @cluster.nodes[id].coordinator.repeats.has(message) {
-    @happenings.push(:repeated(id, message))
+  if @cluster.nodes[id].coordinator.repeats.get(message) is some(repeat) {
+    @happenings.push(:repeated(id, message, repeat.outcome is :withdrawn(_)))
   } else if not work.tickets.is_empty() {
     @happenings.push(:timed_out(id, message))
   }

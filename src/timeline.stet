@@ -1,6 +1,6 @@
 // Puts what happens during a run into words, for --trace.
 import time
-import ./protocol { Envelope }
+import ./protocol { Envelope, MessageId }
 import ./scenario { Link, Scenario }
 import ./simulation { Happening }
 
@@ -10,8 +10,9 @@ pub fn line(scenario: Scenario, at: Duration, happening: Happening) -> Text {
 
 fn describe(scenario: Scenario, happening: Happening) -> Text {
   match happening {
-    :sent(id) =>
-      "{scenario.node_name(scenario.labels[id].sender)} sends {scenario.message_name(id)}"
+    :sent(id) => by_sender(scenario, "sends", id)
+    :withdrew(id) => by_sender(scenario, "withdraws", id)
+    :too_late(id) => by_sender(scenario, "is too late to withdraw", id)
     :crashed(id) => "{scenario.node_name(id)} crashes"
     :restarted(id) => "{scenario.node_name(id)} restarts"
     :link_changed(a, b, link) =>
@@ -22,11 +23,16 @@ fn describe(scenario: Scenario, happening: Happening) -> Text {
       "{describe_envelope(scenario, envelope)} ({scenario.node_name(envelope.to)} is down)"
     :timed_out(id, message) =>
       "{scenario.node_name(id)} times out on {scenario.message_name(message)}, and asks around"
-    :repeated(id, message) =>
+    :repeated(id, message, is_withdrawal) =>
       "{scenario.node_name(id)} times out on {scenario.message_name(message)}, "
-        + "and repeats the final timestamp"
+        + "and repeats the {if is_withdrawal { "withdrawal" } else { "final timestamp" }}"
+    :dropped(id, message) => "{scenario.node_name(id)} drops {scenario.message_name(message)}"
     :delivered(id, message) => "{scenario.node_name(id)} delivers {scenario.message_name(message)}"
   }
+}
+
+fn by_sender(scenario: Scenario, verb: Str, id: MessageId) -> Text {
+  "{scenario.node_name(scenario.labels[id].sender)} {verb} {scenario.message_name(id)}"
 }
 
 fn describe_link(link: Link) -> Text {

@@ -46,3 +46,22 @@ test "a confirmation is put into words" {
   run.watch_until(1m, (at, happening) => text.add(line(scenario, at, happening)))
   expect text.ends_with("    30ms  east delivers m1\n    40ms  east -> ana: confirm m1\n")
 }
+
+test "a request is dropped first, then its cancellations, and then what they free is delivered" {
+  scenario = parser.parse("""
+    districts north east south west
+    dispatchers ana
+    delay 10ms
+    at 0s crash west
+    at 0s cover m1 from ana to west south east north
+    at 0s cancel m1 from ana as c1
+    at 0s cover m2 from ana to north
+    at 0s cancel m1 from ana as c2
+    at 700ms withdraw m1 from ana
+    """)
+  var run = Simulation.new(scenario, 1), text = ""
+  run.watch_until(1s, (at, happening) => text.add(line(scenario, at, happening)))
+  expect text.contains("   720ms  north -> ana: sealed m1, told south and east\n")
+  steps = ["drops m1", "drops c1", "drops c2", "delivers m2"]
+  expect text.contains(steps.map(step => "   730ms  north {step}\n").join(""))
+}
