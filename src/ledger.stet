@@ -198,6 +198,8 @@ fn deliver_ready(
   }
 }
 
+pub fn Ledger.has_heard_of(self, id: MessageId) -> Bool { @entries.has(id) or @dropped.has(id) }
+
 // The district has dropped the message, or the request that it cancels.
 pub fn Ledger.is_withdrawn(self, message: Message) -> Bool {
   @dropped.has(message.id) or (message.cancels is some(request) and @dropped.has(request))

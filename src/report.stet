@@ -1,7 +1,7 @@
-// Says what each district has delivered, and what each waiting message is stuck behind.
+// Says what each district has delivered or dropped, and what each waiting message is stuck behind.
 import time
 import unicode
-import ./ledger { Entry }
+import ./ledger { Entry, Ledger }
 import ./protocol { Message, MessageId, NodeId }
 import ./scenario { Scenario }
 import ./simulation { Simulation }
@@ -9,14 +9,18 @@ import ./simulation { Simulation }
 // A cell that's wider than this sticks out, so that it doesn't widen every other line.
 const max_column_width = 80
 
-type Report { scenario: read Scenario, run: read Simulation, finals_in_flight: Set<FinalInFlight> }
+type Report {
+  scenario: read Scenario,
+  run: read Simulation,
+  outcomes_in_flight: Set<OutcomeInFlight>,
+}
 
-data FinalInFlight { from: NodeId, to: NodeId, message: MessageId }
+data OutcomeInFlight { from: NodeId, to: NodeId, message: MessageId }
 
 pub fn write(scenario: Scenario, run: Simulation) -> Text {
   claim result.contains(order_line(scenario, run.cluster.overall_order()))
 
-  report = Report { scenario, run, finals_in_flight: finals_in_flight(run) }
+  report = Report { scenario, run, outcomes_in_flight: outcomes_in_flight(run) }
   unheard = report.unheard()
   var text = ""
   for id, member in scenario.members {
@@ -26,15 +30,16 @@ pub fn write(scenario: Scenario, run: Simulation) -> Text {
   text + report.summary()
 }
 
-fn finals_in_flight(run: Simulation) -> Set<FinalInFlight> {
-  var finals = Set<FinalInFlight>()
+fn outcomes_in_flight(run: Simulation) -> Set<OutcomeInFlight> {
+  var outcomes = Set<OutcomeInFlight>()
   for _, envelope in run.cluster.in_flight {
-    if envelope.packet is :final(message, _) {
-      _ = finals.add(FinalInFlight { from: envelope.from, to: envelope.to, message })
+    if envelope.packet is :final(_, _) | :withdrawn(_) {
+      message = envelope.packet.message_id()
+      _ = outcomes.add(OutcomeInFlight { from: envelope.from, to: envelope.to, message })
     }
   }
 
-  finals
+  outcomes
 }
 
 // Lists, for each node, the messages that were addressed to it and haven't reached it.
@@ -42,7 +47,7 @@ fn Report.unheard(self) -> List<List<MessageId>> {
   var unheard = List.filled(@run.cluster.nodes.size, List<MessageId>())
   for message in @run.cluster.messages {
     for id in message.to {
-      if not @run.cluster.nodes[id].ledger.entries.has(message.id) { unheard[id].push(message.id) }
+      if not @run.cluster.nodes[id].ledger.has_heard_of(message.id) { unheard[id].push(message.id) }
     }
   }
 
@@ -54,14 +59,15 @@ fn Report.district(self, id: NodeId, unheard: [MessageId]) -> Text {
   var rows = List<List<Text>>()  // The empty first column indents them.
   for index, (_, message) in ledger.delivered {
     at = time.format_duration(@run.machines[id].delivery_times[index])
-    rows.push(["", "delivered", @title(message), timestamp(ledger.entries[message]), "at {at}"])
+    rows.push(["", "delivered", @title(message), timestamp(ledger, message), "at {at}"])
   }
 
   for (_, message) in ledger.pending.keys() {
     entry = ledger.entries[message]
-    rows.push(["", "waiting", @title(message), timestamp(entry), @why_waiting(id, entry)])
+    rows.push(["", "waiting", @title(message), timestamp(ledger, message), @why_waiting(id, entry)])
   }
 
+  for message in ledger.dropped.keys().sorted() { rows.push(["", "withdrawn", @title(message)]) }
   for message in unheard { rows.push(["", "unheard", @title(message)]) }
   if rows.is_empty() { rows.push(["", "no messages"]) }
   "{@node_seen_from(id, id)}\n{aligned(rows)}"
@@ -95,8 +101,10 @@ fn Report.title(self, id: MessageId) -> Text {
   }
 }
 
-fn timestamp(entry: Entry) -> Text {
-  if entry.final is some(final) { "final {final}" } else { "proposed {entry.proposal}" }
+fn timestamp(ledger: Ledger, id: MessageId) -> Text {
+  entry = ledger.entries[id]
+  if entry.final is some(final) { return "final {final}" }
+  if ledger.sealed.has(id) { "sealed {entry.proposal}" } else { "proposed {entry.proposal}" }
 }
 
 fn Report.why_waiting(self, id: NodeId, entry: Entry) -> Text {
@@ -113,18 +121,27 @@ fn Report.why_waiting(self, id: NodeId, entry: Entry) -> Text {
   reasons.join(", and ")
 }
 
-// Says what a district lacks for a message's final timestamp.
+// Says what a district lacks for a message's outcome.
 fn Report.what_is_missing(self, id: NodeId, message: MessageId) -> Text {
   if @run.machines[id].is_down { return "{@scenario.node_name(id)} to restart" }
 
-  if @run.cluster.nodes[id].coordinator.rounds.get(message) is some(round) {
-    silent = round.silent().map(district => @node_seen_from(id, district))
-    return "a proposal from {silent.join(" and ")}"
+  node = @run.cluster.nodes[id]
+  if node.ledger.sealed.has(message) {
+    round = node.coordinator.seal_rounds.get(message)
+    silent = @run.cluster.messages[message].to.filter(
+      other => other != id and not (round is some(open) and open.sealed.has(other))
+    )
+
+    return "an answer from {@nodes_seen_from(id, silent)}"
+  }
+
+  if node.coordinator.rounds.get(message) is some(round) {
+    return "a proposal from {@nodes_seen_from(id, round.silent())}"
   }
 
   sender = @scenario.labels[message].sender
   for other in [sender] + @run.cluster.messages[message].to {
-    is_on_its_way = @finals_in_flight.has(FinalInFlight { from: other, to: id, message })
+    is_on_its_way = @outcomes_in_flight.has(OutcomeInFlight { from: other, to: id, message })
     if is_on_its_way or @is_working_on(other, message, id) {
       return "the final timestamp from {@node_seen_from(id, other)}"
     }
@@ -133,13 +150,18 @@ fn Report.what_is_missing(self, id: NodeId, message: MessageId) -> Text {
   "a district to take over from {@node_seen_from(id, sender)}"
 }
 
-// The node is collecting the message's proposals, or repeating its final timestamp to the district.
+// The node is collecting proposals or seals, or repeating the outcome to the district.
 // One that's down still has its rounds and repeats, but loses them when it restarts.
 fn Report.is_working_on(self, id: NodeId, message: MessageId, district: NodeId) -> Bool {
   if @run.machines[id].is_down { return false }
   coordinator = @run.cluster.nodes[id].coordinator
   coordinator.rounds.has(message)
+    or coordinator.seal_rounds.has(message)
     or (coordinator.repeats.get(message) is some(repeat) and repeat.unconfirmed.has(district))
+}
+
+fn Report.nodes_seen_from(self, viewer: NodeId, ids: [NodeId]) -> Text {
+  ids.map(id => @node_seen_from(viewer, id)).join(" and ")
 }
 
 fn Report.node_seen_from(self, viewer: NodeId, id: NodeId) -> Text {
@@ -165,6 +187,12 @@ fn Report.summary(self) -> Text {
   claim result.starts_with(order_line(@scenario, @run.cluster.overall_order()))
 
   var text = order_line(@scenario, @run.cluster.overall_order())
+  withdrawn =
+    Set.of(@run.cluster.nodes.flat_map(node => node.ledger.dropped.keys())).keys().sorted()
+  if not withdrawn.is_empty() {
+    text.add("Withdrawn: {withdrawn.map(id => @scenario.message_name(id)).join(", ")}\n")
+  }
+
   waiting =
     Set.of(@run.cluster.nodes.flat_map(node => node.ledger.pending.keys().map(((_, id)) => id)))
   unheard = @run.cluster.messages.count(message => @is_unheard_everywhere(message))
@@ -178,5 +206,5 @@ fn Report.summary(self) -> Text {
 }
 
 fn Report.is_unheard_everywhere(self, message: Message) -> Bool {
-  not message.to.any(id => @run.cluster.nodes[id].ledger.entries.has(message.id))
+  not message.to.any(id => @run.cluster.nodes[id].ledger.has_heard_of(message.id))
 }

@@ -175,6 +175,64 @@ test "whatever the sizes of names and texts, padding adds little to any line" (
   }
 }
 
+test "withdrawn rows are in sending order, and count as neither waiting nor unheard" {
+  expect report_at(5s, """
+    at 0s crash west
+    at 0s cover m1 from ana to north west: Quay
+    at 0s cover m2 from ana to north west: Ford
+    at 0s cover m3 from ana to north west: Moor
+    at 1s withdraw m2 from ana
+    at 2s withdraw m1 from ana
+    at 3s cut ana north
+    at 3s cover m4 from ana to north
+    at 3s withdraw m4 from ana
+    """)
+    == """
+      north
+        waiting    m3: cover Moor  proposed 3  needs a proposal from west (down)
+        withdrawn  m1: cover Quay
+        withdrawn  m2: cover Ford
+        unheard    m4: cover
+
+      east
+        no messages
+
+      west (down)
+        unheard  m1: cover Quay
+        unheard  m2: cover Ford
+        unheard  m3: cover Moor
+
+      Nothing was delivered.
+      Withdrawn: m1, m2
+      Stopped at 5s, with 1 message waiting and 1 unheard.
+
+      """
+}
+
+test "a sealed message needs an answer from each other district whose seal isn't collected" {
+  script = """
+    at 0s    crash west
+    at 0s    cover m1 from ana to west north east
+    at 600ms withdraw m1 from ana
+    at 605ms crash ana
+    """
+  row = "north\n  waiting  m1: cover  sealed 1  needs an answer from west (down) and east\n"
+  expect report_at(each(610ms, 1029ms), script).starts_with(row)
+  expect report_at(1s, "{script}\nat 700ms crash north")
+    .starts_with("north (down)\n  waiting  m1: cover  sealed 1  needs north to restart\n")
+}
+
+// The open question in NOTES.md. Ana is collecting seals at first, and then repeating the outcome.
+test "a district that a withdrawal hasn't reached still needs the final timestamp" {
+  expect report_at(each(105ms, 200ms), """
+    at 0s    crash west
+    at 0s    cover m1 from ana to north east west
+    at 100ms cut ana east
+    at 100ms withdraw m1 from ana
+    """)
+    .contains("proposed 1  needs the final timestamp from ana (cut off)\n")
+}
+
 test "a slow link is named" {
   expect report_at(
     1s,
