@@ -1,6 +1,6 @@
 import ./checks { deliveries, expect_finished, expect_safe }
 import ./parser
-import ./storms { Step, Storm, Timeout }
+import ./storms { Group, Step, Storm, Timeout }
 
 const cast = storms.cast + "delay 10ms\n"
 const north: NodeId = 0
@@ -170,7 +170,7 @@ test "a timeout that's far shorter than the delays only makes more retries" {
   expect run.times() == [[31], [41], []] and run.is_over()
 }
 
-test "after any storm, whatever was heard is delivered everywhere" (
+test "after any storm, whatever was heard is delivered everywhere or withdrawn" (
   timeout: Timeout,
   steps: List<Step>,
   seed: Int,
@@ -204,7 +204,7 @@ test "in any storm, envelopes pass only between a message's sender and its distr
 }
 
 // Rule 8 of NOTES.md. The districts may never finish a dead sender's messages, so this stops as
-// soon as the others have their timestamps.
+// soon as the others have their outcomes.
 test "after any storm, a sender that kept running is enough for districts that are cut apart" (
   timeout: Timeout,
   steps: List<Step>,
@@ -217,7 +217,7 @@ test "after any storm, a sender that kept running is enough for districts that a
     if happening is :crashed(node) { remembered.retain(id => scenario.labels[id].sender != node) }
   })
 
-  while not remembered.all(id => run.is_final_everywhere(id)) {
+  while not remembered.all(id => run.is_settled_everywhere(id)) {
     expect run.now < default_end(scenario)
     run.run_until(run.now + scenario.timeout)
   }
@@ -225,11 +225,11 @@ test "after any storm, a sender that kept running is enough for districts that a
   expect_safe(run.cluster)
 }
 
-fn Simulation.is_final_everywhere(self, id: MessageId) -> Bool {
-  @cluster.messages[id].to.all(
-    district => @cluster.nodes[district].ledger.entries.get(id) is some(entry)
-      and entry.final is not none
-  )
+fn Simulation.is_settled_everywhere(self, id: MessageId) -> Bool {
+  @cluster.messages[id].to.all(district => {
+    ledger = @cluster.nodes[district].ledger
+    ledger.dropped.has(id) or ledger.entries.get(id)?.final is not none
+  })
 }
 
 test "in any storm, a sender keeps its beat until all have confirmed or it crashes, then stops" (
@@ -261,6 +261,51 @@ test "in any storm, a sender keeps its beat until all have confirmed or it crash
   }
 
   expect next_beat.is_empty()
+}
+
+// Rule 11 of NOTES.md. South is down throughout. The sender either stays running, or dies as soon
+// as a district has been asked to seal.
+test "a withdrawal needs no district that was down all along, nor its sender once it's under way" (
+  timeout: Timeout,
+  group: Group,
+  centiseconds: u8,
+  seed: Int,
+) {
+  (name, id) = each(("m1", 0), ("c1", 1))
+  script = Storm(timeout, []).script + """
+    at 0s crash south
+    at 0s cover m1 from ana to south {group.names}
+    at 0s cancel m1 from ana as c1
+    at {Int(centiseconds) * 10}ms withdraw {name} from ana
+    """
+  (sealed_at, _) = watch(script, seed).first_where(
+    ((_, happening)) => happening is :arrived(envelope) and envelope.packet is :seal(_)
+  ) else panic("no district was asked to seal")
+
+  for fault in ["", "\nat {sealed_at.micros() + 1}us crash ana"] {
+    ledgers = play(script + fault, seed).cluster.nodes.map(node => node.ledger)
+    expect ledgers.any(ledger => ledger.dropped.has(id))
+    expect ledgers.all(ledger => ledger.dropped.has(id) or not ledger.entries.has(id))
+  }
+}
+
+test "in any storm, a district only drops what was withdrawn, and the trace shows each drop once" (
+  timeout: Timeout,
+  steps: List<Step>,
+  seed: Int,
+) {
+  script = Storm(timeout, steps).with_repairs()
+  run = play(script, seed)
+  var withdrawn = Set<MessageId>(), traced = List.filled(run.machines.size, List<MessageId>())
+  for (_, happening) in watch(script, seed) {
+    if happening is :withdrew(id) { _ = withdrawn.add(id) }
+    if happening is :dropped(district, id) {
+      expect withdrawn.has(id) or withdrawn.has(run.cluster.messages[id].cancels else id)
+      traced[district].push(id)
+    }
+  }
+
+  expect traced == run.cluster.nodes.map(node => node.ledger.dropped.keys())
 }
 
 test "the death of a district that's never addressed changes nothing" (

@@ -21,6 +21,8 @@ pub table Timeout | text: Str {
 pub type Step =
   | cover(from_ana: Bool, Group)
   | cancel(from_ana: Bool, requests_ago: u8)
+  | withdraw(messages_ago: u8)
+  | stall_and_withdraw(from_ana: Bool, Name, centiseconds: u8)  // This often leads to seals.
   | crash_or_restart(Name)
   | cut(Name, Name)
   | slow(Name, Name, centiseconds: u8)
@@ -34,6 +36,7 @@ pub type Storm {
   pub readonly script: Text,  // This goes after the cast.
   now: Int = 0,
   requests: List<Text> = [],
+  withdrawable: List<(Text, Name)> = [],  // Each message, with its sender.
   down: Set<Name> = Set(),
   cut: Set<(Name, Name)> = Set(),
 }
@@ -53,15 +56,30 @@ fn Storm.take_step(edit self, step: Step, label: Str) {
     :cover(from_ana, group) => {
       sender = @running_dispatcher(from_ana) else return
       @requests.push(label)
+      @withdrawable.push((label, sender))
       @add("cover {label} from {sender.name} to {group.names}")
     }
     :cancel(from_ana, requests_ago) => {
       sender = @running_dispatcher(from_ana) else return
       if @requests.is_empty() { return }
       request = @requests[@requests.size - 1 - Int(requests_ago) % @requests.size]
+      @withdrawable.push((label, sender))
       @add("cancel {request} from {sender.name} as {label}")
     }
+    :withdraw(messages_ago) => if not @withdrawable.is_empty() {
+      at = @withdrawable.size - 1 - Int(messages_ago) % @withdrawable.size
+      (message, sender) = @withdrawable.remove(at)
+      @add("withdraw {message} from {sender.name}")
+    }
+    :stall_and_withdraw(from_ana, node, centiseconds) => {
+      if not @down.has(node) { @take_step(:crash_or_restart(node), label) }
+      @take_step(:cover(from_ana, :all_three), label)
+      @now += Int(centiseconds) * 10
+      @take_step(:withdraw(0), label)
+      @take_step(:crash_or_restart(node), label)
+    }
     :crash_or_restart(node) => {
+      @withdrawable.retain(((_, sender)) => sender != node)
       was_down = @down.swap_remove(node)
       if not was_down { _ = @down.add(node) }
       @add("{if was_down { "restart" } else { "crash" }} {node.name}")
