@@ -34,7 +34,8 @@ pub data SealRound { message: Message, sealed: Map<NodeId, List<NodeId>> = Map()
 // The final timestamp takes every proposal. So it's out of reach once some district has sealed, and
 // so have all that it sent its proposal to.
 pub fn SealRound.is_enough(self) -> Bool {
-  @sealed.any((_, told) => told.all(district => @sealed.has(district)))
+  // Answers tend to come in the order addressed, so a missing one is found soonest from the end.
+  @sealed.any((_, told) => told.find_last_where(district => not @sealed.has(district)) is none)
 }
 
 // An outcome that its sender is repeating. The districts are in the order they're addressed.
