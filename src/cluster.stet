@@ -23,15 +23,15 @@ pub type Cluster {
   claim every id, node in @nodes { node.coordinator.node == id and @history().backs_node(node) }
   claim every _, envelope in @in_flight { @history().backs_envelope(envelope) }
 
-  // Unless it restarts, a sender works on its message until each district has the final timestamp.
+  // Unless it restarts, a sender works on its message until each district has the outcome.
   claim every id in 0..@messages.size {
     if @has_steady_sender(id) {
       @nodes.get(@senders[id]) is some(sender)
-        and (sender.coordinator.works_on(id) or @history().all_know_final(id))
+        and (sender.coordinator.works_on(id) or @history().all_know_outcome(id))
     }
   }
 
-  // No message, proposal or delivery is ever changed or taken back, even by a restart.
+  // No message, proposal, seal, drop or delivery is ever changed or taken back, even by a restart.
   claim every method { @history().extends((old self).history()) }
 
 pub spec fn Cluster.history(self) -> History {
@@ -46,8 +46,16 @@ pub spec fn Cluster.has_steady_sender(self, id: MessageId) -> Bool {
     and every (node, sent_count) in @restarts { node != sender or sent_count <= id }
 }
 
-pub spec fn Cluster.awaits_final(self, district: NodeId, id: MessageId) -> Bool {
-  @nodes.get(district) is some(node) and node.ledger.awaits_final(id)
+pub spec fn Cluster.awaits_outcome(self, district: NodeId, id: MessageId) -> Bool {
+  @nodes.get(district) is some(node) and node.ledger.awaits_outcome(id)
+}
+
+pub spec fn Cluster.is_dropped(self, id: MessageId) -> Bool {
+  any node in @nodes { node.ledger.dropped.has(id) }
+}
+
+pub spec fn Cluster.is_delivered(self, id: MessageId) -> Bool {
+  any node in @nodes, place in node.ledger.delivered { place.1 == id }
 }
 
 pub spec fn Cluster.needs_timer(self, id: NodeId, message: MessageId) -> Bool {
@@ -140,6 +148,14 @@ fn Cluster.submit(edit self, sender: NodeId, take message: Message) -> Work {
 
 // Sends nothing if it's too late.
 pub fn Cluster.withdraw(edit self, sender: NodeId, message: MessageId) -> Work {
+  claim @times_new_waits(old self, sender, result.timers)
+  claim if (old @nodes)[sender].coordinator.rounds.has(message)
+      and not @messages[message].to.has(sender) {
+    @sends_to_each(sender, @messages[message], :seal(@messages[message]), result)
+  } else {
+    result.tickets.is_empty() and identical(@nodes, old @nodes)
+  }
+
   spec before = @history()
   effects = @nodes[sender].withdraw(message)
   proof stays_backed(before, History { messages: @messages, senders: @senders, nodes: @nodes })
@@ -167,7 +183,7 @@ pub fn Cluster.arrive(edit self, ticket: Ticket) -> Work {
           and about == id
       }
     }
-    :final(id, _) => not @awaits_final(came.to, id)
+    :final(id, _) => not @awaits_outcome(came.to, id)
     :withdrawn(message) =>
       message.is_sender(came.to) or @nodes[came.to].ledger.dropped.has(message.id)
     :sealed(_, _) => every sent in result.tickets {
@@ -191,6 +207,17 @@ pub fn Cluster.arrive(edit self, ticket: Ticket) -> Work {
   envelope = @in_flight[ticket]
   spec before = @history()
   effects = @nodes[envelope.to].receive(envelope)
+  prove if envelope.packet is :final(_, _) | :withdrawn(_) {
+    id = envelope.packet.message_id()
+    if before.is_sender_and_district(id, envelope.from, envelope.to) {
+      effects.sends == [Envelope { from: envelope.to, to: envelope.from, packet: :confirm(id) }]
+    } else {
+      effects.sends.is_empty()
+    }
+  } by {
+    cases envelope.packet
+  }
+
   proof stays_backed(before, History { messages: @messages, senders: @senders, nodes: @nodes })
   @post(effects)
 }
@@ -201,7 +228,7 @@ pub fn Cluster.time_out(edit self, id: NodeId, message: MessageId) -> Work {
   claim @times_new_waits(old self, id, result.timers)
 
   // A district that's still waiting asks every addressed district, and sets its timer again.
-  claim if @awaits_final(id, message) {
+  claim if @awaits_outcome(id, message) {
     @sends_to_each(id, @messages[message], @nodes[id].question(@messages[message]), result)
   }
 
@@ -227,7 +254,7 @@ pub fn Cluster.time_out(edit self, id: NodeId, message: MessageId) -> Work {
 
 pub fn Cluster.restart(edit self, id: NodeId) -> Work {
   claim @times_new_waits(old self, id, result.timers)
-  claim every message: MessageId { result.timers.has(message) == @awaits_final(id, message) }
+  claim every message: MessageId { result.timers.has(message) == @awaits_outcome(id, message) }
   claim every message: MessageId { not @nodes[id].coordinator.works_on(message) }
 
   spec before = @history()
@@ -241,7 +268,7 @@ pub fn Cluster.restart(edit self, id: NodeId) -> Work {
 // have saved a request and not the cancellation that carried it.
 pub fn Cluster.crash_between_writes(edit self, ticket: Ticket) -> Work {
   claim every message: MessageId {
-    result.timers.has(message) == @awaits_final((old @in_flight)[ticket].to, message)
+    result.timers.has(message) == @awaits_outcome((old @in_flight)[ticket].to, message)
   }
 
   envelope = @in_flight[ticket]

@@ -34,8 +34,27 @@ pub data SealRound { message: Message, sealed: Map<NodeId, List<NodeId>> = Map()
 // The final timestamp takes every proposal. So it's out of reach once some district has sealed, and
 // so have all that it sent its proposal to.
 pub fn SealRound.is_enough(self) -> Bool {
+  claim result == any _, told in @sealed {
+    every district in told { @sealed.has(district) }
+  }
+
   // Answers tend to come in the order addressed, so a missing one is found soonest from the end.
   @sealed.any((_, told) => told.find_last_where(district => not @sealed.has(district)) is none)
+}
+
+proof fn enough_seals(history: History, round: SealRound) {
+  require round.is_enough(), history.sender_withdrew(round.message.id)
+  require every district, told in round.sealed {
+    history.backs_seal(round.message.id, district, told)
+  }
+
+  claim history.is_sealed_off(round.message.id)
+
+  prove every district, told in round.sealed {
+    if every other in told { round.sealed.has(other) } {
+      history.is_sealed_around(round.message.id, district)
+    }
+  }
 }
 
 // An outcome that its sender is repeating. The districts are in the order they're addressed.
@@ -47,6 +66,8 @@ pub type Coordinator {
   pub readonly seal_rounds: Map<MessageId, SealRound> = Map(),
   pub readonly repeats: Map<MessageId, Repeat> = Map(),
 }
+  claim every id, round in @rounds { round.message.id == id and not @seal_rounds.has(id) }
+  claim every id, round in @seal_rounds { round.message.id == id }
 
 // If a round for the message was open earlier, it still is, and has lost no proposal.
 pub spec fn Coordinator.keeps_round(self, earlier: Coordinator, id: MessageId) -> Bool {
@@ -65,6 +86,8 @@ pub fn Coordinator.new(node: NodeId) -> Coordinator { Coordinator { node } }
 // Opens a round for the message, or carries on with the one that's open. Districts that have
 // answered are asked again, since they may have learned the final timestamp from someone else.
 pub fn Coordinator.ask(edit self, message: Message) -> List<Envelope> {
+  proved require not @seal_rounds.has(message.id)
+
   claim result.map(envelope => envelope.to) == message.to
   claim every envelope in result { envelope.from == @node and envelope.packet == :ask(message) }
 
@@ -101,7 +124,10 @@ pub fn Coordinator.count(
   }
 
   claim every history: History {
-    if history.backs_coordinator(old self) and history.proposal(district, id) == proposal {
+    if history.backs_coordinator(old self)
+        and history.proposal(district, id) == proposal
+        and history.may_hold(id, district, @node)
+        and (result.is_empty() or history.was_announced(id)) {
       history.backs_coordinator(self) and history.backs_envelopes(result)
     }
   }
@@ -116,7 +142,20 @@ pub fn Coordinator.count(
 
 // Stops collecting the message's proposals, and opens a round of seals or carries on with it.
 pub fn Coordinator.ask_for_seals(edit self, message: Message) -> List<Envelope> {
-  @rounds.swap_remove(message.id)
+  claim result.map(envelope => envelope.to) == message.to
+  claim every envelope in result { envelope.from == @node and envelope.packet == :seal(message) }
+  claim @seal_rounds.get(message.id) is some(round)
+    and identical(round, (old @seal_rounds).get(message.id) else SealRound { message })
+  claim every history: History {
+    if history.backs_coordinator(old self)
+        and history.has_sent(message)
+        and history.involves(message.id, @node)
+        and history.sender_withdrew(message.id) {
+      history.backs_coordinator(self) and history.backs_envelopes(result)
+    }
+  }
+
+  @stop_proposals(message.id)
   if not @seal_rounds.has(message.id) { @seal_rounds[message.id] = SealRound { message } }
   @to_each(message.to, :seal(message))
 }
@@ -129,9 +168,45 @@ pub fn Coordinator.count_seal(
   district: NodeId,
   told: [NodeId],
 ) -> List<Envelope> {
+  // The announcement goes out as soon as some district, and all that it names, have sealed.
+  claim if (old @seal_rounds).get(id) is some(was) {
+    seals = SpecMap.of(was.sealed).with_entry(district, told)
+    if any each: NodeId {
+      seals.get(each) is some(named) and every other in named { seals.has(other) }
+    } {
+      result.map(envelope => envelope.to) == was.message.to
+        and every envelope in result { envelope.packet == :withdrawn(was.message) }
+    } else {
+      result.is_empty()
+    }
+  } else {
+    result.is_empty()
+  }
+
+  claim every history: History {
+    if history.backs_coordinator(old self) and history.backs_seal(id, district, told) {
+      history.backs_coordinator(self) and history.backs_envelopes(result)
+    }
+  }
+
   edit round = @seal_rounds.get(id) else return []
   round.sealed[district] = told
   if not round.is_enough() { return [] }
+  spec open = round
+  prove every history: History {
+    if history.backs_coordinator(old self) and history.backs_seal(id, district, told) {
+      (every each, named in open.sealed { history.backs_seal(id, each, named) })
+    }
+  }
+
+  prove every history: History {
+    if history.backs_coordinator(old self) and history.backs_seal(id, district, told) {
+      history.is_sealed_off(id)
+    }
+  } by {
+    enough_seals(history, open)
+  }
+
   outcome = Packet.withdrawn(round.message)
   announcements = @to_each(round.message.to, outcome)
   @close(outcome)
@@ -140,6 +215,7 @@ pub fn Coordinator.count_seal(
 
 // Ends the round, if it's open. The message's sender goes on to repeat the outcome.
 pub fn Coordinator.close(edit self, outcome: Packet) {
+  claim every id, _ in @rounds { (old @rounds).has(id) }
   claim every history: History {
     if history.backs_coordinator(old self) and history.backs_outcome(outcome) {
       history.backs_coordinator(self)
@@ -153,11 +229,26 @@ pub fn Coordinator.close(edit self, outcome: Packet) {
 
 // Ends a district's rounds for these messages, with nothing to announce.
 pub fn Coordinator.stop(edit self, ids: [MessageId]) {
+  claim every id: MessageId {
+    if ids.has(id) {
+      not @rounds.has(id) and not @seal_rounds.has(id)
+    } else {
+      identical(@rounds.get(id), (old @rounds).get(id))
+        and identical(@seal_rounds.get(id), (old @seal_rounds).get(id))
+    }
+  }
+
+  claim every history: History {
+    if history.backs_coordinator(old self) { history.backs_coordinator(self) }
+  }
+
   for id in ids {
     @rounds.swap_remove(id)
     @seal_rounds.swap_remove(id)
   }
 }
+
+pub fn Coordinator.stop_proposals(edit self, id: MessageId) { @rounds.swap_remove(id) }
 
 // Returns the outcome for each district that hasn't confirmed it, or none if this node
 // isn't repeating it.
@@ -173,7 +264,7 @@ pub fn Coordinator.confirm(edit self, id: MessageId, district: NodeId) {
   }
 
   claim every history: History {
-    if history.backs_coordinator(old self) and history.knows_final(district, id) {
+    if history.backs_coordinator(old self) and history.knows_outcome(district, id) {
       history.backs_coordinator(self)
     }
   }

@@ -1,5 +1,5 @@
 // The rules of NOTES.md, proved of every cluster that can exist. So they hold after any sequence of
-// sends, arrivals, losses, repeats, timeouts and restarts.
+// sends, withdrawals, arrivals, losses, repeats, timeouts and restarts.
 import ./cluster { Cluster }
 import ./ledger { Ledger }
 import ./protocol { MessageId, NodeId, Place, Timestamp }
@@ -54,7 +54,7 @@ pub proof fn outsiders_are_left_alone(cluster: Cluster, id: MessageId, outsider:
   claim not cluster.nodes[outsider].ledger.entries.has(id)
 }
 
-// Rule 3. Nor does it get or send a proposal or a final timestamp, or collect proposals. Only the
+// Rule 3. Nor does it get or send anything about it, or collect proposals or seals. Only the
 // message's sender and its districts do.
 pub proof fn outsiders_hear_nothing(cluster: Cluster, id: MessageId, outsider: NodeId) {
   require id < cluster.messages.size, outsider < cluster.nodes.size
@@ -62,8 +62,8 @@ pub proof fn outsiders_hear_nothing(cluster: Cluster, id: MessageId, outsider: N
 
   claim every _, envelope in cluster.in_flight {
     is_about_it = match envelope.packet {
-      :ask(message) | :seal(message) | :withdrawn(message) =>
-        message.id == id or message.cancels == id
+      :withdrawn(message) => message.id == id
+      :ask(message) | :seal(message) => message.id == id or message.cancels == id
       :proposal(about, _) | :final(about, _) | :sealed(about, _) | :confirm(about) => about == id
     }
 
@@ -74,12 +74,12 @@ pub proof fn outsiders_hear_nothing(cluster: Cluster, id: MessageId, outsider: N
     if envelope.packet.message_id() == id { envelope.from != outsider }
   }
 
-  claim not cluster.nodes[outsider].coordinator.rounds.has(id)
+  claim not cluster.nodes[outsider].coordinator.works_on(id)
 }
 
 // Rule 3. A district that has taken over is waiting for someone, and only for addressed districts.
 pub proof fn waits_only_for_the_addressed(cluster: Cluster, district: NodeId, id: MessageId) {
-  require cluster.awaits_final(district, id), cluster.nodes[district].coordinator.rounds.has(id)
+  require cluster.awaits_outcome(district, id), cluster.nodes[district].coordinator.rounds.has(id)
 
   round = cluster.nodes[district].coordinator.rounds[id]
   claim not round.silent().is_empty()
@@ -103,32 +103,33 @@ pub proof fn final_is_the_largest_proposal(cluster: Cluster, district: NodeId, p
   }
 }
 
-// Rule 5. A message that's final and undelivered has one ahead of it that isn't final.
+// Rule 5. A message that's final, undelivered and not dropped has one ahead of it that isn't final.
 pub proof fn waits_only_for_a_reason(ledger: Ledger, id: MessageId) {
   require ledger.entries.has(id), ledger.entries[id].final is not none
-  require not ledger.delivered.has(ledger.entries[id].place())
+  require not ledger.delivered.has(ledger.entries[id].place()), not ledger.dropped.has(id)
 
   claim ledger.blocker() is some(blocker)
     and ledger.entries[blocker].final is none
     and ledger.entries[blocker].place() < ledger.entries[id].place()
 }
 
-// Rule 5. Whatever a district has yet to deliver is the blocker or is behind it. The blocker was
-// addressed to that district, and has no final timestamp.
+// Rule 5. Whatever a district has yet to deliver or drop is the blocker or is behind it. The
+// blocker was addressed to that district, and has no final timestamp.
 pub proof fn blocker_is_to_blame(cluster: Cluster, district: NodeId, id: MessageId) {
   require district < cluster.nodes.size, cluster.nodes[district].ledger.entries.has(id)
 
   ledger = cluster.nodes[district].ledger
   claim ledger.delivered.has(ledger.entries[id].place())
+    or ledger.dropped.has(id)
     or (ledger.blocker() is some(blocker)
       and cluster.messages[blocker].to.has(district)
-      and ledger.awaits_final(blocker)
+      and ledger.awaits_outcome(blocker)
       and (blocker == id or ledger.entries[blocker].place() < ledger.entries[id].place()))
 }
 
-// Rule 6. The timers keep a run going until the message is delivered. So if a run has fallen
-// silent, and a message's districts are all running, then either none has heard of it or all
-// delivered it. Nothing is asked of the sender.
+// Rule 6. The timers keep a run going until the message is settled. So if a run has fallen
+// silent, and a message's districts are all running, then either none has heard of it, or all
+// delivered it, or it was withdrawn and none is still holding it. Nothing is asked of the sender.
 pub proof fn never_falls_silent_too_soon(run: Simulation, id: MessageId, hearer: NodeId) {
   require run.keeps_timers(), run.is_over()
   require hearer < run.cluster.nodes.size, run.cluster.nodes[hearer].ledger.entries.has(id)
@@ -136,17 +137,22 @@ pub proof fn never_falls_silent_too_soon(run: Simulation, id: MessageId, hearer:
     run.machines.get(district) is some(machine) and not machine.is_down
   }
 
-  claim every district in run.cluster.messages[id].to {
+  claim run.cluster.is_dropped(id) or every district in run.cluster.messages[id].to {
     any place in run.cluster.nodes[district].ledger.delivered { place.1 == id }
   }
 
-  // With no timers left, each of them that has the message knows its final timestamp. The hearer is
-  // one, so all have proposed. And none has anything else to wait for.
-  prove every district in run.cluster.messages[id].to, other: MessageId {
-    not run.cluster.awaits_final(district, other)
+  claim every district in run.cluster.messages[id].to {
+    run.cluster.nodes[district].ledger.pending.first() is none
   }
 
-  prove run.cluster.messages[id].to.has(hearer) and not run.cluster.awaits_final(hearer, id)
+  // With no timers left, each of them that has the message knows its outcome. The hearer is one, so
+  // unless it's dropped, all have proposed. And none has anything else to wait for.
+  prove every district in run.cluster.messages[id].to, other: MessageId {
+    not run.cluster.awaits_outcome(district, other)
+  }
+
+  if run.cluster.is_dropped(id) { return }
+  prove run.cluster.messages[id].to.has(hearer) and not run.cluster.awaits_outcome(hearer, id)
   prove every district in run.cluster.messages[id].to {
     ledger = run.cluster.nodes[district].ledger
     ledger.pending.first() is none
@@ -168,12 +174,15 @@ pub proof fn request_comes_first(cluster: Cluster, district: NodeId, at: Size) {
   (final, id) = delivered[at]
   request = cluster.messages[id].cancels else return
   request_is_earlier(cluster, id, request, final)
+  prove ledger.has_final(request)
+  sealed_off_is_never_announced(cluster, request)
+  prove not ledger.dropped.has(request)
 
   // So the request's place is ahead of a delivery, where nothing can still be pending.
   prove delivered.has(ledger.entries[request].place())
 }
 
-// Rule 8. A sender's timer keeps a run going until each district has the final timestamp. Nothing
+// Rule 8. A sender's timer keeps a run going until each district has the outcome. Nothing
 // is asked of the links between the districts.
 pub proof fn a_running_sender_never_gives_up(run: Simulation, id: MessageId) {
   require run.keeps_timers(), run.cluster.has_steady_sender(id)
@@ -181,25 +190,25 @@ pub proof fn a_running_sender_never_gives_up(run: Simulation, id: MessageId) {
 
   claim run.has_timer(run.cluster.senders[id], id)
     or every district in run.cluster.messages[id].to {
-      run.cluster.nodes[district].ledger.has_final(id)
+      run.cluster.nodes[district].ledger.has_outcome(id)
     }
 }
 
 // Rule 9. A confirmation only goes to the message's sender, from an addressed district that has
-// recorded the final timestamp.
+// recorded the outcome.
 pub proof fn confirmations_are_true(cluster: Cluster) {
   claim every _, envelope in cluster.in_flight {
     if envelope.packet is :confirm(id) {
       envelope.to == cluster.senders[id]
         and cluster.messages[id].to.has(envelope.from)
         and not cluster.messages[id].to.has(envelope.to)
-        and cluster.nodes[envelope.from].ledger.has_final(id)
+        and cluster.nodes[envelope.from].ledger.has_outcome(id)
     }
   }
 }
 
-// Rule 9. Only a message's sender repeats, only to addressed districts, and only the timestamp that
-// any of them has already recorded.
+// Rule 9. Only a message's sender repeats, only to addressed districts, and never a timestamp that
+// differs from one that's recorded, or the withdrawal of a message that's delivered.
 pub proof fn repeats_do_no_harm(cluster: Cluster, node: NodeId, id: MessageId) {
   require node < cluster.nodes.size, cluster.nodes[node].coordinator.repeats.has(id)
 
@@ -211,6 +220,41 @@ pub proof fn repeats_do_no_harm(cluster: Cluster, node: NodeId, id: MessageId) {
       other.ledger.entries[id].final == final
     }
   }
+
+  claim repeat.outcome is :final(_, _)
+    or (repeat.outcome is :withdrawn(_) and not cluster.is_delivered(id))
+
+  withdrawn_is_never_delivered(cluster, id)
+}
+
+// Rule 10.
+pub proof fn never_both_dropped_and_delivered(cluster: Cluster, id: MessageId) {
+  claim not (cluster.is_dropped(id) and cluster.is_delivered(id))
+
+  withdrawn_is_never_delivered(cluster, id)
+}
+
+// A message is only dropped if its own sender withdrew it, or its request's sender withdrew that.
+pub proof fn only_a_sender_causes_a_drop(cluster: Cluster, id: MessageId) {
+  require cluster.is_dropped(id)
+
+  claim cluster.history().sender_withdrew(id)
+    or (cluster.messages[id].cancels is some(request)
+      and cluster.history().sender_withdrew(request))
+}
+
+proof fn withdrawn_is_never_delivered(cluster: Cluster, id: MessageId) {
+  claim not (cluster.history().is_withdrawn(id) and cluster.is_delivered(id))
+
+  sealed_off_is_never_announced(cluster, id)
+  message = cluster.messages.get(id) else return
+  if message.cancels is some(request) { sealed_off_is_never_announced(cluster, request) }
+}
+
+// Whoever announced the final timestamp had each district's proposal, so it's the sender, or that
+// district, or one that it told. But for some district, all of those stopped before they could.
+proof fn sealed_off_is_never_announced(cluster: Cluster, id: MessageId) {
+  claim not (cluster.history().is_sealed_off(id) and cluster.history().was_announced(id))
 }
 
 // Every proposal for a request is below its cancellation's final timestamp.

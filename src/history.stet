@@ -1,8 +1,8 @@
 // The terms for the proof that the nodes agree. None of this runs.
 //
-// The history is what has really been sent and proposed. The proof shows that it backs everything
-// that any node believes or any envelope says. It only ever grows, so nothing that it backs can go
-// stale, however late or often an envelope arrives.
+// The history is what has really been sent, proposed and sealed. The proof shows that it backs
+// everything that any node believes or any envelope says. It only ever grows, so nothing that it
+// backs can go stale, however late or often an envelope arrives.
 import ./coordinator { Coordinator }
 import ./node { Node }
 import ./protocol { Envelope, Message, MessageId, NodeId, Packet, Timestamp }
@@ -11,7 +11,7 @@ pub spec data History { messages: List<Message>, senders: List<NodeId>, nodes: L
 
 // The node sent the message, or is one of the districts that it addresses.
 pub spec fn History.involves(self, id: MessageId, node: NodeId) -> Bool {
-  @senders.get(id) == node or (@messages.get(id) is some(message) and message.to.has(node))
+  @senders.get(id) == node or @addresses(id, node)
 }
 
 pub spec fn History.has_sent(self, message: Message) -> Bool {
@@ -31,12 +31,13 @@ pub spec fn History.proposal(self, district: NodeId, id: MessageId) -> Timestamp
   entry.proposal
 }
 
-pub spec fn History.knows_final(self, district: NodeId, id: MessageId) -> Bool {
-  @nodes.get(district) is some(node) and node.ledger.has_final(id)
+pub spec fn History.knows_outcome(self, district: NodeId, id: MessageId) -> Bool {
+  @nodes.get(district) is some(node) and node.ledger.has_outcome(id)
 }
 
-pub spec fn History.all_know_final(self, id: MessageId) -> Bool {
-  @messages.get(id) is some(message) and every district in message.to { @knows_final(district, id) }
+pub spec fn History.all_know_outcome(self, id: MessageId) -> Bool {
+  @messages.get(id) is some(message)
+    and every district in message.to { @knows_outcome(district, id) }
 }
 
 // The first node sent the message and isn't one of its districts, and the second is one.
@@ -52,13 +53,68 @@ pub spec fn History.is_sender_and_district(
     and message.to.has(district)
 }
 
-// Every addressed district has proposed a timestamp for the message, and this is the largest.
+// Every addressed district has proposed a timestamp for the message, and this is the largest. Some
+// node has worked that out.
 pub spec fn History.is_final(self, id: MessageId, final: Timestamp) -> Bool {
   @messages.get(id) is some(message)
     and (every district in message.to {
       @proposal(district, id) is some(proposal) and proposal <= final
     })
     and (any district in message.to { @proposal(district, id) == final })
+    and @was_announced(id)
+}
+
+pub spec fn History.was_announced(self, id: MessageId) -> Bool {
+  any node in @nodes { node.announced.has(id) }
+}
+
+pub spec fn History.has_told(self, id: MessageId, district: NodeId, other: NodeId) -> Bool {
+  @nodes.get(district) is some(node) and node.ledger.told.has((id, other))
+}
+
+// If the holder of this district's proposal is another district, it's on record as having been
+// told.
+pub spec fn History.may_hold(self, id: MessageId, district: NodeId, holder: NodeId) -> Bool {
+  @messages.get(id) is some(message)
+    and (holder == district or not message.to.has(holder) or @has_told(id, district, holder))
+}
+
+pub spec fn History.has_sealed(self, id: MessageId, district: NodeId) -> Bool {
+  @nodes.get(district) is some(node) and node.ledger.sealed.has(id)
+}
+
+// The district has sealed the message, and the list has each district that it ever told.
+pub spec fn History.backs_seal(self, id: MessageId, district: NodeId, told: [NodeId]) -> Bool {
+  @messages.get(id) is some(message)
+    and message.to.has(district)
+    and @has_sealed(id, district)
+    and every other in message.to {
+      if @has_told(id, district, other) { told.has(other) }
+    }
+}
+
+// The message's sender has withdrawn it, and wasn't too late.
+pub spec fn History.sender_withdrew(self, id: MessageId) -> Bool {
+  @senders.get(id) is some(sender) and @nodes.get(sender) is some(node) and node.withdrew.has(id)
+}
+
+// The district has sealed the message, and so has each district that it told.
+pub spec fn History.is_sealed_around(self, id: MessageId, district: NodeId) -> Bool {
+  @messages.get(id) is some(message) and @has_sealed(id, district) and every other in message.to {
+    if @has_told(id, district, other) { @has_sealed(id, other) }
+  }
+}
+
+// There's a proposal that can't reach anyone who's still collecting.
+pub spec fn History.is_sealed_off(self, id: MessageId) -> Bool {
+  @sender_withdrew(id)
+    and @messages.get(id) is some(message)
+    and any district in message.to { @is_sealed_around(id, district) }
+}
+
+pub spec fn History.is_withdrawn(self, id: MessageId) -> Bool {
+  @messages.get(id) is some(message)
+    and (@is_sealed_off(id) or (message.cancels is some(request) and @is_sealed_off(request)))
 }
 
 pub spec fn History.backs_envelope(self, envelope: Envelope) -> Bool {
@@ -69,19 +125,22 @@ pub spec fn History.backs_envelope(self, envelope: Envelope) -> Bool {
 
 pub spec fn History.backs_packet(self, envelope: Envelope) -> Bool {
   match envelope.packet {
-    :ask(message) | :seal(message) => @has_sent(message) and message.to.has(envelope.to)
-    :proposal(id, proposal) => @proposal(envelope.from, id) == proposal
+    :ask(message) => @has_sent(message) and message.to.has(envelope.to)
+    :seal(message) =>
+      @has_sent(message) and message.to.has(envelope.to) and @sender_withdrew(message.id)
+    :proposal(id, proposal) =>
+      @proposal(envelope.from, id) == proposal and @may_hold(id, envelope.from, envelope.to)
     :final(_, _) | :withdrawn(_) => @backs_outcome(envelope.packet)
-    :sealed(id, _) => @nodes.get(envelope.from) is some(node) and node.ledger.sealed.has(id)
+    :sealed(id, told) => @backs_seal(id, envelope.from, told)
     :confirm(id) =>
-      @is_sender_and_district(id, envelope.to, envelope.from) and @knows_final(envelope.from, id)
+      @is_sender_and_district(id, envelope.to, envelope.from) and @knows_outcome(envelope.from, id)
   }
 }
 
 pub spec fn History.backs_outcome(self, outcome: Packet) -> Bool {
   match outcome {
     :final(id, final) => @is_final(id, final)
-    :withdrawn(message) => @has_sent(message)
+    :withdrawn(message) => @has_sent(message) and @is_withdrawn(message.id)
     else => false
   }
 }
@@ -97,11 +156,23 @@ pub spec fn History.backs_rounds(self, coordinator: Coordinator) -> Bool {
       and @involves(id, coordinator.node)
       and (round.message.to.is_empty()
         or any district in round.message.to { not round.proposals.has(district) })
-      and every district, proposal in round.proposals { @proposal(district, id) == proposal }
+      and every district, proposal in round.proposals {
+        @proposal(district, id) == proposal and @may_hold(id, district, coordinator.node)
+      }
   }
 }
 
-// A sender repeats the true timestamp, and only lets off a district that has recorded it.
+pub spec fn History.backs_seal_rounds(self, coordinator: Coordinator) -> Bool {
+  every id, round in coordinator.seal_rounds {
+    round.message.id == id
+      and @has_sent(round.message)
+      and @involves(id, coordinator.node)
+      and @sender_withdrew(id)
+      and every district, told in round.sealed { @backs_seal(id, district, told) }
+  }
+}
+
+// A sender repeats the true outcome, and only lets off a district that has recorded it.
 pub spec fn History.backs_repeats(self, coordinator: Coordinator) -> Bool {
   every id, repeat in coordinator.repeats {
     repeat.outcome.message_id() == id
@@ -111,13 +182,13 @@ pub spec fn History.backs_repeats(self, coordinator: Coordinator) -> Bool {
         @is_sender_and_district(id, coordinator.node, district)
       })
       and every district in @messages[id].to {
-        repeat.unconfirmed.has(district) or @knows_final(district, id)
+        repeat.unconfirmed.has(district) or @knows_outcome(district, id)
       }
   }
 }
 
 pub spec fn History.backs_coordinator(self, coordinator: Coordinator) -> Bool {
-  @backs_rounds(coordinator) and @backs_repeats(coordinator)
+  @backs_rounds(coordinator) and @backs_seal_rounds(coordinator) and @backs_repeats(coordinator)
 }
 
 pub spec fn History.backs_ledger(self, node: Node) -> Bool {
@@ -128,8 +199,39 @@ pub spec fn History.backs_ledger(self, node: Node) -> Bool {
   }
 }
 
+pub spec fn History.addresses(self, id: MessageId, district: NodeId) -> Bool {
+  @messages.get(id) is some(message) and message.to.has(district)
+}
+
+pub spec fn History.backs_withdrawals(self, node: Node) -> Bool {
+  me = node.coordinator.node
+  (every id in node.withdrew { id < @messages.size and not @addresses(id, me) })
+    and (every id in node.ledger.sealed { @addresses(id, me) and @sender_withdrew(id) })
+    and (every id in node.ledger.dropped { @addresses(id, me) and @is_withdrawn(id) })
+}
+
+// A node only announces a final timestamp with every proposal in hand, and a district saves it.
+pub spec fn History.backs_announcements(self, node: Node) -> Bool {
+  me = node.coordinator.node
+  (every id, final in node.ledger.worked_out { @is_final(id, final) })
+    and every id in node.announced {
+      @involves(id, me)
+        and @messages.get(id) is some(message)
+        and (every district in message.to { @may_hold(id, district, me) })
+        and not node.has_stopped(id)
+        and if message.to.has(me) {
+          node.ledger.worked_out.has(id)
+        } else {
+          not node.coordinator.rounds.has(id)
+        }
+    }
+}
+
 pub spec fn History.backs_node(self, node: Node) -> Bool {
-  @backs_coordinator(node.coordinator) and @backs_ledger(node)
+  @backs_coordinator(node.coordinator)
+    and @backs_ledger(node)
+    and @backs_withdrawals(node)
+    and @backs_announcements(node)
 }
 
 pub spec fn History.extends(self, earlier: History) -> Bool {
@@ -149,12 +251,62 @@ pub proof fn stays_backed(earlier: History, later: History) {
   claim every node: Node {
     if earlier.backs_node(node) { later.backs_node(node) }
   }
+
+  facts_last(earlier, later)
+  prove every node: Node {
+    if earlier.backs_rounds(node.coordinator) { later.backs_rounds(node.coordinator) }
+  }
+
+  prove every node: Node {
+    if earlier.backs_seal_rounds(node.coordinator) { later.backs_seal_rounds(node.coordinator) }
+  }
+
+  prove every node: Node {
+    if earlier.backs_repeats(node.coordinator) { later.backs_repeats(node.coordinator) }
+  }
+
+  prove every node: Node {
+    if earlier.backs_withdrawals(node) { later.backs_withdrawals(node) }
+  }
+
+  prove every node: Node {
+    if earlier.backs_announcements(node) { later.backs_announcements(node) }
+  }
 }
 
-// The history has all the proposals and final timestamps in this node's ledger.
-pub spec fn History.records(self, node: Node) -> Bool {
-  every id, entry in node.ledger.entries {
-    @proposal(node.coordinator.node, id) == entry.proposal
-      and (entry.final is none or @knows_final(node.coordinator.node, id))
+proof fn facts_last(earlier: History, later: History) {
+  require later.extends(earlier)
+
+  claim every id: MessageId, district: NodeId, holder: NodeId {
+    if earlier.may_hold(id, district, holder) { later.may_hold(id, district, holder) }
   }
+
+  claim every id: MessageId, final: Timestamp {
+    if earlier.is_final(id, final) { later.is_final(id, final) }
+  }
+
+  claim every id: MessageId, district: NodeId, told: List<NodeId> {
+    if earlier.backs_seal(id, district, told) { later.backs_seal(id, district, told) }
+  }
+
+  claim every id: MessageId {
+    if earlier.sender_withdrew(id) { later.sender_withdrew(id) }
+  }
+
+  claim every id: MessageId {
+    if earlier.is_withdrawn(id) { later.is_withdrawn(id) }
+  }
+
+  prove every id: MessageId, district: NodeId {
+    if earlier.is_sealed_around(id, district) { later.is_sealed_around(id, district) }
+  }
+
+  prove every id: MessageId {
+    if earlier.is_sealed_off(id) { later.is_sealed_off(id) }
+  }
+}
+
+// The history has all that this node has promised and recorded.
+pub spec fn History.records(self, node: Node) -> Bool {
+  @nodes.get(node.coordinator.node) is some(latest) and latest.follows(node)
 }

@@ -52,13 +52,50 @@ pub type Ledger {
     @entries.get(first.key.1) is some(entry) and entry.final is none
   }
 
+  // A cancellation is proposed after its request and dropped with it, and isn't delivered unless
+  // the request is final.
+  claim every id, entry in @entries {
+    if entry.message.cancels is some(canceled) {
+      @entries.get(canceled) is some(request)
+        and request.message.cancels is none
+        and request.proposal < entry.proposal
+        and (if @dropped.has(canceled) { @dropped.has(id) })
+        and @cancellations.get(canceled) is some(ids)
+        and ids.has(id)
+    }
+  }
+  claim every place in @delivered {
+    if @entries.get(place.1) is some(entry) and entry.message.cancels is some(request) {
+      @entries.get(request) is some(first) and first.final is not none
+    }
+  }
+  claim every request, ids in @cancellations {
+    every id in ids {
+      @entries.get(id) is some(entry) and entry.message.cancels == request
+    }
+  }
+
+pub spec fn Ledger.holds_cancellation(self, id: MessageId, request: MessageId) -> Bool {
+  @entries.get(id) is some(entry) and entry.message.cancels == request
+}
+
 // The district has the message, but neither its final timestamp nor its withdrawal.
-pub spec fn Ledger.awaits_final(self, id: MessageId) -> Bool {
+pub spec fn Ledger.awaits_outcome(self, id: MessageId) -> Bool {
   @entries.get(id) is some(entry) and entry.final is none and not @dropped.has(id)
 }
 
 pub spec fn Ledger.has_final(self, id: MessageId) -> Bool {
   @entries.get(id) is some(entry) and entry.final is not none
+}
+
+pub spec fn Ledger.has_outcome(self, id: MessageId) -> Bool { @has_final(id) or @dropped.has(id) }
+
+// The message isn't withdrawn, and if it's a cancellation, its request is here already.
+pub spec fn Ledger.may_propose(self, message: Message) -> Bool {
+  not @dropped.has(message.id)
+    and if message.cancels is some(id) {
+      not @dropped.has(id) and @entries.get(id) is some(request) and request.message.cancels is none
+    }
 }
 
 pub spec fn Ledger.delivered_in_order(self, first: MessageId, second: MessageId) -> Bool {
@@ -76,7 +113,7 @@ pub fn Ledger.new() -> Ledger {
 // Proposes a timestamp that's later than any seen here. Returns false, and changes nothing, if the
 // message already has one.
 pub fn Ledger.propose(edit self, message: Message) -> ignorable Bool {
-  proved require not @is_withdrawn(message)
+  proved require @may_propose(message)
 
   claim result == not (old @entries).has(message.id)
   claim @delivered == old @delivered
@@ -101,7 +138,7 @@ pub fn Ledger.propose(edit self, message: Message) -> ignorable Bool {
 
 // Does the same, and notes that another district is being sent the proposal.
 pub fn Ledger.propose_to(edit self, district: NodeId, message: Message) -> Bool {
-  proved require not @is_withdrawn(message)
+  proved require @may_propose(message)
 
   _ = @told.add((message.id, district))
   @propose(message)
@@ -109,6 +146,10 @@ pub fn Ledger.propose_to(edit self, district: NodeId, message: Message) -> Bool 
 
 // Returns the other districts that were ever sent the proposal, in the order they're addressed.
 pub fn Ledger.districts_told(self, message: Message) -> List<NodeId> {
+  claim every district: NodeId {
+    result.has(district) == (message.to.has(district) and @told.has((message.id, district)))
+  }
+
   message.to.filter(district => @told.has((message.id, district)))
 }
 
@@ -158,8 +199,27 @@ pub fn Ledger.finalize(edit self, id: MessageId, final: Timestamp) {
 // Drops a message and its cancellations, and then delivers whatever that lets through. Returns
 // those that it drops, including any that it had dropped already.
 pub fn Ledger.drop(edit self, id: MessageId) -> ignorable List<MessageId> {
+  claim every each: MessageId {
+    result.has(each) == (each == id or @holds_cancellation(each, id))
+  }
+
+  claim every each: MessageId {
+    @dropped.has(each) == ((old @dropped).has(each) or result.has(each))
+  }
+
+  claim (old @delivered).is_prefix_of(@delivered)
+
   ids = [id] + (@cancellations.get(id) else []).sorted()
-  for each in ids {
+  for done, each in ids {
+    invariant @pending.is_valid()
+    invariant every other: MessageId {
+      @dropped.has(other) == ((old @dropped).has(other) or ids[..done].has(other))
+    }
+
+    invariant every place: Place {
+      @pending.has(place) == ((old @pending).has(place) and not @dropped.has(place.1))
+    }
+
     _ = @dropped.add(each)
     if @entries.get(each) is some(entry) { _ = @pending.remove(entry.place()) }
   }
@@ -168,30 +228,43 @@ pub fn Ledger.drop(edit self, id: MessageId) -> ignorable List<MessageId> {
   ids
 }
 
+// Those of a Ledger's claims that `deliver_ready` relies on and keeps.
+spec fn is_queue(
+  entries: Map<MessageId, Entry>,
+  pending: SortedMap<Place, ()>,
+  delivered: [Place],
+) -> Bool {
+  pending.is_valid()
+    and (every next in pending.entries() { entries.get(next.key.1)?.place() == next.key })
+    and (every place in delivered { entries.get(place.1) is some(each) and each.final == place.0 })
+    and (every j in 0..delivered.size, i in 0..j { delivered[i] < delivered[j] })
+    and every place in delivered, next in pending.entries() { place < next.key }
+}
+
 // Delivers the final messages at the head of the queue.
 fn deliver_ready(
   entries: Map<MessageId, Entry>,
   edit pending: SortedMap<Place, ()>,
   edit delivered: List<Place>,
 ) {
+  proved require is_queue(entries, pending, delivered)
+
+  claim is_queue(entries, pending, delivered) and (old delivered).is_prefix_of(delivered)
+  claim every was in (old pending).entries() { pending.has(was.key) or delivered.has(was.key) }
+  claim every next in pending.entries() { (old pending).has(next.key) }
+  claim every place in delivered { (old delivered).has(place) or (old pending).has(place) }
+  claim if pending.first() is some(first) {
+    entries.get(first.key.1) is some(entry) and entry.final is none
+  }
+
   while pending.first() is some(first) and entries[first.key.1].final is not none {
-    invariant pending.is_valid() and (old delivered).is_prefix_of(delivered)
+    invariant is_queue(entries, pending, delivered) and (old delivered).is_prefix_of(delivered)
     invariant every was in (old pending).entries() {
       pending.has(was.key) or delivered.has(was.key)
     }
 
     invariant every next in pending.entries() { (old pending).has(next.key) }
-    invariant every place in delivered {
-      entries.get(place.1) is some(each) and each.final == place.0
-    }
-
-    invariant every j in 0..delivered.size {
-      every i in 0..j { delivered[i] < delivered[j] }
-    }
-
-    invariant every place in delivered {
-      every next in pending.entries() { place < next.key }
-    }
+    invariant every place in delivered { (old delivered).has(place) or (old pending).has(place) }
 
     delivered.push(first.key)
     _ = pending.pop_first()
@@ -211,7 +284,7 @@ pub fn Ledger.blocker(self) -> MessageId? { (try @pending.first()).key.1 }
 
 // Returns the messages that have no final timestamp yet.
 pub fn Ledger.without_final(self) -> List<MessageId> {
-  claim every id: MessageId { result.has(id) == @awaits_final(id) }
+  claim every id: MessageId { result.has(id) == @awaits_outcome(id) }
 
   @pending.keys().map(((_, id)) => id).filter(id => @entries[id].final is none)
 }

@@ -6,31 +6,73 @@ import ./ledger { Ledger }
 import ./protocol { Envelope, Message, MessageId, NodeId, Packet, Timestamp }
 
 // The ledger is on disk, and the coordinator is only in memory.
-pub type Node { pub readonly ledger: Ledger, pub readonly coordinator: Coordinator }
-  claim every method { @follows(old self) }
-  claim every _, entry in @ledger.entries {
-    if entry.message.cancels is some(id) {
-      @ledger.entries.get(id) is some(request) and request.proposal < entry.proposal
-    }
-  }
+pub type Node {
+  pub readonly ledger: Ledger,
+  pub readonly coordinator: Coordinator,
 
-// Nothing that an earlier state promised, recorded or delivered has been taken back.
+  // The messages whose final timestamps it has ever worked out, and those that it has withdrawn.
+  pub readonly announced: ProofOnly<List<MessageId>> = proof_only([]),
+  pub readonly withdrew: ProofOnly<List<MessageId>> = proof_only([]),
+}
+  claim every method { @follows(old self) }
+
+  // A seal or a withdrawal stops it collecting proposals for good.
+  claim every id, _ in @coordinator.rounds { not @ledger.sealed.has(id) and not @withdrew.has(id) }
+
+// Nothing that an earlier state promised, recorded or delivered has been taken back. A seal
+// promises that no other district will be told.
 pub spec fn Node.follows(self, earlier: Node) -> Bool {
   @coordinator.node == earlier.coordinator.node
     and earlier.ledger.delivered.is_prefix_of(@ledger.delivered)
-    and every id, was in earlier.ledger.entries {
+    and (every id, was in earlier.ledger.entries {
       @ledger.entries.get(id) is some(entry)
         and entry.proposal == was.proposal
         and (was.final is none or entry.final == was.final)
+    })
+    and (every id in earlier.announced { @announced.has(id) })
+    and (every id in earlier.withdrew { @withdrew.has(id) })
+    and (every id in earlier.ledger.dropped { @ledger.dropped.has(id) })
+    and (every id in earlier.ledger.sealed { @ledger.sealed.has(id) })
+    and (every told in earlier.ledger.told { @ledger.told.has(told) })
+    and every told in @ledger.told {
+      earlier.ledger.told.has(told) or not earlier.ledger.sealed.has(told.0)
     }
 }
 
+pub spec fn Node.has_stopped(self, id: MessageId) -> Bool {
+  @ledger.sealed.has(id) or @withdrew.has(id)
+}
+
+// If the message is a cancellation, what this node has under the id that it cancels is a request.
+pub spec fn Node.fits(self, message: Message) -> Bool {
+  if message.cancels is some(id) and @ledger.entries.get(id) is some(request) {
+    request.message.cancels is none
+  }
+}
+
 pub spec fn Node.needs_timer(self, id: MessageId) -> Bool {
-  @ledger.awaits_final(id) or @coordinator.works_on(id)
+  @ledger.awaits_outcome(id) or @coordinator.works_on(id)
 }
 
 pub spec fn Node.question(self, message: Message) -> Packet {
   if @wants_seals(message.id) { :seal(message) } else { :ask(message) }
+}
+
+// What a district does when it's asked to seal a message.
+pub spec fn Node.answers_seal(self, earlier: Node, message: Message, answer: Packet) -> Bool {
+  id = message.id
+  has_told = any other in message.to { earlier.ledger.told.has((id, other)) }
+  if earlier.ledger.is_withdrawn(message) {
+    answer == :withdrawn(message) and @ledger.dropped.has(id)
+  } else if earlier.ledger.known_final(id) is some(final) {
+    answer == :final(id, final) and identical(@ledger, earlier.ledger)
+  } else if not has_told {
+    answer == :withdrawn(message) and @ledger.dropped.has(id)
+  } else {
+    answer == :sealed(id, @ledger.districts_told(message))
+      and @ledger.sealed.has(id)
+      and identical(@ledger.pending, earlier.ledger.pending)
+  }
 }
 
 // What a node asks for in response to an event. Each timer is a later call of `time_out`.
@@ -42,12 +84,15 @@ pub fn Node.new(id: NodeId) -> Node {
 
 // Asks the addressed districts for their proposals, and sets a timer to ask again.
 pub fn Node.send(edit self, message: Message) -> Effects {
+  proved require not @has_stopped(message.id) and not @coordinator.seal_rounds.has(message.id)
+
   claim identical(@ledger, old @ledger)
   claim every each: MessageId { @coordinator.keeps_round(old @coordinator, each) }
   claim every history: History {
     if history.backs_node(old self)
         and history.has_sent(message)
-        and history.involves(message.id, @coordinator.node) {
+        and history.involves(message.id, @coordinator.node)
+        and (message.to.has(@coordinator.node) or not @announced.has(message.id)) {
       history.backs_node(self) and history.backs_envelopes(result.sends)
     }
   }
@@ -58,8 +103,20 @@ pub fn Node.send(edit self, message: Message) -> Effects {
 // Asks the addressed districts to seal a message that this node sent, unless it has the outcome or
 // has forgotten the message. The timer that's running will ask again.
 pub fn Node.withdraw(edit self, id: MessageId) -> Effects {
+  claim identical(@ledger, old @ledger) and result.timers.is_empty()
+  claim every each: MessageId {
+    @coordinator.works_on(each) == (old @coordinator).works_on(each)
+  }
+
+  claim every history: History {
+    if history.backs_node(old self) and history.records(self) {
+      history.backs_node(self) and history.backs_envelopes(result.sends)
+    }
+  }
+
   round = @coordinator.rounds.get(id) else return Effects {}
   if not round.message.is_sender(@coordinator.node) { return Effects {} }
+  @withdrew = proof_only(@withdrew + [id])
   Effects { sends: @coordinator.ask_for_seals(round.message) }
 }
 
@@ -69,9 +126,11 @@ pub fn Node.receive(edit self, envelope: Envelope) -> Effects {
     final >= entry.proposal
   }
 
+  proved require if envelope.packet is :ask(message) { @fits(message) }
+
   // A message that starts to wait here gets a timer.
   claim every id: MessageId {
-    if @ledger.awaits_final(id) { (old @ledger).awaits_final(id) or result.timers.has(id) }
+    if @ledger.awaits_outcome(id) { (old @ledger).awaits_outcome(id) or result.timers.has(id) }
   }
 
   // An envelope never starts a round or repeats from nothing, so the timer that's running will do.
@@ -79,18 +138,19 @@ pub fn Node.receive(edit self, envelope: Envelope) -> Effects {
     if @coordinator.works_on(id) { (old @coordinator).works_on(id) }
   }
 
-  // A sender only stops working on a message once all its districts have the final timestamp.
+  // A sender only stops working on a message once all its districts have the outcome.
   claim every history: History, id: MessageId {
     if history.backs_node(old self)
         and history.backs_envelope(envelope)
+        and envelope.to == @coordinator.node
         and (old @coordinator).works_on(id)
         and not history.messages[id].to.has(@coordinator.node) {
-      @coordinator.works_on(id) or history.all_know_final(id)
+      @coordinator.works_on(id) or history.all_know_outcome(id)
     }
   }
 
   // Each step of the exchange leads to the next, whoever is asking: a question is answered, a
-  // proposal is counted, a final timestamp is recorded and a confirmation is counted.
+  // proposal is counted, an outcome is recorded and a confirmation is counted.
   claim match envelope.packet {
     :ask(message) => result.sends is [reply]
       and reply.to == envelope.from
@@ -114,8 +174,10 @@ pub fn Node.receive(edit self, envelope: Envelope) -> Effects {
           and every each, _ in was.proposals { round.proposals.has(each) }
       }
     }
-    :final(id, _) => not @ledger.awaits_final(id)
-    :seal(_) => result.sends is [reply] and reply.to == envelope.from
+    :final(id, _) => not @ledger.awaits_outcome(id)
+    :seal(message) => result.sends is [reply]
+      and reply.to == envelope.from
+      and @answers_seal(old self, message, reply.packet)
     :sealed(_, _) => every sent in result.sends { sent.packet is :withdrawn(_) }
     :withdrawn(message) => message.is_sender(@coordinator.node) or @ledger.dropped.has(message.id)
     :confirm(id) => result.sends.is_empty()
@@ -124,14 +186,22 @@ pub fn Node.receive(edit self, envelope: Envelope) -> Effects {
       }
   }
 
-  // A round can only be ended by its own last proposal, as above, or by its final timestamp.
+  // A round can only be ended by its own last proposal, as above, by its outcome or by a seal.
   claim every id: MessageId {
-    is_answer = envelope.packet is :proposal(about, _) | :final(about, _) and about == id
-    is_answer or @coordinator.keeps_round(old @coordinator, id)
+    is_answer = envelope.packet is :proposal(_, _) | :final(_, _) | :withdrawn(_)
+      and envelope.packet.message_id() == id
+    is_answer
+      or @ledger.dropped.has(id)
+      or @ledger.sealed.has(id)
+      or @coordinator.keeps_round(old @coordinator, id)
   }
 
   // A crash can only come between two writes if the first was `recover_request`'s.
-  claim Ledger.propose.calls.size + Ledger.finalize.calls.size
+  claim Ledger.propose.calls.size
+      + Ledger.finalize.calls.size
+      + Ledger.note_worked_out.calls.size
+      + Ledger.seal.calls.size
+      + Node.drop.calls.size
     <= if envelope.packet is :ask(message) and message.cancels is not none { 2 } else { 1 }
   claim before Ledger.propose(_, _) {
     Ledger.propose never called or Node.recover_request returned _
@@ -178,13 +248,26 @@ fn confirm(outcome: Envelope, message: Message) -> Effects {
   Effects { sends: [Envelope { from: outcome.to, to: outcome.from, packet: :confirm(message.id) }] }
 }
 
-fn Node.drop(edit self, id: MessageId) { @coordinator.stop(@ledger.drop(id)) }
+fn Node.drop(edit self, id: MessageId) {
+  claim @ledger.dropped.has(id)
+  claim every history: History {
+    if history.backs_node(old self)
+        and history.addresses(id, @coordinator.node)
+        and history.is_withdrawn(id) {
+      history.backs_node(self)
+    }
+  }
+
+  @coordinator.stop(@ledger.drop(id))
+}
 
 fn Node.reply(self, asker: NodeId, take packet: Packet) -> List<Envelope> {
   [Envelope { from: @coordinator.node, to: asker, packet }]
 }
 
 fn Node.answer(edit self, asker: NodeId, message: Message) -> Effects {
+  proved require @fits(message)
+
   claim every history: History {
     if history.backs_node(old self)
         and history.has_sent(message)
@@ -220,12 +303,29 @@ fn Node.settled_answer(self, message: Message) -> Packet? {
 
 // Seals the message unless the district knows its outcome, and returns the answer.
 fn Node.seal(edit self, message: Message) -> Packet {
+  claim @answers_seal(old self, message, result)
+  claim every history: History {
+    if history.backs_node(old self)
+        and history.has_sent(message)
+        and message.to.has(@coordinator.node)
+        and history.sender_withdrew(message.id)
+        and history.records(self) {
+      history.backs_node(self)
+        and if result is :sealed(id, told) {
+          history.backs_seal(id, @coordinator.node, told)
+        } else {
+          history.backs_outcome(result)
+        }
+    }
+  }
+
   if @ledger.is_withdrawn(message) {
     @drop(message.id)
   } else if @ledger.known_final(message.id) is some(final) {
     return :final(message.id, final)
-  } else if not @ledger.sealed.has(message.id) {
-    @coordinator.stop([message.id] + @ledger.seal(message))
+  } else {
+    @coordinator.stop_proposals(message.id)
+    @coordinator.stop(@ledger.seal(message))
   }
 
   @settled_answer(message) else panic("it has been sealed or dropped")
@@ -233,9 +333,21 @@ fn Node.seal(edit self, message: Message) -> Packet {
 
 // Counts a proposal. A district saves the final timestamp that it works out before it announces it.
 fn Node.count(edit self, id: MessageId, district: NodeId, proposal: Timestamp) -> List<Envelope> {
+  claim every history: History {
+    if history.backs_node(old self)
+        and history.proposal(district, id) == proposal
+        and history.may_hold(id, district, @coordinator.node)
+        and history.records(self) {
+      history.backs_node(self) and history.backs_envelopes(result)
+    }
+  }
+
   announcements = @coordinator.count(id, district, proposal)
   if announcements is [first, ..] and first.packet is :final(_, final) {
-    if @ledger.entries.has(id) { @ledger.note_worked_out(id, final) }
+    @announced = proof_only(@announced + [id])
+    if announcements.any(each => each.to == @coordinator.node) {
+      @ledger.note_worked_out(id, final)
+    }
   }
 
   announcements
@@ -263,10 +375,13 @@ pub fn Node.recover_request(edit self, message: Message) -> List<MessageId> {
 // as if it were the sender. That also brings the message to districts that the sender never
 // reached. If it has one, its sender repeats it to the districts that haven't confirmed.
 pub fn Node.time_out(edit self, id: MessageId) -> Effects {
+  // Only a dispatcher withdraws.
+  proved require not (@withdrew.has(id) and @ledger.entries.has(id))
+
   claim identical(@ledger, old @ledger)
   claim every each: MessageId { @coordinator.keeps_round(old @coordinator, each) }
   claim every history: History {
-    if history.backs_node(old self) and @ledger.awaits_final(id) {
+    if history.backs_node(old self) and @ledger.awaits_outcome(id) {
       message = @ledger.entries[id].message
       result.timers.has(id)
         and (if @wants_seals(id) {
@@ -310,7 +425,7 @@ pub fn Node.restart(edit self) -> Effects {
   claim identical(@ledger, old @ledger)
     and @coordinator.rounds.is_empty()
     and result.sends.is_empty()
-  claim every id: MessageId { result.timers.has(id) == @ledger.awaits_final(id) }
+  claim every id: MessageId { result.timers.has(id) == @ledger.awaits_outcome(id) }
 
   @coordinator = Coordinator.new(@coordinator.node)
   Effects { timers: @ledger.without_final() }
