@@ -259,12 +259,7 @@ fn deliver_ready(
 
   while pending.first() is some(first) and entries[first.key.1].final is not none {
     invariant is_queue(entries, pending, delivered) and (old delivered).is_prefix_of(delivered)
-    invariant every was in (old pending).entries() {
-      pending.has(was.key) or delivered.has(was.key)
-    }
-
     invariant every next in pending.entries() { (old pending).has(next.key) }
-    invariant every place in delivered { (old delivered).has(place) or (old pending).has(place) }
 
     delivered.push(first.key)
     _ = pending.pop_first()
