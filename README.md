@@ -25,12 +25,16 @@ Build it with `stet build`, and then:
 counts the messages that none of their districts has heard of, as in `with 1 message waiting and 2
 unheard`. Also try `tmp/main examples/ring.txt` and `tmp/main examples/sender-dies.txt --trace`.
 
+A `withdrawn` row is a message that the district has dropped, and the line `Withdrawn: m1, c1` lists
+what any district has dropped. A row with `sealed 1` for `proposed 1` is being withdrawn, and may
+still be delivered. It `needs an answer from` the districts whose seals this one hasn't collected.
+
 | Option | Meaning |
 |-|-|
 | `FILE` | The scenario. Without one, it's read from standard input. |
 | `--seed N` | Picks the random delays, losses and duplicates. The same seed gives the same run. |
 | `--until TIME` | Stops at that simulated time. The default leaves time for 100 retries after the last event. |
-| `--trace` | First prints every envelope, crash, timeout and delivery. |
+| `--trace` | First prints every envelope, crash, timeout, drop and delivery. |
 
 **A run's cost follows simulated time,** and not just the scenario's size. Retries and repeats never
 slow down, and each is simulated. So a long outage, a very slow link or a tiny `timeout` can make a
@@ -57,11 +61,13 @@ with 3 if the output couldn't be written. A closed pipe, as with `| head`, ends 
     at 10ms cancel m1 from ben as c1
     at 20ms crash north
     at 20ms cut ben east
+    at 2s   withdraw m1 from ana
     at 3s   restart north
     at 3s   mend ana east
 
 `delay` takes a range or a single time. `slow` gives a link a fixed delay, `cut` makes it lose
-everything, and `mend` undoes either.
+everything, and `mend` undoes either. `withdraw` tries to take back a request or a cancellation. Only
+its sender can do that, only once, and not if it has crashed since sending it.
 
 ## How it works
 
@@ -73,59 +79,84 @@ everything, and `mend` undoes either.
 5. A district that has waited `timeout` for a final timestamp takes the sender's part, and keeps
    trying. Proposals never change, so everyone who does that gets the same answer.
 
+A withdrawal has to allow for a district that delivered the message and then died:
+
+1. A sender that knows the message's outcome, its final timestamp or its withdrawal, is too late.
+   Otherwise it stops collecting proposals, and asks each addressed district to seal the message.
+2. A district that knows the outcome answers with it. One that has sent its proposal to no other
+   district drops the message. Any other seals it: it stops sending and collecting proposals for it,
+   names the districts that it has told, and asks for seals when it takes over.
+3. Once some district and all that it names have sealed, nobody can ever have every proposal. Whoever
+   sees that announces the withdrawal, which travels like a final timestamp.
+4. A district that drops a request drops its cancellations too.
+
+So a message can stay stuck, even when withdrawn, behind a dead district that had been sent the
+others' proposals.
+
 The nodes' rules are in src/node.stet, src/ledger.stet and src/coordinator.stet, and use no clock or
 network. The disk is simulated too: a restart keeps a node's ledger, and loses all else.
 
 ## What's proved
 
-These hold for any number of districts, after any sequence of sends, delays, losses, duplicates,
-timeouts and restarts, including a crash between the two writes that a cancellation can take. They
-assume that no envelope is altered, and that each single write to a ledger is atomic and survives.
-The simulator numbers the messages, so real dispatchers would need their own way to keep ids unique.
-Most are stated in src/guarantees.stet.
+These hold for any number of districts, after any sequence of sends, withdrawals, delays, losses,
+duplicates, timeouts and restarts, including a crash between the two writes that a cancellation can
+take. They assume that no envelope is altered, and that each single write to a ledger is atomic and
+survives. The simulator numbers the messages, so real dispatchers would need their own way to keep
+ids unique. Most are stated in src/guarantees.stet.
 
 - The districts' delivery orders, taken together, have no cycle.
 - The report has an `Overall order` line once anything is delivered. It lists each delivered message
   once, and nothing else, in an order that fits every district's. The proof stops at the report's
   text, and takes the messages' names from the parser.
 - A district delivers a message at most once, and only if it was addressed.
-- Only a message's sender and its addressed districts ever get or send a question, a proposal, a
-  final timestamp or a confirmation for it. The final timestamp is announced as soon as one node has
-  collected the addressed districts' proposals, and nobody else's is waited for.
-- A message is delivered at the largest of those proposals. No proposal, recorded final timestamp or
-  delivery is ever changed or taken back.
-- Once a district has recorded a message's final timestamp, it holds it back only behind one that
-  was also addressed to it, isn't final and could precede it.
-- A district that delivers a cancellation has delivered its request first.
+- No message is dropped by one district and delivered by any. A message is only dropped if its sender
+  withdrew it, or it cancels a request whose sender withdrew that.
+- Only a message's sender and its addressed districts ever get or send an envelope about it. The
+  final timestamp is announced as soon as one node has collected the addressed districts' proposals,
+  and nobody else's is waited for.
+- A message is delivered at the largest of those proposals. No proposal, recorded final timestamp,
+  seal, drop or delivery is ever changed or taken back.
+- Once a district has recorded a message's final timestamp, and unless it has dropped it, it holds
+  it back only behind one that was also addressed to it, has no outcome there and could precede it.
+- A district that delivers a cancellation has delivered its request first. One that has dropped a
+  request has dropped each cancellation of it that it holds.
 - Sending a message asks every addressed district, and asks for a timer to try again.
+- Withdrawing a message whose proposals the sender is still collecting asks every addressed district
+  to seal it. Otherwise it changes no node, and sends nothing. A district answers as in step 2 above,
+  and nobody collects proposals for a message that it has sealed or withdrawn. A node that's asking
+  for seals announces the withdrawal just when some district, and all that it names, have answered.
 - The sender can die:
-  - Each running district has a timer for every message that it holds with no final timestamp, also
-    after a restart. The timer is in the simulator's queue, and is due within the scenario's timeout.
-  - A district that times out on such a message asks every addressed district. A node answers each
-    question that it gets, and records a final timestamp. It keeps the proposals that it's
-    collecting until it has them all, is told the final timestamp or restarts.
+  - Each running district has a timer for every message that it holds with no outcome, also after a
+    restart. The timer is in the simulator's queue, and is due within the scenario's timeout.
+  - A district that times out on such a message asks every addressed district, for a seal if it has
+    sealed. A node answers each question that it gets, and records an outcome. It keeps the
+    proposals that it's collecting until it has them all, is told the outcome, restarts, or seals,
+    drops or withdraws the message.
   - So if a run has nothing left to do, and a message's districts are all running, then either none
-    has heard of it or all have delivered it. That a run gets that far is only tested.
-- A district confirms each final timestamp that it gets from the sender, and no other. A
-  confirmation only goes to the sender, from a district that has recorded the timestamp.
-- Only a message's sender repeats its final timestamp, and only to addressed districts. Each timeout
-  sends it to the districts that it's still waiting on, and a confirmation takes just that district
-  off the list. A restart ends the repeats.
-- A sender that hasn't crashed doesn't give up. Until every addressed district has recorded the
-  final timestamp, it has a timer for the message, and each timeout asks again or repeats the
-  timestamp. That doesn't depend on the links between the districts. That the repeats get through
-  is only tested.
+    has heard of it, or all have delivered it, or one has dropped it and none has it waiting. That a
+    run gets that far is only tested.
+- A district confirms each outcome that it gets from the sender, and no other. A confirmation only
+  goes to the sender, from a district that has recorded an outcome.
+- Only a message's sender repeats its outcome, and only to addressed districts. Each timeout sends
+  it to the districts that it's still waiting on, and a confirmation takes just that district off
+  the list. A restart ends the repeats.
+- A sender that hasn't crashed doesn't give up. Until every addressed district has recorded an
+  outcome, it has a timer for the message, and each timeout asks again or repeats the outcome. That
+  doesn't depend on the links between the districts. That the repeats get through is only tested.
 
 ## What's only tested
 
-The drawn storms mix requests, cancellations, crashes, and cut and slow links on a lossy network,
-with timeouts from 20ms to 3s. A scenario can't put a crash between two writes, so that's tried on
-the nodes directly, in src/cluster.tests.
+The drawn storms mix requests, cancellations, withdrawals, crashes, and cut and slow links on a lossy
+network, with timeouts from 20ms to 3s. A scenario can't put a crash between two writes, so that's
+tried on the nodes directly, in src/cluster.tests.
 
-- That the retries come to an end, so that messages do get delivered, once the districts are running
-  and in touch. That includes the simulator's part in firing timers and carrying envelopes.
-- That a sender which stays running and in touch gets its final timestamp to districts that are cut
-  off from each other, that its timeouts keep their beat, and that it repeats in the order addressed.
+- That the retries come to an end, so that messages do get delivered or dropped, once the districts
+  are running and in touch. That includes the simulator's part in firing timers and carrying
+  envelopes.
+- That a withdrawal finishes without a district that was down all along, and without its sender once
+  it has reached a district.
+- That a sender which stays running and in touch gets its outcome to districts that are cut off from
+  each other, that its timeouts keep their beat, and that it repeats in the order addressed.
 - That a node does nothing while it's down, and that its timers die with it.
 - That the death of a district that no message addresses changes nothing. One that's down can still
   delay a message indirectly, through an earlier message that did address it: see NOTES.md.
@@ -133,7 +164,7 @@ the nodes directly, in src/cluster.tests.
   line's counts. It's compared with a plain model, src/onlooker.tests, all through the storms. The
   blocking message and the missing proposals come from proved functions, but putting them into words
   isn't proved.
-- Reading scenarios, which is also what keeps a district from being a sender, the network's delays
-  and losses, `--trace`, and writing the output.
+- Reading scenarios, which is also what keeps a district from being a sender and refuses a bad
+  `withdraw`, the network's delays and losses, `--trace`, and writing the output.
 
 Indexes and sums that aren't proved safe are checked at run time, so a bug there stops the command.

@@ -277,7 +277,7 @@ pub fn Ledger.is_withdrawn(self, message: Message) -> Bool {
 // behind.
 pub fn Ledger.blocker(self) -> MessageId? { (try @pending.first()).key.1 }
 
-// Returns the messages that have no final timestamp yet.
+// Returns the pending messages that have no final timestamp yet.
 pub fn Ledger.without_final(self) -> List<MessageId> {
   claim every id: MessageId { result.has(id) == @awaits_outcome(id) }
 
