@@ -55,16 +55,18 @@ pub spec fn Node.needs_timer(self, id: MessageId) -> Bool {
 }
 
 pub spec fn Node.question(self, message: Message) -> Packet {
-  if @wants_seals(message.id) { :seal(message) } else { :ask(message) }
+  is_sealing = @ledger.sealed.has(message.id) or @coordinator.seal_rounds.has(message.id)
+  if is_sealing { :seal(message) } else { :ask(message) }
 }
 
 // What a district does when it's asked to seal a message.
 pub spec fn Node.answers_seal(self, earlier: Node, message: Message, answer: Packet) -> Bool {
   id = message.id
   has_told = any other in message.to { earlier.ledger.told.has((id, other)) }
-  if earlier.ledger.is_withdrawn(message) {
+  known = earlier.ledger.entries.get(id)?.final else earlier.ledger.worked_out.get(id)
+  if earlier.ledger.dropped.has(id) or earlier.ledger.dropped.has(message.cancels else id) {
     answer == :withdrawn(message) and @ledger.dropped.has(id)
-  } else if earlier.ledger.known_final(id) is some(final) {
+  } else if known is some(final) {
     answer == :final(id, final) and identical(@ledger, earlier.ledger)
   } else if not has_told {
     answer == :withdrawn(message) and @ledger.dropped.has(id)
@@ -384,7 +386,7 @@ pub fn Node.time_out(edit self, id: MessageId) -> Effects {
     if history.backs_node(old self) and @ledger.awaits_outcome(id) {
       message = @ledger.entries[id].message
       result.timers.has(id)
-        and (if @wants_seals(id) {
+        and (if @question(message) is :seal(_) {
           @coordinator.seal_rounds.has(id)
         } else {
           @coordinator.rounds.has(id)
@@ -409,7 +411,7 @@ pub fn Node.time_out(edit self, id: MessageId) -> Effects {
 }
 
 // The node is withdrawing the message or has sealed it, so it asks for seals and not proposals.
-pub fn Node.wants_seals(self, id: MessageId) -> Bool {
+fn Node.wants_seals(self, id: MessageId) -> Bool {
   @coordinator.seal_rounds.has(id) or @ledger.sealed.has(id)
 }
 
