@@ -64,6 +64,14 @@ test "a request's cancellations are dropped with it, whenever their final timest
   expect ledger.is_withdrawn(Message { ..message(3), cancels: 0 })
 }
 
+test "a final timestamp for a dropped message doesn't move the clock" {
+  var ledger = having_proposed([0])
+  ledger.drop(0)
+  ledger.finalize(0, 9)
+  ledger.propose(message(1))
+  expect ledger.entries[1].proposal == 2
+}
+
 test "dropping a cancellation leaves its request and the other cancellations" {
   var ledger = having_proposed([0])
   for id in [1, 2] { ledger.propose(Message { ..message(id), cancels: 0 }) }
@@ -89,9 +97,11 @@ test "a ledger agrees with a plain list" (steps: List<Step>) {
       }
       :finalize(id, later_by) => {
         edit row = rows.first_where(row => row.id == id) else continue
-        if not row.is_final { row.time += later_by }
+        final = if row.is_final { row.time } else { row.time + later_by }
+        ledger.finalize(id, final)
+        if dropped.has(id) { continue }
+        row.time = final
         row.is_final = true
-        ledger.finalize(id, row.time)
       }
       :drop(id) => if not ledger.delivered.any(place => place.1 == id) {
         ledger.drop(id)

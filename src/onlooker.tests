@@ -266,7 +266,9 @@ fn Onlooker.needs(self, node: NodeId, id: MessageId, in_flight: [Envelope]) -> T
   }
 
   for other in [sender] + @sent[id].to {
-    if @answered.has((other, id)) or outcomes.any(each => each.from == other and each.to == node) {
+    if @answered.has((other, id))
+        or @seals.has((other, id))
+        or outcomes.any(each => each.from == other and each.to == node) {
       return "the final timestamp from {@seen_from(node, other)}"
     }
   }

@@ -233,6 +233,18 @@ test "a district that a withdrawal hasn't reached still needs the final timestam
     .contains("proposed 1  needs the final timestamp from ana (cut off)\n")
 }
 
+test "a district that hasn't taken over waits for one that's collecting seals" {
+  expect report_at(1100ms, """
+    at 0s     crash west
+    at 0s     cover m1 from ana to north east west
+    at 600ms  crash east
+    at 600ms  withdraw m1 from ana
+    at 605ms  crash ana
+    at 1050ms restart east
+    """)
+    .contains("east\n  waiting  m1: cover  proposed 1  needs the final timestamp from north\n")
+}
+
 test "a slow link is named" {
   expect report_at(
     1s,
