@@ -1,14 +1,14 @@
 # Notes
 
 ## Open questions
-1. **What does an unsealed row need while its message is being withdrawn?** The ticket only gives new words for a sealed row. So a district that the withdrawal hasn't reached, and that hasn't taken over, still `needs the final timestamp from ana`, though what it gets may be `withdrawn`. `needs the outcome from ana` would be more exact.
+1. **Is it right that a cancellation can be delivered later than its final timestamp says?** The ticket has one that names its districts timestamped and delivered "like any other message". But a district that it leaves out may have proposed more for the request than any of its own propose for it, and then it would overtake the request. Rule 7 wins, so it's delivered at its request's timestamp, and its row still shows its own: `m1 final 3` can be followed by `c1 final 2`. Giving it a larger timestamp would break rule 4, and waiting for the request's before proposing would break rules 3 and 8.
 
 ## Rules that must always hold
 A message's *outcome* is its final timestamp or its withdrawal.
 
 1. **One order.** All the districts' deliveries fit one overall order, with no cycles.
 2. **At most once.** A district delivers a message at most once, whatever is repeated or restarted, and only if it was addressed.
-3. **Outsiders are left alone.** A district that wasn't addressed is never asked about a message or sent anything about it. A timestamp needs only the addressed districts, and a district only waits behind a message that was addressed to itself. That's what SPEC.md's "cannot hold it up" means, so a district that's down can still delay a message through an earlier one that did address it.
+3. **Outsiders are left alone.** A district that wasn't addressed is never asked about a message or sent anything about it, even if it's a cancellation of a request that did address that district. A timestamp needs only the addressed districts, and a district only waits behind a message that was addressed to itself. That's what SPEC.md's "cannot hold it up" means, so a district that's down can still delay a message through an earlier one that did address it.
 4. **A promise survives a restart.** A district never changes a proposal or takes back a delivery, a seal or a drop, and the final timestamp is the largest proposal.
 5. **Nothing waits without a reason.** A message with a final timestamp waits only while one without could precede it.
 6. **The sender can die.** Once any addressed district has a message, they all deliver it, or all that have heard of it drop it, provided that the districts end up running and in touch. So a running district always has a timer for each message that it holds with no outcome.
@@ -17,6 +17,13 @@ A message's *outcome* is its final timestamp or its withdrawal.
 9. **Confirmations and repeats do no harm.** They pass only between a message's sender and its addressed districts, and never change a timestamp or cause a second delivery.
 10. **Dropped or delivered, never both.** No message is dropped by one district and delivered by another, whatever is lost, delayed or restarted.
 11. **A withdrawal doesn't wait for the dead.** It needs no district that has been down since before the message was sent, so long as the others, one at least, stay running and in touch. Once one has sealed, it doesn't need the sender either.
+
+## Cancellations
+- Any dispatcher can cancel a request, more than once, at the same districts or at others. A cancellation can't itself be canceled.
+- A cancellation goes to the districts that it names, in the order written, or without `to`, to all of its request's. The request's other districts have no row for it, and no part in its timestamp, takeover or withdrawal.
+- A cancellation takes its place in the order by its own final timestamp, or by its request's if that's larger. Ties go by sending order as usual, so the request comes first. Until the cancellation is final, it holds the place of its proposal, like any message.
+- A cancellation carries its request. If the request was lost, all of the request's districts deliver it after all, and those that the cancellation addresses then deliver that. The others hear of the request when a district takes it over.
+- Saving a cancellation and the request that it carries takes two writes, the request first. A crash between them keeps the request alone. A scenario's `crash` never falls there, since it comes between envelopes.
 
 ## Withdrawals
 - Only a message's sender can withdraw it, once, and not if it has crashed since sending it. If it knows the outcome, it's too late. Otherwise it stops collecting proposals for good, and asks for seals, at once and at each timeout.
@@ -36,10 +43,7 @@ A message's *outcome* is its final timestamp or its withdrawal.
 - Retries keep their steady pace and never back off, so that districts catch up promptly after an outage.
 - No order is promised between two requests from one dispatcher, beyond their being in the same order everywhere.
 - A message may address any number of districts from one up, though a takeover among hundreds takes hundreds of megabytes. Only a dispatcher can send, and only while it's running.
-- Any dispatcher can cancel a request, more than once. A cancellation goes to the request's districts, and can't itself be canceled.
-- A cancellation carries its request. If the request was lost, the districts deliver it after all, and then the cancellation.
-- Saving a cancellation and the request that it carries takes two writes, the request first. A crash between them keeps the request alone. A scenario's `crash` never falls there, since it comes between envelopes.
-- Until a district has taken over, the report says that an unsealed message needs the final timestamp from a node that's collecting proposals or seals or whose answer is on its way, or from a running sender that's still repeating to that district. It names the sender first. If there's none, it needs a district to take over.
+- Until a district has taken over, the report says that an unsealed message needs the final timestamp from a node that's collecting proposals or seals or whose answer is on its way, or from a running sender that's still repeating to that district. It names the sender first. If there's none, it needs a district to take over. The words are the same while the message is being withdrawn, since for all that the district knows, it's still waiting for the final timestamp.
 - The report's last line counts a message as unheard if it has been sent and none of its districts has heard of it, whether its sender is still trying or has crashed. One that's waiting at one district and unheard at another counts only as waiting, and a district that has dropped one has heard of it. With none unheard, the line doesn't mention them.
 - That line is printed if a message is waiting or unheard, or if the run had more to do. So a sender that's still repeating to a district that delivered and then went down leaves a run stopped "with 0 messages waiting".
 - The report lines up its columns, apart from a name and text that together are more than 80 columns wide.

@@ -222,7 +222,7 @@ test "a sealed message needs an answer from each other district whose seal isn't
     .starts_with("north (down)\n  waiting  m1: cover  sealed 1  needs north to restart\n")
 }
 
-// The open question in NOTES.md. Ana is collecting seals at first, and then repeating the outcome.
+// The owner chose these words. Ana is collecting seals at first, and then repeating the outcome.
 test "a district that a withdrawal hasn't reached still needs the final timestamp" {
   expect report_at(each(105ms, 200ms), """
     at 0s    crash west
