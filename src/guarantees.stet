@@ -106,11 +106,11 @@ pub proof fn final_is_the_largest_proposal(cluster: Cluster, district: NodeId, p
 // Rule 5. A message that's final, undelivered and not dropped has one ahead of it that isn't final.
 pub proof fn waits_only_for_a_reason(ledger: Ledger, id: MessageId) {
   require ledger.entries.has(id), ledger.entries[id].final is not none
-  require not ledger.delivered.has(ledger.entries[id].place()), not ledger.dropped.has(id)
+  require not ledger.delivered.has(ledger.place(id)), not ledger.dropped.has(id)
 
   claim ledger.blocker() is some(blocker)
     and ledger.entries[blocker].final is none
-    and ledger.entries[blocker].place() < ledger.entries[id].place()
+    and ledger.place(blocker) < ledger.place(id)
 }
 
 // Rule 5. Whatever a district has yet to deliver or drop is the blocker or is behind it. The
@@ -119,12 +119,12 @@ pub proof fn blocker_is_to_blame(cluster: Cluster, district: NodeId, id: Message
   require district < cluster.nodes.size, cluster.nodes[district].ledger.entries.has(id)
 
   ledger = cluster.nodes[district].ledger
-  claim ledger.delivered.has(ledger.entries[id].place())
+  claim ledger.delivered.has(ledger.place(id))
     or ledger.dropped.has(id)
     or (ledger.blocker() is some(blocker)
       and cluster.messages[blocker].to.has(district)
       and ledger.awaits_outcome(blocker)
-      and (blocker == id or ledger.entries[blocker].place() < ledger.entries[id].place()))
+      and (blocker == id or ledger.place(blocker) < ledger.place(id)))
 }
 
 // Rule 6. The timers keep a run going until the message is settled. So if a run has fallen
@@ -156,8 +156,8 @@ pub proof fn never_falls_silent_too_soon(run: Simulation, id: MessageId, hearer:
   prove every district in run.cluster.messages[id].to {
     ledger = run.cluster.nodes[district].ledger
     ledger.pending.first() is none
-      and ledger.entries.get(id) is some(entry)
-      and ledger.delivered.has(entry.place())
+      and ledger.entries.has(id)
+      and ledger.delivered.has(ledger.place(id))
   }
 }
 
@@ -179,7 +179,7 @@ pub proof fn request_comes_first(cluster: Cluster, district: NodeId, at: Size) {
   prove not ledger.dropped.has(request)
 
   // So the request's place is ahead of a delivery, where nothing can still be pending.
-  prove delivered.has(ledger.entries[request].place())
+  prove delivered.has(ledger.place(request))
 }
 
 // Rule 8. A sender's timer keeps a run going until each district has the outcome. Nothing

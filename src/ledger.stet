@@ -6,8 +6,16 @@ import ./protocol { Message, MessageId, NodeId, Place, Timestamp }
 
 pub data Entry { message: Message, proposal: Timestamp, final: Timestamp? = none }
 
-// Until a message is final, this is the earliest place that it could end up in.
-pub fn Entry.place(self) -> Place { (@final else @proposal, @message.id) }
+// Until a message is final, and so is any request that it cancels, this is the earliest place that
+// it could end up in.
+//
+// A cancellation that leaves out some of its request's districts can get a lower final timestamp
+// than the request. It's then placed by the request's, where its later id puts it behind.
+pub fn Entry.place(self, entries: Map<MessageId, Entry>) -> Place {
+  final = @final else return (@proposal, @message.id)
+  request = @message.cancels else return (final, @message.id)
+  (max(final, entries.get(request)?.final else final), @message.id)
+}
 
 pub type Ledger {
   clock: Timestamp = 0,
@@ -25,18 +33,20 @@ pub type Ledger {
 }
   claim @pending.is_valid()
   claim every id, entry in @entries {
-    entry.message.id == id and entry.proposal <= entry.place().0 <= @clock
+    entry.message.id == id and entry.proposal <= entry.place(@entries).0 <= @clock
   }
 
   // Unless it's dropped, each message is either pending or delivered, in its place. Only final ones
   // are delivered.
   claim every id, entry in @entries {
-    @dropped.has(id) or @pending.has(entry.place()) or @delivered.has(entry.place())
+    @dropped.has(id) or @pending.has(entry.place(@entries)) or @delivered.has(entry.place(@entries))
   }
   claim every next in @pending.entries() { not @dropped.has(next.key.1) }
-  claim every next in @pending.entries() { @entries.get(next.key.1)?.place() == next.key }
+  claim every next in @pending.entries() { @entries.get(next.key.1)?.place(@entries) == next.key }
   claim every place in @delivered {
-    @entries.get(place.1) is some(entry) and entry.final == place.0
+    @entries.get(place.1) is some(entry)
+      and entry.final is not none
+      and entry.place(@entries) == place
   }
 
   // Deliveries are in order, and nothing that's pending can end up ahead of one.
@@ -74,6 +84,8 @@ pub type Ledger {
       @entries.get(id) is some(entry) and entry.message.cancels == request
     }
   }
+
+pub spec fn Ledger.place(self, id: MessageId) -> Place { @entries[id].place(@entries) }
 
 pub spec fn Ledger.holds_cancellation(self, id: MessageId, request: MessageId) -> Bool {
   @entries.get(id) is some(entry) and entry.message.cancels == request
@@ -125,7 +137,7 @@ pub fn Ledger.propose(edit self, message: Message) -> ignorable Bool {
     @entries.get(message.id) is some(entry)
       and entry.message == message
       and entry.final is none
-      and every _, other in old @entries { other.place().0 < entry.proposal }
+      and every _, other in old @entries { other.place(old @entries).0 < entry.proposal }
   }
 
   if @entries.has(message.id) { return false }
@@ -188,12 +200,27 @@ pub fn Ledger.finalize(edit self, id: MessageId, final: Timestamp) {
   if entry.final is not none or @dropped.has(id) { return }
   entry.final = final
   _ = @pending.remove((entry.proposal, id))
-  _ = @pending.put((final, id), ())
+  _ = @pending.put(@entries[id].place(@entries), ())
+  if @cancellations.get(id) is some(ids) { keep_behind(final, ids, @entries, edit @pending) }
 
   // This keeps later proposals from landing ahead of a message that has been delivered.
   @clock = max(@clock, final)
 
   deliver_ready(@entries, edit @pending, edit @delivered)
+}
+
+// A request has just become final, so this moves back those of its cancellations that are pending
+// at a lower final timestamp.
+fn keep_behind(
+  final: Timestamp,
+  cancellations: [MessageId],
+  entries: Map<MessageId, Entry>,
+  edit pending: SortedMap<Place, ()>,
+) {
+  for id in cancellations {
+    own = entries[id].final else continue
+    if own < final and pending.remove((own, id)) is not none { _ = pending.put((final, id), ()) }
+  }
 }
 
 // Drops a message and its cancellations, and then delivers whatever that lets through. Returns
@@ -221,7 +248,7 @@ pub fn Ledger.drop(edit self, id: MessageId) -> ignorable List<MessageId> {
     }
 
     _ = @dropped.add(each)
-    if @entries.get(each) is some(entry) { _ = @pending.remove(entry.place()) }
+    if @entries.get(each) is some(entry) { _ = @pending.remove(entry.place(@entries)) }
   }
 
   deliver_ready(@entries, edit @pending, edit @delivered)
@@ -235,8 +262,10 @@ spec fn is_queue(
   delivered: [Place],
 ) -> Bool {
   pending.is_valid()
-    and (every next in pending.entries() { entries.get(next.key.1)?.place() == next.key })
-    and (every place in delivered { entries.get(place.1) is some(each) and each.final == place.0 })
+    and (every next in pending.entries() { entries.get(next.key.1)?.place(entries) == next.key })
+    and (every place in delivered {
+      entries.get(place.1) is some(each) and each.final is not none and each.place(entries) == place
+    })
     and (every j in 0..delivered.size, i in 0..j { delivered[i] < delivered[j] })
     and every place in delivered, next in pending.entries() { place < next.key }
 }

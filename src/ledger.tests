@@ -81,9 +81,36 @@ test "dropping a cancellation leaves its request and the other cancellations" {
   expect ledger.dropped.keys() == [1] and ledger.delivered == [(1, 0), (3, 2)]
 }
 
+fn cancellation(id: MessageId, request: MessageId) -> Message {
+  Message { ..message(id), cancels: request }
+}
+
+test "a cancellation with a lower final timestamp follows its request, whichever is final first" {
+  var ledger = having_proposed([0])
+  ledger.propose(cancellation(1, 0))
+  for (id, final) in each([(0, 5), (1, 2)], [(1, 2), (0, 5)]) {
+    expect ledger.delivered.is_empty()
+    ledger.finalize(id, final)
+  }
+
+  expect ledger.delivered == [(5, 0), (5, 1)] and ledger.entries[1].final == 2
+}
+
+test "a cancellation that's moved back waits for a message that could now precede it" {
+  var ledger = having_proposed([0])
+  ledger.propose(cancellation(1, 0))
+  ledger.propose(message(2))
+  ledger.finalize(1, 2)
+  ledger.finalize(0, 5)
+  expect ledger.delivered.is_empty() and ledger.blocker() == 2
+
+  ledger.finalize(2, 4)
+  expect ledger.delivered == [(4, 2), (5, 0), (5, 1)]
+}
+
 type Few = Int where 0 <= it <= 4
-type Step = propose(Few) | finalize(Few, later_by: Few) | drop(Few)
-data Row { id: Int, time: Int, is_final: Bool = false }
+type Step = propose(Few) | cancel(Few, request: Few) | finalize(Few, later_by: Few) | drop(Few)
+data Row { id: Int, time: Int, is_final: Bool = false, cancels: Int? = none }
 
 // The model keeps every message in one list, and delivers the final ones at its sorted front.
 test "a ledger agrees with a plain list" (steps: List<Step>) {
@@ -95,6 +122,15 @@ test "a ledger agrees with a plain list" (steps: List<Step>) {
         latest = rows.map(row => row.time).max() else 0
         if not rows.any(row => row.id == id) { rows.push(Row { id, time: latest + 1 }) }
       }
+      :cancel(id, request) => {
+        if dropped.has(id) or dropped.has(request) or rows.any(row => row.id == id) { continue }
+        if id < request or not rows.any(row => row.id == request and row.cancels is none) {
+          continue
+        }
+
+        ledger.propose(cancellation(id, request))
+        rows.push(Row { id, time: rows[rows.size - 1].time + 1, cancels: request })
+      }
       :finalize(id, later_by) => {
         edit row = rows.first_where(row => row.id == id) else continue
         final = if row.is_final { row.time } else { row.time + later_by }
@@ -105,7 +141,13 @@ test "a ledger agrees with a plain list" (steps: List<Step>) {
       }
       :drop(id) => if not ledger.delivered.any(place => place.1 == id) {
         ledger.drop(id)
-        dropped.push(id)
+        dropped += [Int(id)] + rows.filter(row => row.cancels == id).map(row => row.id)
+      }
+    }
+
+    for request in rows.filter(row => row.is_final) {
+      for edit row in rows {
+        if row.is_final and row.cancels == request.id { row.time = max(row.time, request.time) }
       }
     }
 
