@@ -115,18 +115,21 @@ pub fn Cluster.send(edit self, sender: NodeId, to: [NodeId], text: Str) -> Work 
   @submit(sender, Message { id: @messages.size, to, text })
 }
 
-// Sends a cancellation to the districts that the request went to.
-pub fn Cluster.cancel(edit self, sender: NodeId, request: MessageId) -> Work {
+// Sends a cancellation to some or all of the districts that the request went to.
+pub fn Cluster.cancel(edit self, sender: NodeId, request: MessageId, to: [NodeId]) -> Work {
   require request < @messages.size, @messages[request].cancels is none
+  require to.all(district => @messages[request].to.has(district))
 
-  claim @messages
-    == old @messages
-      + [Message { ..(old @messages)[request], id: old @messages.size, cancels: request }]
+  claim @messages.last() is some(sent)
+    and @messages == old @messages + [sent]
+    and sent.to == to
+    and sent.canceled_request() == @messages[request]
   claim @senders == old @senders + [sender]
   claim @times_new_waits(old self, sender, result.timers)
   claim @asks_around(sender, @messages[old @messages.size], result)
 
-  @submit(sender, Message { ..@messages[request], id: @messages.size, cancels: request })
+  (text, request_to) = (@messages[request].text, @messages[request].to)
+  @submit(sender, Message { id: @messages.size, to, text, cancels: request, request_to })
 }
 
 fn Cluster.submit(edit self, sender: NodeId, take message: Message) -> Work {

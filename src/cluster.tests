@@ -31,8 +31,9 @@ fn Chaos.send(edit self) {
 fn Chaos.cancel(edit self) {
   request = @rng.choice(@cluster.messages.filter(message => message.cancels is none)) else return
   sender: NodeId = @rng.between(district_count, node_count - 1)
+  to = @rng.sample(request.to, @rng.between(1, request.to.size))
   @senders.push(sender)
-  @follow(sender, @cluster.cancel(sender, request.id))
+  @follow(sender, @cluster.cancel(sender, request.id, to))
 }
 
 fn Chaos.withdraw(edit self) {
@@ -151,7 +152,7 @@ test "a crash between a cancellation's two writes keeps the request, which is th
   }
 
   _ = chaos.cluster.send(4, [0, 1], "cover")  // This reaches nobody.
-  ask = chaos.cluster.cancel(5, 0).tickets[0]
+  ask = chaos.cluster.cancel(5, 0, [0, 1]).tickets[0]
   work = chaos.cluster.crash_between_writes(ask)
   expect work == Work { tickets: [], timers: [0] }
   expect chaos.cluster.nodes[0].ledger.entries.keys() == [0]

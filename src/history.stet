@@ -17,11 +17,9 @@ pub spec fn History.involves(self, id: MessageId, node: NodeId) -> Bool {
 pub spec fn History.has_sent(self, message: Message) -> Bool {
   @messages.get(message.id) == message
     and if message.cancels is some(id) {
-      @messages.get(id) is some(request)
-        and request.id == id
-        and request.to == message.to
-        and request.text == message.text
-        and request.cancels is none
+      id < message.id
+        and @messages.get(id) == message.canceled_request()
+        and every district in message.to { message.request_to.has(district) }
     }
 }
 

@@ -357,8 +357,8 @@ fn Node.count(edit self, id: MessageId, district: NodeId, proposal: Timestamp) -
 
 // Makes the first of the two writes that a cancellation can take, and returns the timers for it.
 //
-// Every district proposes less for a request than for its cancellation. So the request's largest
-// proposal is less too, and the cancellation can't overtake it.
+// Every district proposes less for a request than for its cancellation. So the cancellation waits
+// until the request is final, and `Entry.place` then keeps it from overtaking.
 pub fn Node.recover_request(edit self, message: Message) -> List<MessageId> {
   claim every history: History {
     if history.backs_node(old self)

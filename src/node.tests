@@ -87,7 +87,17 @@ test "a dispatcher asks again until it's told the final timestamp, and then repe
   expect node.time_out(7) == Effects {} and node.ledger.delivered.is_empty()
 }
 
-fn cancel() -> Message { Message { ..cover(), id: 8, cancels: 7 } }
+fn cancel() -> Message {
+  Message { ..cover(), id: 8, cancels: 7, request_to: cover().to }
+}
+
+test "a request that's recovered from a cancellation keeps all of its own districts" {
+  message = Message { ..cancel(), to: [north] }
+  var node = Node.new(north)
+  expect node.receive(to_north(ana, :ask(message))).timers == [7, 8]
+  expect node.time_out(7).sends == [north, east].map(to => from_north(to, :ask(cover())))
+  expect node.time_out(8).sends == [from_north(north, :ask(message))]
+}
 
 test "a district drops a withdrawn message, heard or not, and confirms only to the sender" {
   var node = each(Node.new(north), north_having_proposed())

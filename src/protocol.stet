@@ -9,13 +9,20 @@ pub type MessageId = Size
 // A reading of a district's logical clock, which has nothing to do with the time of day.
 pub type Timestamp = Int
 
-// A cover request, or the cancellation of one. A cancellation repeats its request's districts and
-// text, so a district that missed the request can recover it.
-pub data Message { id: MessageId, to: List<NodeId>, text: Text, cancels: MessageId? = none }
+// A cover request, or the cancellation of one. A cancellation goes to some or all of its request's
+// districts. It repeats their list and the text, so a district that missed the request can recover
+// it.
+pub data Message {
+  id: MessageId,
+  to: List<NodeId>,
+  text: Text,
+  cancels: MessageId? = none,
+  request_to: List<NodeId> = [],  // Only a cancellation has these.
+}
 
 // Returns the request that this message cancels, or none if it's a request itself.
 pub fn Message.canceled_request(self) -> Message? {
-  Message { id: try @cancels, to: @to, text: @text }
+  Message { id: try @cancels, to: @request_to, text: @text }
 }
 
 // Only a message's sender and its districts ever deal with it. So of those, the sender is the one

@@ -192,7 +192,7 @@ fn Simulation.act(edit self, action: Action) {
     }
     :cancel(sender, request) => {
       @happenings.push(:sent(@cluster.messages.size))
-      @follow(sender, @cluster.cancel(sender, request))
+      @follow(sender, @cluster.cancel(sender, request, @cluster.messages[request].to))
     }
     :withdraw(sender, message) => @withdraw(sender, message)
     :crash(id) => {
