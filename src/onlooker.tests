@@ -35,7 +35,9 @@ pub fn Onlooker.new(scenario: Scenario) -> Onlooker {
   var sent = List<Sent>()
   for event in scenario.events {
     if event.action is :cover(_, to, text) { sent.push(Sent { to, text }) }
-    if event.action is :cancel(_, request) { sent.push(Sent { ..sent[request], cancels: request }) }
+    if event.action is :cancel(_, request, to) {
+      sent.push(Sent { to, text: "", cancels: request })
+    }
   }
 
   Onlooker { scenario, sent, rows: List.filled(scenario.members.size, List<Row>()) }

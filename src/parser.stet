@@ -12,8 +12,8 @@ type Parser {
   scenario: Scenario = Scenario {},
   node_ids: Map<Text, NodeId> = Map(),
   message_ids: Map<Text, MessageId> = Map(),
-  cancellations: Set<MessageId> = Set(),
-  down: Set<NodeId> = Set(),  // As of the latest event.
+  requests: Map<MessageId, List<NodeId>> = Map(),  // Each with its districts.
+  down: Set<NodeId> = Set(),                       // As of the latest event.
   withdrawn: Set<MessageId> = Set(),
   sent_by_crash: Map<NodeId, Size> = Map(),  // How many messages preceded each node's latest crash.
 }
@@ -93,7 +93,9 @@ fn Parser.add_event(edit self, at: Span, words: [Str], text: Str) {
 
   action = match words {
     ["cover", name, "from", sender, "to", _, ..] => @cover(name, sender, words[5..], text)
-    ["cancel", request, "from", sender, "as", name] => @cancel(request, sender, name)
+    ["cancel", request, "from", sender, "as", name] => @cancel(request, sender, name, [])
+    ["cancel", request, "from", sender, "as", name, "to", _, ..] =>
+      @cancel(request, sender, name, words[7..])
     ["withdraw", name, "from", sender] => @withdraw(name, sender)
     ["crash", name] => @crash(name)
     ["restart", name] => @restart(name)
@@ -102,8 +104,9 @@ fn Parser.add_event(edit self, at: Span, words: [Str], text: Str) {
     ["mend", a, b] => @link(a, b, :normal)
     else => fail Problem {
       text: "expected cover NAME from DISPATCHER to DISTRICT..., "
-        + "cancel REQUEST from DISPATCHER as NAME, withdraw NAME from DISPATCHER, "
-        + "crash NODE, restart NODE, slow NODE NODE TIME, cut NODE NODE or mend NODE NODE",
+        + "cancel REQUEST from DISPATCHER as NAME [to DISTRICT...], "
+        + "withdraw NAME from DISPATCHER, crash NODE, restart NODE, "
+        + "slow NODE NODE TIME, cut NODE NODE or mend NODE NODE",
     }
   }
 
@@ -112,17 +115,28 @@ fn Parser.add_event(edit self, at: Span, words: [Str], text: Str) {
 
 fn Parser.cover(edit self, name: Str, sender: Str, districts: [Str], text: Str) -> Action {
   label = @add_label(name, sender)
-  to = districts.map(district => @node_in_role(district, :district))
-  if Set.of(to).size < to.size { fail Problem { text: "a district is addressed twice" } }
+  to = @addressed(districts)
+  @requests[@message_ids[name]] = to
   :cover(label.sender, to, text)
 }
 
-fn Parser.cancel(edit self, request: Str, sender: Str, name: Str) -> Action {
+// With no districts, it goes to all of the request's.
+fn Parser.cancel(edit self, request: Str, sender: Str, name: Str, districts: [Str]) -> Action {
   id = @message(request)
-  if @cancellations.has(id) { fail Problem { text: "{request} isn't a cover request" } }
+  all = @requests.get(id) else fail Problem { text: "{request} isn't a cover request" }
   label = @add_label(name, sender)
-  _ = @cancellations.add(@message_ids[name])
-  :cancel(label.sender, id)
+  to = if districts.is_empty() { all } else { @addressed(districts) }
+  if to.first_where(district => not all.has(district)) is some(outsider) {
+    fail Problem { text: "{request} wasn't sent to {@scenario.node_name(outsider)}" }
+  }
+
+  :cancel(label.sender, id, to)
+}
+
+fn Parser.addressed(self, districts: [Str]) -> List<NodeId> {
+  to = districts.map(district => @node_in_role(district, :district))
+  if Set.of(to).size < to.size { fail Problem { text: "a district is addressed twice" } }
+  to
 }
 
 fn Parser.withdraw(edit self, name: Str, sender: Str) -> Action {

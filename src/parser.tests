@@ -17,6 +17,7 @@ const every_kind_of_line = """
   at 1m   mend east north
   at 1m   cancel m1 from ana as c1
   at 1m   withdraw c1 from ana
+  at 1m   cancel m1 from ana as c2 to north
   """
 
 test "every kind of line is read" {
@@ -26,7 +27,11 @@ test "every kind of line is read" {
       Member { name: "east", role: :district },
       Member { name: "ana", role: :dispatcher },
     ],
-    labels: [Label { name: "m1", sender: 2 }, Label { name: "c1", sender: 2 }],
+    labels: [
+      Label { name: "m1", sender: 2 },
+      Label { name: "c1", sender: 2 },
+      Label { name: "c2", sender: 2 },
+    ],
     conditions: Conditions { least_delay: 5ms, most_delay: 1s, loss: 10, duplicates: 5 },
     timeout: 2s,
     events: [
@@ -36,8 +41,9 @@ test "every kind of line is read" {
       Event { at: 10ms, action: :crash(2) },
       Event { at: 1m, action: :restart(2) },
       Event { at: 1m, action: :set_link(1, 0, :normal) },
-      Event { at: 1m, action: :cancel(2, 0) },
+      Event { at: 1m, action: :cancel(2, 0, [1, 0]) },
       Event { at: 1m, action: :withdraw(2, 1) },
+      Event { at: 1m, action: :cancel(2, 0, [0]) },
     ],
   }
 }
@@ -48,6 +54,12 @@ expect parse("\u{feff}delay\t7ms\r\n").conditions
   == Conditions { least_delay: 7ms, most_delay: 7ms }
 
 expect parse("districts a\u{1b}b").members[0].name == "a\u{fffd}b"
+
+test "a cancellation's districts are in the order written, and by default in its request's" {
+  start = "{every_kind_of_line}\nat 1m cancel m1 from ana as c3"
+  expect parse("{start} to north east").events.last()?.action == :cancel(2, 0, [0, 1])
+  expect parse("{start} to east north") == parse(start)
+}
 
 const preamble = """
   districts north east
@@ -78,6 +90,12 @@ test "a mistake is refused with its line" {
     ("at 1s cancel m2 from ana as m2", "m2 hasn't been sent"),
     ("at 1s cancel c1 from ana as c2", "c1 isn't a cover request"),
     ("at 1s cancel m1 from ben as c2", "ben is down, and can't send"),
+    ("at 1s cancel m1 from ana as c2 to north east", "m1 wasn't sent to east"),
+    ("at 1s cancel m1 from ana as c2 to north north", "a district is addressed twice"),
+    ("at 1s cancel m1 from ana as c2 to ben", "ben isn't a district"),
+    ("at 1s cancel m1 from ana as c2 to west", "west hasn't been declared"),
+    ("at 1s cancel m1 from ana as c2 to north: now", "only a cover request has a colon"),
+    ("at 1s cancel c1 from ana as c2 to north", "c1 isn't a cover request"),
     ("at 1s withdraw m2 from ana", "m2 hasn't been sent"),
     ("at 1s withdraw m1 from north", "north isn't a dispatcher"),
     ("at 1s withdraw c1 from ana", "ana didn't send c1"),
@@ -99,7 +117,15 @@ test "a message can only be withdrawn once" {
 }
 
 test "a line of no known shape is refused" {
-  line = each("districts", "storm 5", "at 1s", "at 1s cover m2 from ana to", "at 1s crash")
+  line = each(
+    "districts",
+    "storm 5",
+    "at 1s",
+    "at 1s cover m2 from ana to",
+    "at 1s crash",
+    "at 1s cancel m1 from ana as c2 to",
+    "at 1s cancel m1 from ana as c2 north",
+  )
   _ = parse("{preamble}\n{line}") catch e {
     expect e.number == 6 and e.problem.starts_with("expected ")
     return

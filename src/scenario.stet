@@ -20,7 +20,7 @@ pub type Link = normal | slow(Span) | cut
 
 pub type Action =
   | cover(sender: NodeId, to: List<NodeId>, text: Text)
-  | cancel(sender: NodeId, request: MessageId)
+  | cancel(sender: NodeId, request: MessageId, to: List<NodeId>)
   | withdraw(sender: NodeId, message: MessageId)
   | crash(NodeId)
   | restart(NodeId)

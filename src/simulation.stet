@@ -190,9 +190,9 @@ fn Simulation.act(edit self, action: Action) {
       // allow(slow-guard): a message only has a few districts.
       @follow(sender, @cluster.send(sender, to, text))
     }
-    :cancel(sender, request) => {
+    :cancel(sender, request, to) => {
       @happenings.push(:sent(@cluster.messages.size))
-      @follow(sender, @cluster.cancel(sender, request, @cluster.messages[request].to))
+      @follow(sender, @cluster.cancel(sender, request, to))
     }
     :withdraw(sender, message) => @withdraw(sender, message)
     :crash(id) => {
