@@ -22,7 +22,7 @@ pub type Onlooker {
   scenario: Scenario,
   sent: List<Sent>,  // By message id, including those that are still to come.
   sent_count: Size = 0,
-  rows: List<List<Row>>,  // By node id, and then in order of timestamp and id.
+  rows: List<List<Row>>,  // By node id, and then in order of `rank`.
   answered: Map<(NodeId, MessageId), List<NodeId>> = Map(),  // To each node that's collecting.
   seals: Map<(NodeId, MessageId), List<(NodeId, List<NodeId>)>> = Map(),  // Likewise.
   dropped: Set<(NodeId, MessageId)> = Set(),
@@ -109,13 +109,18 @@ fn Onlooker.see_arrival(edit self, at: Duration, envelope: Envelope) {
     :confirm(id) => if edit @confirmed.get(id) is some(confirmed) { confirmed.push(envelope.from) }
   }
 
-  edit rows = @rows[node]
-  rows.sort_by(row => (row.timestamp, row.id))
-  for edit row in rows {
+  @rows[node] = @rows[node].sorted_by(row => @rank(node, row))
+  for edit row in @rows[node] {
     if @dropped.has((node, row.id)) { continue }
     if not row.is_final { break }
     if row.delivered_at is none { row.delivered_at = at }
   }
+}
+
+// Rows go by timestamp and then by id, but a final cancellation is never ahead of its request.
+fn Onlooker.rank(self, node: NodeId, row: Row) -> (Int, MessageId) {
+  requests = @rows[node].filter(each => row.is_final and @sent[row.id].cancels == each.id)
+  ((requests + [row]).map(each => each.timestamp).max() else panic("it has the row"), row.id)
 }
 
 // A district that's asked about a cancellation of a request that it has dropped drops that too.
@@ -162,7 +167,7 @@ fn Onlooker.kept_rows(self, node: NodeId) -> List<Row> {
 
 fn hear(edit rows: List<Row>, id: MessageId) {
   if rows.any(row => row.id == id) { return }
-  rows.push(Row { id, timestamp: (rows.last()?.timestamp else 0) + 1 })
+  rows.push(Row { id, timestamp: (rows.map(row => row.timestamp).max() else 0) + 1 })
 }
 
 // Returns the lines that the report should have, with one space between words.
@@ -175,9 +180,10 @@ pub fn Onlooker.report(self, now: Duration, is_over: Bool, in_flight: [Envelope]
   }
 
   rows = List
-    .filled_by(@rows.size, node => @kept_rows(node))
+    .filled_by(@rows.size, node => @kept_rows(node).map(row => (@rank(node, row), row)))
     .flat_map(each => each)
-    .sorted_by(row => (row.timestamp, row.id))
+    .sorted_by(((rank, _)) => rank)
+    .map(((_, row)) => row)
   var delivered = List<Text>(), waiting = Set<MessageId>()
   for row in rows {
     if row.delivered_at is none {

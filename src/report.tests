@@ -245,6 +245,20 @@ test "a district that hasn't taken over waits for one that's collecting seals" {
     .contains("east\n  waiting  m1: cover  proposed 1  needs the final timestamp from north\n")
 }
 
+// The open question in NOTES.md. North is busy, so it proposes more for m3 than east does for c1.
+test "a cancellation follows its request, and shows its own lower final timestamp" {
+  report = report_at(1m, """
+    at 0s cover m1 from ana to north
+    at 0s cover m2 from ana to north
+    at 1s slow ana north {each("10ms", "100ms")}
+    at 1s cover m3 from ana to north east
+    at 1s cancel m3 from ana as c1 to east
+    """)
+  expect report.contains("east\n  delivered  m3: cover      final 3  at 1.")
+  expect report.contains("s\n  delivered  c1: cancel m3  final 2  at 1.")
+  expect report.ends_with("Overall order: m1, m2, m3, c1\n")
+}
+
 test "a slow link is named" {
   expect report_at(
     1s,

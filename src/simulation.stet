@@ -192,6 +192,8 @@ fn Simulation.act(edit self, action: Action) {
     }
     :cancel(sender, request, to) => {
       @happenings.push(:sent(@cluster.messages.size))
+
+      // allow(slow-guard): a message only has a few districts.
       @follow(sender, @cluster.cancel(sender, request, to))
     }
     :withdraw(sender, message) => @withdraw(sender, message)

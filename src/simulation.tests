@@ -137,6 +137,34 @@ test "a cancellation that arrives first is still delivered after its request" {
   expect run.times() == [[531, 531], [531, 531], []]
 }
 
+test "a lost request that's recovered at one district is delivered by all of its own" {
+  run = play("""
+    at 0s  cut ana north
+    at 0s  cut ana east
+    at 0s  cut ana west
+    at 0s  cover m1 from ana to north east west
+    at 1ms crash ana
+    at 1s  cancel m1 from ben as c1 to east
+    """)
+  expect [north, east, west].map(id => deliveries(run.cluster, id)) == [[0], [0, 1], [0]]
+  expect run.times() == [[1540], [1530, 1530], [1540]] and run.is_over()
+}
+
+// Rules 3, 7 and 8 of NOTES.md.
+test "a cancellation is timestamped without a district that its request is still waiting for" {
+  script = """
+    at 0s crash north
+    at 0s cover m1 from ana to north east west
+    at 1s cancel m1 from ben as c1 to east west
+    """
+  run = play(script)
+  expect run.times() == [[], [], []]
+  expect [east, west].all(id => run.cluster.nodes[id].ledger.entries[1].final == 2)
+
+  withdrawn = play("{script}\nat 2s withdraw m1 from ana")
+  expect [east, west].all(id => withdrawn.cluster.nodes[id].ledger.dropped.keys() == [0, 1])
+}
+
 test "the scenario's loss and duplicates reach the nodes, on slow links too" {
   script = each("", "at 0s slow ana north 20ms\n") + "at 0s cover m1 from ana to north"
   expect play("loss 100%\n{script}").times() == [[], [], []]

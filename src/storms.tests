@@ -21,6 +21,8 @@ pub table Timeout | text: Str {
 pub type Step =
   | cover(from_ana: Bool, Group)
   | cancel(from_ana: Bool, requests_ago: u8)
+  | cancel_at(from_ana: Bool, requests_ago: u8, first: u8, count: u8)  // It names its districts.
+  | cover_and_stand_down(from_ana: Bool, busy: Group, first: u8, count: u8)
   | withdraw(messages_ago: u8)
   | stall_and_withdraw(from_ana: Bool, Name, centiseconds: u8)  // This often leads to seals.
   | crash_or_restart(Name)
@@ -35,7 +37,7 @@ pub const cast = "districts north east west south\ndispatchers ana ben\n"
 pub type Storm {
   pub readonly script: Text,  // This goes after the cast.
   now: Int = 0,
-  requests: List<Text> = [],
+  requests: List<(Text, Group)> = [],
   withdrawable: List<(Text, Name)> = [],  // Each message, with its sender.
   down: Set<Name> = Set(),
   cut: Set<(Name, Name)> = Set(),
@@ -55,16 +57,27 @@ fn Storm.take_step(edit self, step: Step, label: Str) {
   match step {
     :cover(from_ana, group) => {
       sender = @running_dispatcher(from_ana) else return
-      @requests.push(label)
+      @requests.push((label, group))
       @withdrawable.push((label, sender))
       @add("cover {label} from {sender.name} to {group.names}")
     }
     :cancel(from_ana, requests_ago) => {
-      sender = @running_dispatcher(from_ana) else return
-      if @requests.is_empty() { return }
-      request = @requests[@requests.size - 1 - Int(requests_ago) % @requests.size]
-      @withdrawable.push((label, sender))
-      @add("cancel {request} from {sender.name} as {label}")
+      (request, _) = @recent_request(requests_ago) else return
+      @cancel(from_ana, request, label, "")
+    }
+    :cancel_at(from_ana, requests_ago, first, count) => {
+      (request, group) = @recent_request(requests_ago) else return
+      all = group.names.words().list()
+      names = List.filled_by(1 + Int(count) % all.size, at => all[(first + at) % all.size])
+      @cancel(from_ana, request, label, " to {names.join(" ")}")
+    }
+
+    // The busy districts propose more, so the request's final timestamp is often the larger.
+    :cover_and_stand_down(from_ana, busy, first, count) => {
+      for each in ["a", "b"] { @take_step(:cover(from_ana, busy), "{label}{each}") }
+      @now += 200
+      @take_step(:cover(from_ana, :all_three), "{label}c")
+      @take_step(:cancel_at(from_ana, 0, first, count), label)
     }
     :withdraw(messages_ago) => if not @withdrawable.is_empty() {
       at = @withdrawable.size - 1 - Int(messages_ago) % @withdrawable.size
@@ -94,6 +107,17 @@ fn Storm.take_step(edit self, step: Step, label: Str) {
     :mend(a, b) => if a != b { @add("mend {a.name} {b.name}") }
     :wait(ms) => @now += ms
   }
+}
+
+fn Storm.recent_request(self, requests_ago: u8) -> (Text, Group)? {
+  if @requests.is_empty() { return none }
+  @requests[@requests.size - 1 - Int(requests_ago) % @requests.size]
+}
+
+fn Storm.cancel(edit self, from_ana: Bool, request: Str, label: Str, districts: Str) {
+  sender = @running_dispatcher(from_ana) else return
+  @withdrawable.push((label, sender))
+  @add("cancel {request} from {sender.name} as {label}{districts}")
 }
 
 fn Storm.running_dispatcher(self, is_ana: Bool) -> Name? {
