@@ -20,6 +20,7 @@ pub type Cluster {
 }
   claim @senders.size == @messages.size
   claim every id, message in @messages { message.id == id }
+  claim every message in @messages { message.cancels is not none or message.request_to.is_empty() }
   claim every id, node in @nodes { node.coordinator.node == id and @history().backs_node(node) }
   claim every _, envelope in @in_flight { @history().backs_envelope(envelope) }
 
@@ -118,7 +119,7 @@ pub fn Cluster.send(edit self, sender: NodeId, to: [NodeId], text: Str) -> Work 
 // Sends a cancellation to some or all of the districts that the request went to.
 pub fn Cluster.cancel(edit self, sender: NodeId, request: MessageId, to: [NodeId]) -> Work {
   require request < @messages.size, @messages[request].cancels is none
-  require to.all(district => @messages[request].to.has(district))
+  require not to.is_empty(), to.all(district => @messages[request].to.has(district))
 
   claim @messages.last() is some(sent)
     and @messages == old @messages + [sent]
@@ -134,6 +135,7 @@ pub fn Cluster.cancel(edit self, sender: NodeId, request: MessageId, to: [NodeId
 
 fn Cluster.submit(edit self, sender: NodeId, take message: Message) -> Work {
   proved require message.id == @messages.size
+  proved require message.cancels is not none or message.request_to.is_empty()
   proved require History { ..@history(), messages: @messages + [message] }.has_sent(message)
 
   claim @messages == old @messages + [old message]

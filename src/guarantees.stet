@@ -21,6 +21,7 @@ pub proof fn no_cycles(cluster: Cluster, ids: [MessageId]) {
   claim ids[0] != ids[ids.size - 1]
 
   chain_rises(cluster, ids)
+  places_agree(cluster)
 }
 
 // Rule 1. Every district that delivers a message gives it the same place.
@@ -42,7 +43,7 @@ pub proof fn delivers_once_and_only_if_addressed(cluster: Cluster, district: Nod
 }
 
 // Rule 3. A district that wasn't addressed isn't asked, and has nothing about the message to wait
-// for.
+// for or to drop.
 pub proof fn outsiders_are_left_alone(cluster: Cluster, id: MessageId, outsider: NodeId) {
   require id < cluster.messages.size, outsider < cluster.nodes.size
   require not cluster.messages[id].to.has(outsider)
@@ -52,6 +53,7 @@ pub proof fn outsiders_are_left_alone(cluster: Cluster, id: MessageId, outsider:
   }
 
   claim not cluster.nodes[outsider].ledger.entries.has(id)
+  claim not cluster.nodes[outsider].ledger.dropped.has(id)
 }
 
 // Rule 3. Nor does it get or send anything about it, or collect proposals or seals. Only the
@@ -89,17 +91,48 @@ pub proof fn waits_only_for_the_addressed(cluster: Cluster, district: NodeId, id
   }
 }
 
-// Rule 4. A message is delivered at the largest of the addressed districts' proposals.
-pub proof fn final_is_the_largest_proposal(cluster: Cluster, district: NodeId, place: Place) {
-  require district < cluster.nodes.size, cluster.nodes[district].ledger.delivered.has(place)
+// Rule 4. A final timestamp is the largest of the addressed districts' proposals.
+pub proof fn final_is_the_largest_proposal(cluster: Cluster, district: NodeId, id: MessageId) {
+  require district < cluster.nodes.size, cluster.nodes[district].ledger.has_final(id)
 
-  (final, id) = (place.0, place.1)
+  final = cluster.nodes[district].ledger.entries[id].final
   claim every each in cluster.messages[id].to {
-    cluster.nodes[each].ledger.entries[id].proposal <= final
+    final is some(largest) and cluster.nodes[each].ledger.entries[id].proposal <= largest
   }
 
   claim any each in cluster.messages[id].to {
     cluster.nodes[each].ledger.entries[id].proposal == final
+  }
+}
+
+// Rules 4 and 7. A message is delivered at its final timestamp, unless it's a cancellation that
+// leaves out a district, and its request's is larger. Then it's delivered at that one.
+pub proof fn delivered_at_its_final(cluster: Cluster, district: NodeId, place: Place) {
+  require district < cluster.nodes.size, cluster.nodes[district].ledger.delivered.has(place)
+
+  (at, id) = (place.0, place.1)
+  entries = cluster.nodes[district].ledger.entries
+  claim entries[id].final is some(final)
+    and (at == final
+      or (at > final
+        and cluster.messages[id].cancels is some(request)
+        and entries[request].final == at
+        and any other in cluster.messages[request].to { not cluster.messages[id].to.has(other) }))
+
+  final = entries[id].final else return
+  request = cluster.messages[id].cancels else return
+  request_is_earlier(cluster, id, request, final)
+  prove entries[request].final is some(largest) and cluster.history().is_final(request, largest)
+}
+
+// A request that a district holds has all of its own districts, however it got there. A
+// cancellation has none but those.
+pub proof fn a_request_keeps_its_districts(cluster: Cluster, district: NodeId, id: MessageId) {
+  require district < cluster.nodes.size, cluster.nodes[district].ledger.entries.has(id)
+
+  claim cluster.nodes[district].ledger.entries[id].message == cluster.messages[id]
+  claim if cluster.messages[id].cancels is some(request) {
+    every each in cluster.messages[id].to { cluster.messages[request].to.has(each) }
   }
 }
 
@@ -171,9 +204,7 @@ pub proof fn request_comes_first(cluster: Cluster, district: NodeId, at: Size) {
   }
 
   ledger = cluster.nodes[district].ledger
-  (final, id) = delivered[at]
-  request = cluster.messages[id].cancels else return
-  request_is_earlier(cluster, id, request, final)
+  request = cluster.messages[delivered[at].1].cancels else return
   prove ledger.has_final(request)
   sealed_off_is_never_announced(cluster, request)
   prove not ledger.dropped.has(request)
@@ -257,7 +288,7 @@ proof fn sealed_off_is_never_announced(cluster: Cluster, id: MessageId) {
   claim not (cluster.history().is_sealed_off(id) and cluster.history().was_announced(id))
 }
 
-// Every proposal for a request is below its cancellation's final timestamp.
+// Each of a cancellation's districts proposed less for the request than its final timestamp.
 proof fn request_is_earlier(cluster: Cluster, id: MessageId, request: MessageId, final: Timestamp) {
   require cluster.history().is_final(id, final), cluster.messages[id].cancels == request
 

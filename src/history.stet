@@ -19,6 +19,7 @@ pub spec fn History.has_sent(self, message: Message) -> Bool {
     and if message.cancels is some(id) {
       id < message.id
         and @messages.get(id) == message.canceled_request()
+        and not message.to.is_empty()
         and every district in message.to { message.request_to.has(district) }
     }
 }

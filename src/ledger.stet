@@ -196,30 +196,76 @@ pub fn Ledger.finalize(edit self, id: MessageId, final: Timestamp) {
     and @entries.get(id)
       == if @dropped.has(id) { was } else { Entry { ..was, final: was.final else final } }
 
-  edit entry = @entries[id]
-  if entry.final is not none or @dropped.has(id) { return }
-  entry.final = final
-  _ = @pending.remove((entry.proposal, id))
-  _ = @pending.put(@entries[id].place(@entries), ())
-  if @cancellations.get(id) is some(ids) { keep_behind(final, ids, @entries, edit @pending) }
+  if @entries[id].final is not none or @dropped.has(id) { return }
+  record_final(id, final, @cancellations.get(id) else [], edit @entries, edit @pending)
 
   // This keeps later proposals from landing ahead of a message that has been delivered.
   @clock = max(@clock, final)
 
+  // A request that isn't final is still pending, ahead of its cancellations.
+  prove every next in @pending.entries() {
+    if @entries.get(next.key.1)?.message.cancels is some(canceled) {
+      @entries.get(canceled) is some(request)
+        and (request.final is not none
+          or (@pending.has((request.proposal, canceled)) and request.proposal < next.key.0))
+    }
+  }
+
   deliver_ready(@entries, edit @pending, edit @delivered)
 }
 
-// A request has just become final, so this moves back those of its cancellations that are pending
-// at a lower final timestamp.
-fn keep_behind(
+// Moves a pending message to its final place, and keeps its cancellations behind it.
+fn record_final(
+  id: MessageId,
   final: Timestamp,
   cancellations: [MessageId],
-  entries: Map<MessageId, Entry>,
+  edit entries: Map<MessageId, Entry>,
   edit pending: SortedMap<Place, ()>,
 ) {
-  for id in cancellations {
-    own = entries[id].final else continue
-    if own < final and pending.remove((own, id)) is not none { _ = pending.put((final, id), ()) }
+  proved require is_queue(entries, pending, [])
+  proved require every other, each in entries { each.message.id == other }
+  proved require entries.get(id) is some(entry)
+    and entry.final is none
+    and entry.message.cancels != id
+    and pending.has((entry.proposal, id))
+  proved require every other: MessageId {
+    cancellations.has(other) == (entries.get(other)?.message.cancels == id)
+  }
+
+  claim entries.get(id) == Entry { ..(old entries)[id], final }
+  claim every other: MessageId {
+    other == id or entries.get(other) == (old entries).get(other)
+  }
+
+  // The same messages are pending, each in its new place.
+  claim is_queue(entries, pending, [])
+  claim every other, each in entries {
+    (old entries).get(other) is some(was)
+      and pending.has(each.place(entries)) == (old pending).has(was.place(old entries))
+  }
+
+  entries[id].final = final
+  _ = pending.remove((entries[id].proposal, id))
+  _ = pending.put(entries[id].place(entries), ())
+
+  spec before = pending
+  for done, each in cancellations {
+    invariant pending.is_valid()
+    invariant every place: Place {
+      pending.has(place)
+        == if cancellations[..done].has(place.1)
+            and entries.get(place.1)?.final is some(own)
+            and before.has((own, place.1)) {
+              place.0 == max(own, final)
+            } else {
+              before.has(place)
+            }
+    }
+
+    own = entries[each].final else continue
+    if own < final and pending.remove((own, each)) is not none {
+      _ = pending.put((final, each), ())
+    }
   }
 }
 
@@ -280,6 +326,10 @@ fn deliver_ready(
 
   claim is_queue(entries, pending, delivered) and (old delivered).is_prefix_of(delivered)
   claim every was in (old pending).entries() { pending.has(was.key) or delivered.has(was.key) }
+  claim every was in (old pending).entries() {
+    entries[was.key.1].final is not none or pending.has(was.key)
+  }
+
   claim every next in pending.entries() { (old pending).has(next.key) }
   claim every place in delivered { (old delivered).has(place) or (old pending).has(place) }
   claim if pending.first() is some(first) {
