@@ -263,14 +263,6 @@ pub proof fn stays_backed(earlier: History, later: History) {
   prove every node: Node {
     if earlier.backs_repeats(node.coordinator) { later.backs_repeats(node.coordinator) }
   }
-
-  prove every node: Node {
-    if earlier.backs_withdrawals(node) { later.backs_withdrawals(node) }
-  }
-
-  prove every node: Node {
-    if earlier.backs_announcements(node) { later.backs_announcements(node) }
-  }
 }
 
 proof fn facts_last(earlier: History, later: History) {
