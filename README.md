@@ -59,6 +59,7 @@ with 3 if the output couldn't be written. A closed pipe, as with `| head`, ends 
     at 0ms  slow ana east 2s
     at 0ms  cover m1 from ana to north east: Mill Road
     at 10ms cancel m1 from ben as c1
+    at 10ms cancel m1 from ana as c2 to east
     at 20ms crash north
     at 20ms cut ben east
     at 2s   withdraw m1 from ana
@@ -69,6 +70,9 @@ with 3 if the output couldn't be written. A closed pipe, as with `| head`, ends 
 everything, and `mend` undoes either. `withdraw` tries to take back a request or a cancellation. Only
 its sender can do that, only once, and not if it has crashed since sending it.
 
+A cancellation goes to all of its request's districts, unless `to` names one or more of them, each
+once. It's then addressed to just those, in the order written, and the others have no row for it.
+
 ## How it works
 
 1. The sender asks each addressed district for a timestamp.
@@ -78,6 +82,9 @@ its sender can do that, only once, and not if it has crashed since sending it.
 4. A district delivers a final message once nothing pending could precede it. Ties go by message id.
 5. A district that has waited `timeout` for a final timestamp takes the sender's part, and keeps
    trying. Proposals never change, so everyone who does that gets the same answer.
+
+A cancellation that leaves out a district can get a lower final timestamp than its request. It's then
+ordered by the request's, so that it still comes second, though its row shows its own.
 
 A withdrawal has to allow for a district that delivered the message and then died:
 
@@ -114,12 +121,16 @@ ids unique. Most are stated in src/guarantees.stet.
 - Only a message's sender and its addressed districts ever get or send an envelope about it. The
   final timestamp is announced as soon as one node has collected the addressed districts' proposals,
   and nobody else's is waited for.
-- A message is delivered at the largest of those proposals. No proposal, recorded final timestamp,
-  seal, drop or delivery is ever changed or taken back.
+- A message's final timestamp is the largest of those proposals. It's delivered at that timestamp,
+  unless it's a cancellation that leaves out a district and is delivered at its request's larger one.
+  No proposal, recorded final timestamp, seal, drop or delivery is ever changed or taken back.
 - Once a district has recorded a message's final timestamp, and unless it has dropped it, it holds
   it back only behind one that was also addressed to it, has no outcome there and could precede it.
 - A district that delivers a cancellation has delivered its request first. One that has dropped a
   request has dropped each cancellation of it that it holds.
+- A cancellation is addressed to just the districts that it's sent to, and the rules above leave the
+  request's others out of it: they never hold, drop or deliver it. A request that's recovered from
+  it keeps all of its own districts. Getting those names from the scenario is only tested.
 - Sending a message asks every addressed district, and asks for a timer to try again.
 - Withdrawing a message whose proposals the sender is still collecting asks every addressed district
   to seal it. Otherwise it changes no node, and sends nothing. A district answers as in step 2 above,
@@ -146,9 +157,9 @@ ids unique. Most are stated in src/guarantees.stet.
 
 ## What's only tested
 
-The drawn storms mix requests, cancellations, withdrawals, crashes, and cut and slow links on a lossy
-network, with timeouts from 20ms to 3s. A scenario can't put a crash between two writes, so that's
-tried on the nodes directly, in src/cluster.tests.
+The drawn storms mix requests, cancellations at some or all districts, withdrawals, crashes, and cut
+and slow links on a lossy network, with timeouts from 20ms to 3s. A scenario can't put a crash
+between two writes, so that's tried on the nodes directly, in src/cluster.tests.
 
 - That the retries come to an end, so that messages do get delivered or dropped, once the districts
   are running and in touch. That includes the simulator's part in firing timers and carrying
@@ -165,6 +176,6 @@ tried on the nodes directly, in src/cluster.tests.
   blocking message and the missing proposals come from proved functions, but putting them into words
   isn't proved.
 - Reading scenarios, which is also what keeps a district from being a sender and refuses a bad
-  `withdraw`, the network's delays and losses, `--trace`, and writing the output.
+  `withdraw` or `to`, the network's delays and losses, `--trace`, and writing the output.
 
 Indexes and sums that aren't proved safe are checked at run time, so a bug there stops the command.
