@@ -105,55 +105,73 @@ network. The disk is simulated too: a restart keeps a node's ledger, and loses a
 
 ## What's proved
 
-These hold for any number of districts, after any sequence of sends, withdrawals, delays, losses,
-duplicates, timeouts and restarts, including a crash between the two writes that a cancellation can
-take. They assume that no envelope is altered, and that each single write to a ledger is atomic and
-survives. The simulator numbers the messages, so real dispatchers would need their own way to keep
-ids unique. Most are stated in src/guarantees.stet.
+These rules hold for any number of districts, after any sequence of sends, withdrawals, delays,
+losses, duplicates, timeouts and restarts. A *node* is a district or a dispatcher, and a message's
+*outcome* is its final timestamp or its withdrawal. Most of the rules are in src/guarantees.stet.
 
+They assume that no envelope is altered, and that each write to a district's disk is atomic and
+survives. A crash may come between two writes. The simulator numbers the messages, so real
+dispatchers would need their own way to keep ids unique.
+
+**It isn't proved that a message ever gets through.** That, reading and playing the scenario, and
+the rows of the report are only tested.
+
+Order:
 - The districts' delivery orders, taken together, have no cycle.
-- The report has an `Overall order` line once anything is delivered. It lists each delivered message
-  once, and nothing else, in an order that fits every district's. The proof stops at the report's
-  text, and takes the messages' names from the parser.
+- Once anything is delivered, the report has an `Overall order` line. It lists just the delivered
+  messages, once each, in an order that fits every district's.
 - A district delivers a message at most once, and only if it was addressed.
-- No message is dropped by one district and delivered by any. A message is only dropped if its sender
-  withdrew it, or it cancels a request whose sender withdrew that.
-- Only a message's sender and its addressed districts ever get or send an envelope about it. The
-  final timestamp is announced as soon as one node has collected the addressed districts' proposals,
-  and nobody else's is waited for.
-- A message's final timestamp is the largest of those proposals. It's delivered at that timestamp,
-  unless it's a cancellation that leaves out a district and is delivered at its request's larger one.
-  No proposal, recorded final timestamp, seal, drop or delivery is ever changed or taken back.
-- Once a district has recorded a message's final timestamp, and unless it has dropped it, it holds
-  it back only behind one that was also addressed to it, has no outcome there and could precede it.
+- A message's final timestamp is the largest of its districts' proposals. It's announced as soon as
+  one node has them all.
+- A message is ordered by its final timestamp. The one exception is a cancellation that leaves out a
+  district, which is ordered by its request's if that's larger.
+- No proposal, recorded final timestamp, seal, drop or delivery is ever changed or taken back.
+
+Who can hold a message up:
+- Only a message's sender and its addressed districts ever get or send an envelope about it.
+- A district holds back a final message only behind another that's also addressed to it, has no
+  outcome there, and is ahead in its queue. That other message may be waiting for any of its own
+  districts. So one that's down can delay a message that doesn't address it, for as long as it's down.
+- A cancellation queues by its proposal until it's final. So it can hold up messages that it will end
+  up behind, even its own request.
+
+Cancellations:
 - A district that delivers a cancellation has delivered its request first. One that has dropped a
   request has dropped each cancellation of it that it holds.
-- A cancellation is addressed to just the districts that it's sent to, and the rules above leave the
-  request's others out of it: they never hold, drop or deliver it. A request that's recovered from
-  it keeps all of its own districts. Getting those names from the scenario is only tested.
-- Sending a message asks every addressed district, and asks for a timer to try again.
-- Withdrawing a message whose proposals the sender is still collecting asks every addressed district
-  to seal it. Otherwise it changes no node, and sends nothing. A district answers as in step 2 above,
-  and nobody collects proposals for a message that it has sealed or withdrawn. A node that's asking
-  for seals announces the withdrawal just when some district, and all that it names, have answered.
-- The sender can die:
-  - Each running district has a timer for every message that it holds with no outcome, also after a
-    restart. The timer is in the simulator's queue, and is due within the scenario's timeout.
-  - A district that times out on such a message asks every addressed district, for a seal if it has
-    sealed. A node answers each question that it gets, and records an outcome. It keeps the
-    proposals that it's collecting until it has them all, is told the outcome, restarts, or seals,
-    drops or withdraws the message.
-  - So if a run has nothing left to do, and a message's districts are all running, then either none
-    has heard of it, or all have delivered it, or one has dropped it and none has it waiting. That a
-    run gets that far is only tested.
-- A district confirms each outcome that it gets from the sender, and no other. A confirmation only
-  goes to the sender, from a district that has recorded an outcome.
-- Only a message's sender repeats its outcome, and only to addressed districts. Each timeout sends
-  it to the districts that it's still waiting on, and a confirmation takes just that district off
-  the list. A restart ends the repeats.
-- A sender that hasn't crashed doesn't give up. Until every addressed district has recorded an
-  outcome, it has a timer for the message, and each timeout asks again or repeats the outcome. That
-  doesn't depend on the links between the districts. That the repeats get through is only tested.
+- A district that a cancellation leaves out never gets, drops or delivers it. It can still delay it,
+  if the request is waiting for that district.
+- A lost request that's recovered from a cancellation keeps all of its own districts.
+
+Withdrawals:
+- No message is both dropped and delivered, even by different districts.
+- A message is only dropped if its sender withdrew it, or it cancels a request that was withdrawn.
+- A sender that withdraws a message while it's collecting the proposals asks each addressed district
+  to seal it. At any other time, withdrawing does nothing.
+- A district that's asked to seal answers with the outcome if it knows it. Otherwise it drops the
+  message if it has no record of sending its proposal to another district, and seals it if it has.
+  That record leaves no district out. That it lists no extra ones is only tested.
+- Nobody collects proposals for a message that it has sealed or withdrawn.
+- A withdrawal is announced only once some district, and each that it sent its proposal to, have
+  sealed. That it's announced as soon as they've all answered is only tested.
+
+Nobody gives up:
+- Sending a message asks each addressed district, and sets a timer to try again.
+- A sender that hasn't crashed keeps that timer until each of those districts has recorded the
+  outcome, even if they can't reach each other. At each timeout it asks again or repeats the outcome.
+- A running district has a timer, due within `timeout`, for each message that it holds with no
+  outcome, also after a restart. When it fires, the district asks each addressed district for a
+  proposal, or for a seal if it has sealed. So the sender can die.
+- A district answers each question that it gets, and records an outcome that it's told.
+- A node keeps the proposals that it has collected until it has them all, is told the outcome,
+  restarts, or seals, drops or withdraws the message.
+- Suppose that a run has nothing left to do, and a message's districts are all running. Then none has
+  heard of it, or all have delivered it, or one has dropped it and none has it waiting.
+
+Confirmations and repeats:
+- A district confirms each outcome that it gets from the sender, and no other. It confirms only to
+  the sender, and only once it has recorded an outcome.
+- Only the sender repeats an outcome. At each timeout it sends it to the addressed districts that
+  haven't confirmed. A restart ends the repeats.
 
 ## What's only tested
 
@@ -169,13 +187,14 @@ between two writes, so that's tried on the nodes directly, in src/cluster.tests.
 - That a sender which stays running and in touch gets its outcome to districts that are cut off from
   each other, that its timeouts keep their beat, and that it repeats in the order addressed.
 - That a node does nothing while it's down, and that its timers die with it.
-- That the death of a district that no message addresses changes nothing. One that's down can still
-  delay a message indirectly, through an earlier message that did address it: see NOTES.md.
+- That the death of a district that no message addresses changes nothing.
 - The rest of the report, including what a message is `stuck behind`, whom it `needs` and the last
   line's counts. It's compared with a plain model, src/onlooker.tests, all through the storms. The
   blocking message and the missing proposals come from proved functions, but putting them into words
   isn't proved.
-- Reading scenarios, which is also what keeps a district from being a sender and refuses a bad
-  `withdraw` or `to`, the network's delays and losses, `--trace`, and writing the output.
+- Reading a scenario and playing its events, so that each message has the name, the sender and the
+  districts that are written there. That includes refusing a district as a sender, and a bad
+  `withdraw` or `to`.
+- The network's delays and losses, `--trace`, and writing the output.
 
 Indexes and sums that aren't proved safe are checked at run time, so a bug there stops the command.
