@@ -951,6 +951,173 @@ test "a cancellation can't name a district twice" with scenarios {
   })
 }
 
+test "a stuck cancellation holds up neither its request nor a call that's ahead of that"
+    with scenarios {
+  input = """
+    districts north east west
+    dispatchers ana ben
+    delay 10ms
+    at 0s cover a from ana to north
+    at 0s cover b from ana to north
+    at 0s cover c from ana to north
+    at 1s cover m1 from ana to north east west
+    at 1005ms cancel m1 from ben as c1 to east west
+    at 1006ms cover m2 from ana to east
+    at 1012ms crash west
+    """
+  with_tool(() => {
+    expect run_command("", input: input) == CommandResult {
+      stdout: """
+        north
+          delivered  a: cover   final 1  at 30ms
+          delivered  b: cover   final 2  at 30ms
+          delivered  c: cover   final 3  at 30ms
+          delivered  m1: cover  final 4  at 1.03s
+
+        east
+          delivered  m2: cover      final 3     at 1.036s
+          delivered  m1: cover      final 4     at 1.036s
+          waiting    c1: cancel m1  proposed 2  needs a proposal from west (down)
+
+        west (down)
+          waiting  m1: cover      proposed 1  needs west to restart
+          unheard  c1: cancel m1
+
+        Overall order: a, b, c, m2, m1
+        Stopped at 52.012s, with 2 messages waiting.
+
+        """,
+    }
+  })
+}
+
+test "a stuck cancellation to all the districts holds up only the calls behind it" with scenarios {
+  input = """
+    districts north east west
+    dispatchers ana ben
+    delay 10ms
+    at 0s cover a from ana to north
+    at 0s cover b from ana to north
+    at 0s cover c from ana to north
+    at 1s cover m1 from ana to north east west
+    at 1005ms cancel m1 from ben as c1
+    at 1006ms cover m2 from ana to east
+    at 1012ms crash west
+    at 2s cover m3 from ana to east
+    """
+  with_tool(() => {
+    expect run_command("--until 5s", input: input) == CommandResult {
+      stdout: """
+        north
+          delivered  a: cover       final 1     at 30ms
+          delivered  b: cover       final 2     at 30ms
+          delivered  c: cover       final 3     at 30ms
+          delivered  m1: cover      final 4     at 1.03s
+          waiting    c1: cancel m1  proposed 5  needs a proposal from west (down)
+
+        east
+          delivered  m2: cover      final 3     at 1.036s
+          delivered  m1: cover      final 4     at 1.036s
+          waiting    c1: cancel m1  proposed 2  needs a proposal from west (down)
+          waiting    m3: cover      final 5     stuck behind c1
+
+        west (down)
+          waiting  m1: cover      proposed 1  needs west to restart
+          unheard  c1: cancel m1
+
+        Overall order: a, b, c, m2, m1
+        Stopped at 5s, with 3 messages waiting.
+
+        """,
+    }
+  })
+}
+
+test "a cancellation keeps its place after a restart, and wins a tie with a later call"
+    with scenarios {
+  input = """
+    districts north east west
+    dispatchers ana ben
+    delay 10ms
+    at 0s cover a from ana to north
+    at 0s cover b from ana to north
+    at 0s cover c from ana to north
+    at 1s cover m1 from ana to north east west
+    at 1005ms cancel m1 from ben as c1 to east west
+    at 1006ms cover m2 from ana to east
+    at 1007ms cover m3 from ana to east
+    at 1012ms crash west
+    at 2s crash east
+    at 3s restart east
+    at 10s restart west
+    """
+  with_tool(() => {
+    expect run_command("", input: input) == CommandResult {
+      stdout: """
+        north
+          delivered  a: cover   final 1  at 30ms
+          delivered  b: cover   final 2  at 30ms
+          delivered  c: cover   final 3  at 30ms
+          delivered  m1: cover  final 4  at 1.03s
+
+        east
+          delivered  m2: cover      final 3  at 1.036s
+          delivered  m1: cover      final 4  at 1.036s
+          delivered  c1: cancel m1  final 2  at 10.02s
+          delivered  m3: cover      final 4  at 10.02s
+
+        west
+          delivered  m1: cover      final 4  at 10.01s
+          delivered  c1: cancel m1  final 2  at 10.03s
+
+        Overall order: a, b, c, m2, m1, c1, m3
+
+        """,
+    }
+  })
+}
+
+test "a waiting cancellation's row is behind its request's, and shows its own proposal"
+    with scenarios {
+  input = """
+    districts north east west
+    dispatchers ana ben
+    delay 10ms
+    at 0s cover a from ana to north
+    at 0s cover b from ana to north
+    at 0s cover c from ana to north
+    at 1s cover m1 from ana to north east west
+    at 1005ms cancel m1 from ben as c1 to east west
+    at 1006ms cover m2 from ana to east west
+    at 1012ms crash west
+    """
+  with_tool(() => {
+    expect run_command("--until 5s", input: input) == CommandResult {
+      stdout: """
+        north
+          delivered  a: cover   final 1  at 30ms
+          delivered  b: cover   final 2  at 30ms
+          delivered  c: cover   final 3  at 30ms
+          delivered  m1: cover  final 4  at 1.03s
+
+        east
+          waiting  m2: cover      proposed 3  needs a proposal from west (down)
+          waiting  m1: cover      final 4     stuck behind m2
+          waiting  c1: cancel m1  proposed 2  stuck behind m2, and needs a proposal from west (down)
+
+        west (down)
+          waiting  m1: cover      proposed 1  needs west to restart
+          unheard  c1: cancel m1
+          unheard  m2: cover
+
+        Overall order: a, b, c, m1
+        Stopped at 5s, with 3 messages waiting.
+
+        """,
+    }
+  })
+}
+
 test "bad input is refused" with scenarios {
   with_tool(() => {
     write_file("binary", [0xff, 0xfe])
