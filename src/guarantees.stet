@@ -1,7 +1,7 @@
 // The rules of NOTES.md, proved of every cluster that can exist. So they hold after any sequence of
 // sends, withdrawals, arrivals, losses, repeats, timeouts and restarts.
 import ./cluster { Cluster }
-import ./ledger { Ledger }
+import ./ledger { Entry, Ledger }
 import ./protocol { MessageId, NodeId, Place, Timestamp }
 import ./simulation { Simulation }
 
@@ -158,6 +158,35 @@ pub proof fn blocker_is_to_blame(cluster: Cluster, district: NodeId, id: Message
       and cluster.messages[blocker].to.has(district)
       and ledger.awaits_outcome(blocker)
       and (blocker == id or ledger.place(blocker) < ledger.place(id)))
+}
+
+// Rule 5. The blocker could really come first. If its own proposal turned out to be the largest, it
+// would be ahead of everything else that the district has yet to deliver or drop.
+pub proof fn blocker_could_come_first(ledger: Ledger, blocker: MessageId, id: MessageId) {
+  require ledger.blocker() == blocker, ledger.entries.has(id), id != blocker
+  require not ledger.delivered.has(ledger.place(id)), not ledger.dropped.has(id)
+
+  entry = ledger.entries[blocker]
+  claim Entry { ..entry, final: entry.proposal }.place(ledger.entries) < ledger.place(id)
+}
+
+// Rule 12. A cancellation is always behind its request. By the time that anything is stuck behind
+// it, the district has delivered the request, and has nothing waiting that's ahead of that.
+pub proof fn cancellation_never_blocks_its_request(
+  cluster: Cluster,
+  district: NodeId,
+  id: MessageId,
+  request: MessageId,
+) {
+  require district < cluster.nodes.size
+  require cluster.nodes[district].ledger.holds_cancellation(id, request)
+
+  ledger = cluster.nodes[district].ledger
+  claim ledger.place(request) < ledger.place(id)
+  claim if ledger.blocker() == id {
+    ledger.delivered.has(ledger.place(request))
+      and every next in ledger.pending.entries() { ledger.place(request) < next.key }
+  }
 }
 
 // Rule 6. The timers keep a run going until the message is settled. So if a run has fallen
