@@ -1,7 +1,7 @@
 # Notes
 
 ## Open questions
-1. **Is it right that a cancellation can be delivered later than its final timestamp says?** The ticket has one that names its districts timestamped and delivered "like any other message". But a district that it leaves out may have proposed more for the request than any of its own propose for it, and then it would overtake the request. Rule 7 wins, so it's delivered at its request's timestamp, and its row still shows its own: `m1 final 3` can be followed by `c1 final 2`. Giving it a larger timestamp would break rule 4, and waiting for the request's before proposing would break rules 3 and 8.
+None.
 
 ## Rules that must always hold
 A message's *outcome* is its final timestamp or its withdrawal.
@@ -17,18 +17,20 @@ A message's *outcome* is its final timestamp or its withdrawal.
 9. **Confirmations and repeats do no harm.** They pass only between a message's sender and its addressed districts, and never change a timestamp or cause a second delivery.
 10. **Dropped or delivered, never both.** No message is dropped by one district and delivered by another, whatever is lost, delayed or restarted.
 11. **A withdrawal doesn't wait for the dead.** It needs no district that has been down since before the message was sent, so long as the others, one at least, stay running and in touch. Once one has sealed, it doesn't need the sender either.
+12. **A cancellation never blocks its request.** A request is never stuck behind its own cancellation, and nor is any message that's ahead of that request.
 
 ## Cancellations
 - Any dispatcher can cancel a request, more than once, at the same districts or at others. A cancellation can't itself be canceled.
 - A cancellation goes to the districts that it names, in the order written, or without `to`, to all of its request's. The request's other districts have no row for it, and no part in its timestamp, takeover or withdrawal.
-- A cancellation takes its place in the order by its own final timestamp, or by its request's if that's larger. Ties go by sending order as usual, so the request comes first. Until the cancellation is final, it holds the place of its proposal, like any message.
+- Once a district has recorded a request's final timestamp, each cancellation of it queues there by that timestamp or by its own, whichever is larger. Its own is its proposal until it's final. That goes with or without `to`, sealed or not, and after a restart. Ties go by sending order as usual, so the request comes first.
+- The order of waiting rows, and `stuck behind`, follow that queue, but a row shows its own timestamp. So a cancellation may be delivered later than its final timestamp says: `m1 final 3` can be followed by `c1 final 2`.
 - A cancellation carries its request. If the request was lost, all of the request's districts deliver it after all, and those that the cancellation addresses then deliver that. The others hear of the request when a district takes it over.
 - Saving a cancellation and the request that it carries takes two writes, the request first. A crash between them keeps the request alone. A scenario's `crash` never falls there, since it comes between envelopes.
 
 ## Withdrawals
 - Only a message's sender can withdraw it, once, and not if it has crashed since sending it. If it knows the outcome, it's too late. Otherwise it stops collecting proposals for good, and asks for seals, at once and at each timeout.
 - A district that's asked to seal answers with the outcome if it knows it. Otherwise, if it has sent its proposal to no other district, it drops the message. Otherwise it seals it, and names those districts. So it saves whom it has told, and any final timestamp that it works out, before it sends either.
-- A sealed message keeps its place, and every question about it is answered `sealed`, until the outcome arrives. A withdrawal that the district announces itself arrives as an envelope too, at the same instant.
+- Sealing doesn't move a message in the queue, and every question about it is answered `sealed`, until the outcome arrives. A withdrawal that the district announces itself arrives as an envelope too, at the same instant.
 - Whoever is asking for seals announces the withdrawal once some district, and all that it names, have answered `sealed`. A district starts asking at its first timeout after it seals, and ignores any `sealed` until then.
 - A withdrawal is announced, given in answer, confirmed and repeated just as a final timestamp is, below. A district that gets it drops the message, even an unheard one.
 - Dropping a request drops its cancellations in the same write, even final ones, and any that the district is asked about later. The trace lists them after the request, in sending order. The district still confirms a final timestamp for one, and otherwise ignores it, so its clock doesn't move.
@@ -51,7 +53,7 @@ A message's *outcome* is its final timestamp or its withdrawal.
 - A link's state applies in both directions, to envelopes that are sent from then on. Loss and duplicates apply to slow links too.
 - A random delay moves in steps of a millisecond, or of a microsecond if the ends of its range aren't a whole number of milliseconds apart.
 - An envelope that arrives while its node is down is lost. One that a node sent before it crashed still arrives.
-- A district that restarts waits one timeout before it asks about its pending messages.
+- A district that restarts waits one timeout before it asks about its pending messages, in the order that it proposed them.
 - Events at the same time happen in the order that they're written, and before any envelope or timer that's due then.
 - A retry, for the default end of a run, is counted as the timeout plus the longest delay in the scenario.
 - If `delay`, `loss`, `duplicates` or `timeout` is given twice, the last one holds for the whole run, wherever it's written.

@@ -6,15 +6,18 @@ import ./protocol { Message, MessageId, NodeId, Place, Timestamp }
 
 pub data Entry { message: Message, proposal: Timestamp, final: Timestamp? = none }
 
+// The message's own timestamp, which is its proposal until it's final.
+fn Entry.timestamp(self) -> Timestamp { @final else @proposal }
+
 // Until a message is final, and so is any request that it cancels, this is the earliest place that
 // it could end up in.
 //
-// A cancellation that leaves out some of its request's districts can get a lower final timestamp
-// than the request. It's then placed by the request's, where its later id puts it behind.
+// A cancellation's own timestamp can be lower than its request's final one. It's then placed by the
+// request's, where its later id puts it behind.
 pub fn Entry.place(self, entries: Map<MessageId, Entry>) -> Place {
-  final = @final else return (@proposal, @message.id)
-  request = @message.cancels else return (final, @message.id)
-  (max(final, entries.get(request)?.final else final), @message.id)
+  own = @timestamp()
+  request = @message.cancels else return (own, @message.id)
+  (max(own, entries.get(request)?.final else own), @message.id)
 }
 
 pub type Ledger {
@@ -227,7 +230,7 @@ fn record_final(
   proved require entries.get(id) is some(entry)
     and entry.final is none
     and entry.message.cancels != id
-    and pending.has((entry.proposal, id))
+    and pending.has(entry.place(entries))
   proved require every other: MessageId {
     cancellations.has(other) == (entries.get(other)?.message.cancels == id)
   }
@@ -244,8 +247,8 @@ fn record_final(
       and pending.has(each.place(entries)) == (old pending).has(was.place(old entries))
   }
 
+  _ = pending.remove(entries[id].place(entries))
   entries[id].final = final
-  _ = pending.remove((entries[id].proposal, id))
   _ = pending.put(entries[id].place(entries), ())
 
   spec before = pending
@@ -254,7 +257,7 @@ fn record_final(
     invariant every place: Place {
       pending.has(place)
         == if cancellations[..done].has(place.1)
-            and entries.get(place.1)?.final is some(own)
+            and entries.get(place.1)?.timestamp() is some(own)
             and before.has((own, place.1)) {
               place.0 == max(own, final)
             } else {
@@ -262,7 +265,7 @@ fn record_final(
             }
     }
 
-    own = entries[each].final else continue
+    own = entries[each].timestamp()
     if own < final and pending.remove((own, each)) is not none {
       _ = pending.put((final, each), ())
     }
@@ -356,9 +359,10 @@ pub fn Ledger.is_withdrawn(self, message: Message) -> Bool {
 // behind.
 pub fn Ledger.blocker(self) -> MessageId? { (try @pending.first()).key.1 }
 
-// Returns the pending messages that have no final timestamp yet.
+// Returns the pending messages that have no final timestamp yet, in the order they were proposed.
 pub fn Ledger.without_final(self) -> List<MessageId> {
   claim every id: MessageId { result.has(id) == @awaits_outcome(id) }
 
-  @pending.keys().map(((_, id)) => id).filter(id => @entries[id].final is none)
+  ids = @pending.keys().map(((_, id)) => id).filter(id => @entries[id].final is none)
+  ids.sorted_by(id => @entries[id].proposal)
 }

@@ -88,9 +88,14 @@ fn cancellation(id: MessageId, request: MessageId) -> Message {
 test "a cancellation with a lower final timestamp follows its request, whichever is final first" {
   var ledger = having_proposed([0])
   ledger.propose(cancellation(1, 0))
-  for (id, final) in each([(0, 5), (1, 2)], [(1, 2), (0, 5)]) {
+  if each(true, false) {
+    ledger.finalize(0, 5)
+    expect ledger.delivered == [(5, 0)]
+    ledger.finalize(1, 2)
+  } else {
+    ledger.finalize(1, 2)
     expect ledger.delivered.is_empty()
-    ledger.finalize(id, final)
+    ledger.finalize(0, 5)
   }
 
   expect ledger.delivered == [(5, 0), (5, 1)] and ledger.entries[1].final == 2
@@ -108,18 +113,48 @@ test "a cancellation that's moved back waits for a message that could now preced
   expect ledger.delivered == [(4, 2), (5, 0), (5, 1)]
 }
 
+test "a cancellation that isn't final moves behind its request, sealed or not" {
+  var ledger = having_proposed([0])
+  stand_down = Message { ..cancellation(1, 0), to: [0, 1] }
+  _ = ledger.propose_to(1, stand_down)
+  ledger.propose(message(2))
+  ledger.finalize(2, 3)
+  if each(false, true) { expect ledger.seal(stand_down).is_empty() }
+  ledger.finalize(0, 5)
+  expect ledger.delivered == [(3, 2), (5, 0)] and ledger.pending.keys() == [(5, 1)]
+  expect ledger.entries[1].proposal == 2
+
+  ledger.drop(1)
+  expect ledger.blocker() is none
+}
+
+// A district that restarts asks around in this order, so it decides what others propose.
+test "a cancellation that's moved back is still asked about in the order proposed" {
+  var ledger = having_proposed([0])
+  ledger.propose(cancellation(1, 0))
+  ledger.propose(message(2))
+  ledger.finalize(0, 5)
+  expect ledger.blocker() == 2 and ledger.without_final() == [1, 2]
+}
+
 type Few = Int where 0 <= it <= 4
 type Step = propose(Few) | cancel(Few, request: Few) | finalize(Few, later_by: Few) | drop(Few)
 data Row { id: Int, time: Int, is_final: Bool = false, cancels: Int? = none }
+
+// A row queues by its own time, or by its request's final one if that's larger.
+fn Row.queued_at(self, rows: [Row]) -> Int {
+  request = rows.first_where(row => row.is_final and @cancels == row.id) else return @time
+  max(@time, request.time)
+}
 
 // The model keeps every message in one list, and delivers the final ones at its sorted front.
 test "a ledger agrees with a plain list" (steps: List<Step>) {
   var ledger = Ledger.new(), rows = List<Row>(), dropped = List<Int>()
   for step in steps {
+    latest = rows.map(row => row.time).max() else 0
     match step {
       :propose(id) => if not dropped.has(id) {
         ledger.propose(message(id))
-        latest = rows.map(row => row.time).max() else 0
         if not rows.any(row => row.id == id) { rows.push(Row { id, time: latest + 1 }) }
       }
       :cancel(id, request) => {
@@ -129,7 +164,7 @@ test "a ledger agrees with a plain list" (steps: List<Step>) {
         }
 
         ledger.propose(cancellation(id, request))
-        rows.push(Row { id, time: rows[rows.size - 1].time + 1, cancels: request })
+        rows.push(Row { id, time: latest + 1, cancels: request })
       }
       :finalize(id, later_by) => {
         edit row = rows.first_where(row => row.id == id) else continue
@@ -145,17 +180,11 @@ test "a ledger agrees with a plain list" (steps: List<Step>) {
       }
     }
 
-    for request in rows.filter(row => row.is_final) {
-      for edit row in rows {
-        if row.is_final and row.cancels == request.id { row.time = max(row.time, request.time) }
-      }
-    }
-
-    rows.sort_by(row => (row.time, row.id))
-    kept = rows.filter(row => not dropped.has(row.id))
+    queue = rows.sorted_by(row => (row.queued_at(rows), row.id))
+    kept = queue.filter(row => not dropped.has(row.id))
+    places = kept.map(row => (row.queued_at(rows), row.id))
     ready = kept.find_where(row => not row.is_final) else kept.size
-    expect ledger.delivered.map(place => place.0) == kept[..ready].map(row => row.time)
-    expect ledger.delivered.map(place => Int(place.1)) == kept[..ready].map(row => row.id)
-    expect ledger.pending.size == kept.size - ready
+    expect ledger.delivered.map(((at, id)) => (at, Int(id))) == places[..ready]
+    expect ledger.pending.keys().map(((at, id)) => (at, Int(id))) == places[ready..]
   }
 }

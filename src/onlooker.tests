@@ -117,9 +117,9 @@ fn Onlooker.see_arrival(edit self, at: Duration, envelope: Envelope) {
   }
 }
 
-// Rows go by timestamp and then by id, but a final cancellation is never ahead of its request.
+// Rows go by timestamp and then by id, but a cancellation is never ahead of a request that's final.
 fn Onlooker.rank(self, node: NodeId, row: Row) -> (Int, MessageId) {
-  requests = @rows[node].filter(each => row.is_final and @sent[row.id].cancels == each.id)
+  requests = @rows[node].filter(each => each.is_final and @sent[row.id].cancels == each.id)
   ((requests + [row]).map(each => each.timestamp).max() else panic("it has the row"), row.id)
 }
 

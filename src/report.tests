@@ -245,7 +245,7 @@ test "a district that hasn't taken over waits for one that's collecting seals" {
     .contains("east\n  waiting  m1: cover  proposed 1  needs the final timestamp from north\n")
 }
 
-// The open question in NOTES.md. North is busy, so it proposes more for m3 than east does for c1.
+// North is busy, so it proposes more for m3 than east does for c1.
 test "a cancellation follows its request, and shows its own lower final timestamp" {
   report = report_at(1m, """
     at 0s cover m1 from ana to north
