@@ -1118,6 +1118,63 @@ test "a waiting cancellation's row is behind its request's, and shows its own pr
   })
 }
 
+test "a lone carriage return ends a request's text" with scenarios {
+  input = """
+    districts north east west
+    dispatchers ana ben
+    delay 10ms
+    at 0s cover m1 from ana to north east: Mill Road\rat 1s cancel m1 from ana as c1
+    """
+  with_tool(() => {
+    expect run_command("", input: input) == CommandResult {
+      stdout: """
+        north
+          delivered  m1: cover Mill Road  final 1  at 30ms
+          delivered  c1: cancel m1        final 2  at 1.03s
+
+        east
+          delivered  m1: cover Mill Road  final 1  at 30ms
+          delivered  c1: cancel m1        final 2  at 1.03s
+
+        west
+          no messages
+
+        Overall order: m1, c1
+
+        """,
+    }
+  })
+}
+
+test "a lone carriage return ends a comment, and every other kind of line" with scenarios {
+  input = """
+    # A quiet night
+    districts north
+    dispatchers ana
+    delay 1s
+    delay 10ms
+    at 0s cover m1 from ana to north
+    districts east
+    at 1s cover m2 from ana to north east
+
+    """.replace("\n", "\r")
+  with_tool(() => {
+    expect run_command("", input: input) == CommandResult {
+      stdout: """
+        north
+          delivered  m1: cover  final 1  at 30ms
+          delivered  m2: cover  final 2  at 1.03s
+
+        east
+          delivered  m2: cover  final 2  at 1.03s
+
+        Overall order: m1, m2
+
+        """,
+    }
+  })
+}
+
 test "bad input is refused" with scenarios {
   with_tool(() => {
     write_file("binary", [0xff, 0xfe])
