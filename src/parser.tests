@@ -61,6 +61,41 @@ test "a cancellation's districts are in the order written, and by default in its
   expect parse("{start} to east north") == parse(start)
 }
 
+table Ending | text: Str {
+  lf         | "\n"
+  crlf       | "\r\n"
+  cr         | "\r"
+}
+
+table Filler | text: Str {
+  empty      | ""
+  spaces     | " \t"
+  comment    | "# A quiet night"
+}
+
+// Each of the scenario's lines gets an ending, and then some lines that mean nothing.
+test "any mixture of line endings gives the same scenario, and the same line numbers" (
+  gaps: List<(Ending, List<(Filler, Ending)>)>,
+  usual: Ending,
+) {
+  var lines = List<(Str, Ending)>()
+  for index, line in every_kind_of_line.lines() {
+    (ending, fillers) = gaps.get(index) else (usual, [])
+    lines.push((line, ending))
+    for (filler, its_ending) in fillers { lines.push((filler.text, its_ending)) }
+  }
+
+  var text = "", line_count = 0
+  for (line, ending) in lines {
+    completes_crlf = text.ends_with("\r") and line.is_empty() and ending is :lf
+    if not completes_crlf { line_count += 1 }
+    text += line + ending.text
+  }
+
+  expect parse(text) == parse(every_kind_of_line)
+  expect parse("{text}storm 5") fails BadLine { number: line_count + 1, .. }
+}
+
 const preamble = """
   districts north east
   dispatchers ana ben
