@@ -18,6 +18,7 @@ A message's *outcome* is its final timestamp or its withdrawal.
 10. **Dropped or delivered, never both.** No message is dropped by one district and delivered by another, whatever is lost, delayed or restarted.
 11. **A withdrawal doesn't wait for the dead.** It needs no district that has been down since before the message was sent, so long as the others, one at least, stay running and in touch. Once one has sealed, it doesn't need the sender either.
 12. **A cancellation never blocks its request.** A request is never stuck behind its own cancellation, and nor is any message that's ahead of that request.
+13. **Line endings don't matter.** A scenario gives the same answer whether its lines end in LF, CRLF or a lone CR, in any mixture. Each ends one line, and line numbers in errors count them so.
 
 ## Cancellations
 - Any dispatcher can cancel a request, more than once, at the same districts or at others. A cancellation can't itself be canceled.
@@ -59,4 +60,4 @@ A message's *outcome* is its final timestamp or its withdrawal.
 - If `delay`, `loss`, `duplicates` or `timeout` is given twice, the last one holds for the whole run, wherever it's written.
 - Each time in a scenario, and `--until`, is from 0s to 100 years.
 - A district's or a dispatcher's name can't begin with `#`. A message's can.
-- Control characters in a scenario are replaced by U+FFFD.
+- Control characters in a scenario, other than tabs and line endings, are replaced by U+FFFD.

@@ -20,7 +20,8 @@ type Parser {
 
 pub fn parse(text: Str) -> Scenario {
   var parser = Parser {}
-  for index, line in text.trim_prefix("\u{feff}").lines() {
+  with_lf_endings = text.replace("\r\n", "\n").replace("\r", "\n")
+  for index, line in with_lf_endings.trim_prefix("\u{feff}").lines() {
     if line.is_blank() or line.trim().starts_with("#") { continue }
     printable = printf.replace_control_chars(line.replace("\t", " "))
     parser.read_line(printable) catch e { fail BadLine { number: index + 1, problem: e.text } }
