@@ -1175,6 +1175,29 @@ test "a lone carriage return ends a comment, and every other kind of line" with 
   })
 }
 
+const late_setting = "settings hold for the whole run, and go before the events"
+
+test "a setting among the events is refused" with scenarios {
+  input = """
+    districts north east west
+    dispatchers ana ben
+    delay 10ms
+    at 0s cover m1 from ana to north east
+    loss 100%
+    at 1h cover m2 from ana to north east
+    """
+  with_tool(() => {
+    expect run_command("", input: input) == refusal("line 5: {late_setting}")
+  })
+}
+
+test "a setting after the last event is refused, with its line among mixed endings" with scenarios {
+  input = "districts north\r\ndispatchers ana\r\rat 0s cover m1 from ana to north\r\ntimeout 1s\n"
+  with_tool(() => {
+    expect run_command("", input: input) == refusal("line 5: {late_setting}")
+  })
+}
+
 test "bad input is refused" with scenarios {
   with_tool(() => {
     write_file("binary", [0xff, 0xfe])
