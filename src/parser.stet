@@ -30,7 +30,19 @@ pub fn parse(text: Str) -> Scenario {
   parser.scenario
 }
 
+// The later scenario may have more names and events, and is otherwise the same.
+spec fn only_adds_to(later: Scenario, earlier: Scenario) -> Bool {
+  Scenario { members, labels, events, .. } = later
+  earlier.members.is_prefix_of(members)
+    and earlier.labels.is_prefix_of(labels)
+    and earlier.events.is_prefix_of(events)
+    and later == Scenario { ..earlier, members, labels, events }
+}
+
 fn Parser.read_line(edit self, line: Str) {
+  // No line changes the past: the events above it, or the settings that they're played with.
+  claim (old @scenario).events.is_empty() or only_adds_to(@scenario, old @scenario)
+
   (command, text) = line.cut(':')
   words = command.words().list()
   if text is not none and words is not ["at", _, "cover", ..] {
