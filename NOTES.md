@@ -57,7 +57,7 @@ A message's *outcome* is its final timestamp or its withdrawal.
 - A district that restarts waits one timeout before it asks about its pending messages, in the order that it proposed them.
 - Events at the same time happen in the order that they're written, and before any envelope or timer that's due then.
 - A retry, for the default end of a run, is counted as the timeout plus the longest delay in the scenario.
-- If `delay`, `loss`, `duplicates` or `timeout` is given twice, the last one holds for the whole run, wherever it's written.
+- If `delay`, `loss`, `duplicates` or `timeout` is given twice before the first event, the last one holds. After that event, it's refused for being late, even if it would change nothing or its value is wrong too.
 - Each time in a scenario, and `--until`, is from 0s to 100 years.
 - A district's or a dispatcher's name can't begin with `#`. A message's can.
 - Control characters in a scenario, other than tabs and line endings, are replaced by U+FFFD.

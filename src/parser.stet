@@ -45,6 +45,11 @@ fn Parser.read_line(edit self, line: Str) {
 
   (command, text) = line.cut(':')
   words = command.words().list()
+  is_setting = words is ["delay" | "loss" | "duplicates" | "timeout", ..]
+  if is_setting and not @scenario.events.is_empty() {
+    fail Problem { text: "settings hold for the whole run, and go before the events" }
+  }
+
   if text is not none and words is not ["at", _, "cover", ..] {
     fail Problem { text: "only a cover request has a colon" }
   }

@@ -109,13 +109,7 @@ test "a mistake is refused with its line" {
     ("dispatchers north", "north is declared twice"),
     ("districts south # the coast", "a comment takes a whole line"),
     ("districts: south", "only a cover request has a colon"),
-    ("delay 2s 1s", "the shorter delay has to come first"),
-    ("delay 5", "5 isn't a time such as 250ms"),
-    ("delay -1s", "-1s isn't from 0s to 100 years"),
     ("at 101y crash ana", "101y isn't from 0s to 100 years"),
-    ("loss 101%", "101% isn't a whole percentage from 0% to 100%"),
-    ("duplicates 5", "5 isn't a whole percentage from 0% to 100%"),
-    ("timeout 0s", "the timeout has to be more than 0s"),
     ("at 999ms crash ana", "this event is earlier than the one above it"),
     ("at 1s cover m1 from ana to east", "there's already a message called m1"),
     ("at 1s cover m2 from ben to east", "ben is down, and can't send"),
@@ -141,6 +135,40 @@ test "a mistake is refused with its line" {
     ("at 1s cut east east", "a link joins two different nodes"),
   )
   expect parse("{preamble}\n{line}") fails BadLine { number: 6, problem }
+}
+
+test "a mistake in a setting is refused with its line" {
+  (line, problem) = each(
+    ("delay 2s 1s", "the shorter delay has to come first"),
+    ("delay 5", "5 isn't a time such as 250ms"),
+    ("delay -1s", "-1s isn't from 0s to 100 years"),
+    ("loss 101%", "101% isn't a whole percentage from 0% to 100%"),
+    ("duplicates 5", "5 isn't a whole percentage from 0% to 100%"),
+    ("timeout 0s", "the timeout has to be more than 0s"),
+  )
+  expect parse("districts north\n{line}") fails BadLine { number: 2, problem }
+}
+
+test "after any kind of event, a setting is refused, even one that changes nothing or is wrong" {
+  setting = each("delay 1s", "delay 1s 2s", "loss 10%", "duplicates 1%", "timeout 1s", "loss")
+  lines = every_kind_of_line.lines()
+  for index, line in lines {
+    if not line.starts_with("at ") { continue }
+    expect parse("{lines[..=index].join("\n")}\ndistricts west\n\t{setting}") fails BadLine {
+      number: index + 3,
+      problem: "settings hold for the whole run, and go before the events",
+    }
+  }
+}
+
+test "before the first event, the last of two settings holds" {
+  earlier = "delay 3s\nloss 1%\nduplicates 2%\ntimeout 4s\n"
+  expect parse(earlier + every_kind_of_line) == parse(every_kind_of_line)
+}
+
+test "names can be declared among the events" {
+  (names, event) = ("districts west\ndispatchers cy", "at 2s cover m2 from cy to west")
+  expect parse("{preamble}\n{names}\n{event}").events.last()?.action == :cover(5, [4], "")
 }
 
 test "a message can only be withdrawn once" {

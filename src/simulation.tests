@@ -343,7 +343,8 @@ test "the death of a district that's never addressed changes nothing" (
 ) {
   script = Storm(timeout, steps).with_repairs()
   with_south = play(script, seed)
-  without_south = play("at 0s crash south\n" + script, seed)
+  settings = Storm(timeout, []).script
+  without_south = play("{settings}at 0s crash south\n{script.trim_prefix(settings)}", seed)
   expect with_south.times() == without_south.times()
   for id in [north, east, west] {
     expect deliveries(with_south.cluster, id) == deliveries(without_south.cluster, id)
