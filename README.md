@@ -49,7 +49,7 @@ with 3 if the output couldn't be written. A closed pipe, as with `| head`, ends 
     districts north east west
     dispatchers ana ben
 
-    # These are optional, and shown with their defaults. They hold for the whole run.
+    # These settings are optional, and shown with their defaults.
     delay 10ms 50ms
     loss 0%
     duplicates 0%
@@ -65,6 +65,9 @@ with 3 if the output couldn't be written. A closed pipe, as with `| head`, ends 
     at 2s   withdraw m1 from ana
     at 3s   restart north
     at 3s   mend ana east
+
+Settings hold for the whole run, and go before the events, so one after the first event makes a bad
+scenario. Names can be declared among the events. Lines end in LF, CRLF or a lone CR, in any mixture.
 
 `delay` takes a range or a single time. `slow` gives a link a fixed delay, `cut` makes it lose
 everything, and `mend` undoes either. `withdraw` tries to take back a request or a cancellation. Only
@@ -83,8 +86,10 @@ once. It's then addressed to just those, in the order written, and the others ha
 5. A district that has waited `timeout` for a final timestamp takes the sender's part, and keeps
    trying. Proposals never change, so everyone who does that gets the same answer.
 
-A cancellation that leaves out a district can get a lower final timestamp than its request. It's then
-ordered by the request's, so that it still comes second, though its row shows its own.
+Once a district has recorded a request's final timestamp, each cancellation of it queues there by
+that timestamp or by its own, whichever is larger. Its own is its proposal until it's final, and its
+row still shows that. So it always comes second, even if it leaves out a district and ends up with
+the lower final timestamp.
 
 A withdrawal has to allow for a district that delivered the message and then died:
 
@@ -113,8 +118,8 @@ They assume that no envelope is altered, and that each write to a district's dis
 survives. A crash may come between two writes. The simulator numbers the messages, so real
 dispatchers would need their own way to keep ids unique.
 
-**It isn't proved that a message ever gets through.** That, reading and playing the scenario, and
-the rows of the report are only tested.
+**It isn't proved that a message ever gets through.** That, playing the scenario, most of reading it
+and the rows of the report are only tested.
 
 Order:
 - The districts' delivery orders, taken together, have no cycle.
@@ -132,8 +137,10 @@ Who can hold a message up:
 - A district holds back a final message only behind another that's also addressed to it, has no
   outcome there, and is ahead in its queue. That other message may be waiting for any of its own
   districts. So one that's down can delay a message that doesn't address it, for as long as it's down.
-- A cancellation queues by its proposal until it's final. So it can hold up messages that it will end
-  up behind, even its own request.
+- The message at the head of a district's queue could really come first: it would stay there if the
+  district's own proposal became its final timestamp.
+- A cancellation always queues behind its request. Neither the request, nor any message that's ahead
+  of the request, is ever stuck behind it.
 
 Cancellations:
 - A district that delivers a cancellation has delivered its request first. One that has dropped a
@@ -173,6 +180,10 @@ Confirmations and repeats:
 - Only the sender repeats an outcome. At each timeout it sends it to the addressed districts that
   haven't confirmed. A restart ends the repeats.
 
+Reading a scenario:
+- Once an event has been read, a later line can only add names and events. It never changes a setting
+  or an earlier event.
+
 ## What's only tested
 
 The drawn storms mix requests, cancellations at some or all districts, withdrawals, crashes, and cut
@@ -188,13 +199,13 @@ between two writes, so that's tried on the nodes directly, in src/cluster.tests.
   each other, that its timeouts keep their beat, and that it repeats in the order addressed.
 - That a node does nothing while it's down, and that its timers die with it.
 - That the death of a district that no message addresses changes nothing.
-- The rest of the report, including what a message is `stuck behind`, whom it `needs` and the last
-  line's counts. It's compared with a plain model, src/onlooker.tests, all through the storms. The
-  blocking message and the missing proposals come from proved functions, but putting them into words
-  isn't proved.
+- The rest of the report, including the exact order of waiting rows, what a message is `stuck behind`,
+  whom it `needs` and the last line's counts. It's compared with a plain model, src/onlooker.tests,
+  all through the storms. The blocking message and the missing proposals come from proved functions,
+  but putting them into words isn't proved.
 - Reading a scenario and playing its events, so that each message has the name, the sender and the
-  districts that are written there. That includes refusing a district as a sender, and a bad
-  `withdraw` or `to`.
+  districts that are written there. That includes the three line endings, the line numbers in errors,
+  and refusing a late setting, a district as a sender, and a bad `withdraw` or `to`.
 - The network's delays and losses, `--trace`, and writing the output.
 
 Indexes and sums that aren't proved safe are checked at run time, so a bug there stops the command.
