@@ -76,6 +76,17 @@ its sender can do that, only once, and not if it has crashed since sending it.
 A cancellation goes to all of its request's districts, unless `to` names one or more of them, each
 once. It's then addressed to just those, in the order written, and the others have no row for it.
 
+## Before you cancel or withdraw
+
+A request stands unless its sender withdraws it, and districts must wait where one that's down may
+have delivered it. So beware:
+
+- Withdrawing a cancellation leaves its request in force, even a lost one that it brought back.
+- Withdrawing a message can stall districts that would have delivered it, if another has gone down.
+- A cancellation waits for its request, and can bring back one that was lost, or whose withdrawal its
+  districts missed. If one of the request's districts is down, even one that the cancellation leaves
+  out, later calls then wait too, and nobody can withdraw the request once its sender has crashed.
+
 ## How it works
 
 1. The sender asks each addressed district for a timestamp.

@@ -1,5 +1,8 @@
 # Reviews
 
+The owner has decided cases 1 to 5 below. Case 1 was a bug, which rule 12 of NOTES.md now rules out,
+as rule 13 does the lone CR. Cases 2 to 5 stay as they are, and README.md warns of them.
+
 ## 2027-01-07, at bd244cc
 
 **No bug found.** Three cases for the owner to decide are below.
