@@ -9,16 +9,14 @@ A message's *outcome* is its final timestamp or its withdrawal.
 1. **One order.** All the districts' deliveries fit one overall order, with no cycles.
 2. **At most once.** A district delivers a message at most once, whatever is repeated or restarted, and only if it was addressed.
 3. **Outsiders are left alone.** A district that wasn't addressed is never asked about a message or sent anything about it, even if it's a cancellation of a request that did address that district. A timestamp needs only the addressed districts, and a district only waits behind a message that was addressed to itself. That's what SPEC.md's "cannot hold it up" means, so a district that's down can still delay a message through an earlier one that did address it.
-4. **A promise survives a restart.** A district never changes a proposal or takes back a delivery, a seal or a drop, and the final timestamp is the largest proposal.
+4. **A promise survives a restart.** A district never changes a proposal or takes back a delivery, a seal or a drop, and the final timestamp is the largest proposal, however often it's worked out or repeated.
 5. **Nothing waits without a reason.** A message with a final timestamp waits only while one without could precede it.
 6. **The sender can die.** Once any addressed district has a message, they all deliver it, or all that have heard of it drop it, provided that the districts end up running and in touch. So a running district always has a timer for each message that it holds with no outcome.
-7. **A cancellation never overtakes its request.** Otherwise a district could send an ambulance that has been called off.
-8. **A running sender is enough.** While a message's sender stays running and in touch with each addressed district, they all learn its outcome, even if they can't reach each other.
-9. **Confirmations and repeats do no harm.** They pass only between a message's sender and its addressed districts, and never change a timestamp or cause a second delivery.
-10. **Dropped or delivered, never both.** No message is dropped by one district and delivered by another, whatever is lost, delayed or restarted.
-11. **A withdrawal doesn't wait for the dead.** It needs no district that has been down since before the message was sent, so long as the others, one at least, stay running and in touch. Once one has sealed, it doesn't need the sender either.
-12. **A cancellation never blocks its request.** A request is never stuck behind its own cancellation, and nor is any message that's ahead of that request.
-13. **Line endings don't matter.** A scenario gives the same answer whether its lines end in LF, CRLF or a lone CR, in any mixture. Each ends one line, and line numbers in errors count them so.
+7. **A cancellation stays behind its request.** It's never delivered first, or a district could send an ambulance that has been called off. The request is never stuck behind it, and nor is any message that's ahead of the request.
+8. **A running sender is enough.** While a message's sender stays running and in touch with each addressed district, they all learn its outcome, even if they can't reach each other. The repeats and confirmations that see to this pass only between the sender and those districts.
+9. **Dropped or delivered, never both.** No message is dropped by one district and delivered by another, whatever is lost, delayed or restarted.
+10. **A withdrawal doesn't wait for the dead.** It needs no district that has been down since before the message was sent, so long as the others, one at least, stay running and in touch. Once one has sealed, it doesn't need the sender either.
+11. **Line endings don't matter.** A scenario gives the same answer whether its lines end in LF, CRLF or a lone CR, in any mixture. Each ends one line, and line numbers in errors count them so.
 
 ## Cancellations
 - Any dispatcher can cancel a request, more than once, at the same districts or at others. A cancellation can't itself be canceled.

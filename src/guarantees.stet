@@ -170,7 +170,7 @@ pub proof fn blocker_could_come_first(ledger: Ledger, blocker: MessageId, id: Me
   claim Entry { ..entry, final: entry.proposal }.place(ledger.entries) < ledger.place(id)
 }
 
-// Rule 12. A cancellation is always behind its request. By the time that anything is stuck behind
+// Rule 7. A cancellation is always behind its request. By the time that anything is stuck behind
 // it, the district has delivered the request, and has nothing waiting that's ahead of that.
 pub proof fn cancellation_never_blocks_its_request(
   cluster: Cluster,
@@ -254,7 +254,7 @@ pub proof fn a_running_sender_never_gives_up(run: Simulation, id: MessageId) {
     }
 }
 
-// Rule 9. A confirmation only goes to the message's sender, from an addressed district that has
+// Rule 8. A confirmation only goes to the message's sender, from an addressed district that has
 // recorded the outcome.
 pub proof fn confirmations_are_true(cluster: Cluster) {
   claim every _, envelope in cluster.in_flight {
@@ -267,7 +267,7 @@ pub proof fn confirmations_are_true(cluster: Cluster) {
   }
 }
 
-// Rule 9. Only a message's sender repeats, only to addressed districts, and never a timestamp that
+// Rule 8. Only a message's sender repeats, only to addressed districts, and never a timestamp that
 // differs from one that's recorded, or the withdrawal of a message that's delivered.
 pub proof fn repeats_do_no_harm(cluster: Cluster, node: NodeId, id: MessageId) {
   require node < cluster.nodes.size, cluster.nodes[node].coordinator.repeats.has(id)
@@ -287,7 +287,7 @@ pub proof fn repeats_do_no_harm(cluster: Cluster, node: NodeId, id: MessageId) {
   withdrawn_is_never_delivered(cluster, id)
 }
 
-// Rule 10.
+// Rule 9.
 pub proof fn never_both_dropped_and_delivered(cluster: Cluster, id: MessageId) {
   claim not (cluster.is_dropped(id) and cluster.is_delivered(id))
 

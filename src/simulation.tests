@@ -291,7 +291,7 @@ test "in any storm, a sender keeps its beat until all have confirmed or it crash
   expect next_beat.is_empty()
 }
 
-// Rule 11 of NOTES.md. South is down throughout. The sender either stays running, or dies as soon
+// Rule 10 of NOTES.md. South is down throughout. The sender either stays running, or dies as soon
 // as a district has been asked to seal.
 test "a withdrawal needs no district that was down all along, nor its sender once it's under way" (
   timeout: Timeout,
