@@ -113,6 +113,31 @@ test "a request can be canceled again, at the same districts or at others" {
     """
 }
 
+test "a cancellation at one district brings a lost request back to all of its own" {
+  events = """
+    at 0s cut ana north
+    at 0s cut ana east
+    at 0s cut ana west
+    at 0s cover m1 from ana to north east west: High Moor
+    at 1s crash ana
+    at 2s cancel m1 from ben as c1 to east
+    """
+  expect play("north east west", events) == """
+    north
+      delivered  m1: cover High Moor  final 1  at 2.54s
+
+    east
+      delivered  m1: cover High Moor  final 1  at 2.53s
+      delivered  c1: cancel m1        final 2  at 2.53s
+
+    west
+      delivered  m1: cover High Moor  final 1  at 2.54s
+
+    Overall order: m1, c1
+
+    """
+}
+
 test "a cancellation is taken over among its own districts" {
   events = """
     at 0ms cover m1 from ana to north east west: High Moor
@@ -377,6 +402,106 @@ test "a waiting cancellation's row is behind its request's, and shows its own pr
 
     Overall order: a, b, c, m1
     Stopped at 5s, with 3 messages waiting.
+
+    """
+}
+
+test "a restarted district asks about a cancellation in the order proposed, not queued" {
+  events = """
+    at 0s cover a from ana to north
+    at 0s cover b from ana to north
+    at 0s cover c from ana to north
+    at 100ms cover m1 from ana to north east west
+    at 105ms cut ben west
+    at 105ms cancel m1 from ben as c1 to east west
+    at 106ms cover m2 from ben to east west
+    at 200ms crash ben
+    at 200ms crash east
+    at 300ms restart east
+    """
+  expect play("north east west", events, "--trace") == """
+          0s  ana sends a
+          0s  ana sends b
+          0s  ana sends c
+        10ms  ana -> north: ask about a
+        10ms  ana -> north: ask about b
+        10ms  ana -> north: ask about c
+        20ms  north -> ana: propose 1 for a
+        20ms  north -> ana: propose 2 for b
+        20ms  north -> ana: propose 3 for c
+        30ms  ana -> north: final 1 for a
+        30ms  north delivers a
+        30ms  ana -> north: final 2 for b
+        30ms  north delivers b
+        30ms  ana -> north: final 3 for c
+        30ms  north delivers c
+        40ms  north -> ana: confirm a
+        40ms  north -> ana: confirm b
+        40ms  north -> ana: confirm c
+       100ms  ana sends m1
+       105ms  the link between ben and west is cut
+       105ms  ben sends c1
+       105ms  ben -> west: ask about c1 (lost)
+       106ms  ben sends m2
+       106ms  ben -> west: ask about m2 (lost)
+       110ms  ana -> north: ask about m1
+       110ms  ana -> east: ask about m1
+       110ms  ana -> west: ask about m1
+       115ms  ben -> east: ask about c1
+       116ms  ben -> east: ask about m2
+       120ms  north -> ana: propose 4 for m1
+       120ms  east -> ana: propose 1 for m1
+       120ms  west -> ana: propose 1 for m1
+       125ms  east -> ben: propose 2 for c1
+       126ms  east -> ben: propose 3 for m2
+       130ms  ana -> north: final 4 for m1
+       130ms  north delivers m1
+       130ms  ana -> east: final 4 for m1
+       130ms  ana -> west: final 4 for m1
+       130ms  west delivers m1
+       140ms  north -> ana: confirm m1
+       140ms  east -> ana: confirm m1
+       140ms  west -> ana: confirm m1
+       200ms  ben crashes
+       200ms  east crashes
+       300ms  east restarts
+       800ms  east times out on c1, and asks around
+       800ms  east times out on m2, and asks around
+       800ms  east -> east: ask about c1
+       800ms  east -> east: ask about m2
+       800ms  east -> east: propose 2 for c1
+       800ms  east -> east: propose 3 for m2
+       810ms  east -> west: ask about c1
+       810ms  east -> west: ask about m2
+       820ms  west -> east: propose 5 for c1
+       820ms  west -> east: propose 6 for m2
+       820ms  east -> east: final 5 for c1
+       820ms  east -> east: final 6 for m2
+       820ms  east delivers m1
+       820ms  east delivers c1
+       820ms  east delivers m2
+       830ms  east -> west: final 5 for c1
+       830ms  west delivers c1
+       830ms  east -> west: final 6 for m2
+       830ms  west delivers m2
+
+    north
+      delivered  a: cover   final 1  at 30ms
+      delivered  b: cover   final 2  at 30ms
+      delivered  c: cover   final 3  at 30ms
+      delivered  m1: cover  final 4  at 130ms
+
+    east
+      delivered  m1: cover      final 4  at 820ms
+      delivered  c1: cancel m1  final 5  at 820ms
+      delivered  m2: cover      final 6  at 820ms
+
+    west
+      delivered  m1: cover      final 4  at 130ms
+      delivered  c1: cancel m1  final 5  at 830ms
+      delivered  m2: cover      final 6  at 830ms
+
+    Overall order: a, b, c, m1, c1, m2
 
     """
 }

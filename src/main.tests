@@ -55,6 +55,41 @@ test "a ring of requests is delivered in one order" {
     """
 }
 
+test "messages with the same final timestamp are delivered in sending order" {
+  night = """
+    districts north east west
+    dispatchers ana ben cal
+    delay 10ms
+    at 0ms slow ana north 60ms
+    at 0ms slow ben east 70ms
+    at 0ms slow cal west 80ms
+    at 0ms cover m1 from ana to north east: Mill Road
+    at 0ms cover m2 from ben to east west: the quay
+    at 0ms cover m3 from cal to west north: High Moor
+    """
+  with_tool(() => {
+    write_file("night.txt", night)
+    expect run_command("night.txt") == CommandResult {
+      stdout: """
+        north
+          delivered  m1: cover Mill Road  final 2  at 180ms
+          delivered  m3: cover High Moor  final 2  at 180ms
+
+        east
+          delivered  m1: cover Mill Road  final 2  at 130ms
+          delivered  m2: cover the quay   final 2  at 210ms
+
+        west
+          delivered  m2: cover the quay   final 2  at 150ms
+          delivered  m3: cover High Moor  final 2  at 240ms
+
+        Overall order: m1, m2, m3
+
+        """,
+    }
+  })
+}
+
 test "the scenario can come from standard input" {
   expect output("", sender_dies)
     .contains("east\n  delivered  m1: cover Mill Road  final 1  at 540ms\n")

@@ -65,3 +65,12 @@ test "a setting after the last event is refused, with its line among mixed endin
   input = "districts north\r\ndispatchers ana\r\rat 0s cover m1 from ana to north\r\ntimeout 1s\n"
   expect run_tool("", input) == refusal("line 5: {late_setting}")
 }
+
+test "an event that's earlier than the one above it is refused" {
+  events = """
+    at 2s cover m1 from ana to north
+    at 1s cancel m1 from ben as c1
+    """
+  expect run_tool("", cast("north east west") + events)
+    == refusal("line 5: this event is earlier than the one above it")
+}

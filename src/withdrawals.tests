@@ -271,6 +271,65 @@ test "a withdrawn cancellation leaves its request standing" {
     """
 }
 
+test "withdrawing a cancellation leaves the lost request that it brought back" {
+  events = """
+    at 0s cut ana north
+    at 0s cut ana east
+    at 0s cover m1 from ana to north east: Mill Road
+    at 1s crash ana
+    at 2s cancel m1 from ben as c1
+    at 2005ms withdraw c1 from ben
+    """
+  expect play("north east west", events) == """
+    north
+      delivered  m1: cover Mill Road  final 1  at 2.53s
+      withdrawn  c1: cancel m1
+
+    east
+      delivered  m1: cover Mill Road  final 1  at 2.53s
+      withdrawn  c1: cancel m1
+
+    west
+      no messages
+
+    Overall order: m1
+    Withdrawn: c1
+
+    """
+}
+
+test "a cancellation brings back a request to districts that missed its withdrawal" {
+  events = """
+    at 0s cut ana east
+    at 0s cut ana west
+    at 0s cover m1 from ana to north east west: High Moor
+    at 100ms withdraw m1 from ana
+    at 1s crash ana
+    at 1s crash north
+    at 2s cancel m1 from ben as c1 to east west
+    at 4s cover m2 from ben to east west: the quay
+    """
+  expect play("north east west", events, "--until 10s") == """
+    north (down)
+      withdrawn  m1: cover High Moor
+
+    east
+      waiting  m1: cover High Moor  proposed 1  needs a proposal from north (down)
+      waiting  c1: cancel m1        final 2     stuck behind m1
+      waiting  m2: cover the quay   final 3     stuck behind m1
+
+    west
+      waiting  m1: cover High Moor  proposed 1  needs a proposal from north (down)
+      waiting  c1: cancel m1        final 2     stuck behind m1
+      waiting  m2: cover the quay   final 3     stuck behind m1
+
+    Nothing was delivered.
+    Withdrawn: m1
+    Stopped at 10s, with 3 messages waiting.
+
+    """
+}
+
 test "a sender that has crashed since can't withdraw a message" {
   events = """
     at 0ms crash west
