@@ -1,12 +1,11 @@
 import ./onlooker { Onlooker }
-import ./parser
+import ./playback { Playback }
 import ./storms { Group, Step, Storm, Timeout }
 
 fn report_at(end: Duration, script: Str) -> Text {
-  scenario = parser.parse("districts north east west\ndispatchers ana\ndelay 10ms\n{script}")
-  var run = Simulation.new(scenario, 1)
-  run.run_until(end)
-  write(scenario, run)
+  var playback = Playback("districts north east west\ndispatchers ana\ndelay 10ms\n{script}")
+  playback.play(until: end)
+  write(playback.scenario, playback.run)
 }
 
 test "deliveries are listed in order, with their times" {
@@ -272,11 +271,12 @@ test "all through any storm, the report says what an onlooker would" (
   steps: List<Step>,
   seed: Int,
 ) {
-  scenario = parser.parse(storms.cast + Storm(timeout, steps).script)
-  var run = Simulation.new(scenario, seed), model = Onlooker.new(scenario)
+  var playback = Playback(storms.cast + Storm(timeout, steps).script, seed)
+  var model = Onlooker.new(playback.scenario)
   for pause in 0..=25 {
     end = 16ms * pause * pause
-    run.watch_until(end, (at, happening) => model.see(at, happening))
+    for (at, happening) in playback.watch(until: end) { model.see(at, happening) }
+    Playback { scenario, run } = playback
     expect write(scenario, run).lines().map(line => line.words().list().join(" "))
       == model.report(end, run.is_over(), run.cluster.in_flight.values())
   }

@@ -1,5 +1,6 @@
 import ./checks { deliveries, expect_finished, expect_safe }
 import ./parser
+import ./playback { Playback }
 import ./storms { Group, Step, Storm, Timeout }
 
 const cast = storms.cast + "delay 10ms\n"
@@ -8,19 +9,15 @@ const east: NodeId = 1
 const west: NodeId = 2
 
 fn play(script: Str, seed: Int = 1) -> Simulation {
-  scenario = parser.parse(cast + script)
-  var simulation = Simulation.new(scenario, seed)
-  simulation.run_until(default_end(scenario))
-  expect_safe(simulation.cluster)
-  simulation
+  var playback = Playback(cast + script, seed)
+  playback.play()
+  expect_safe(playback.run.cluster)
+  playback.run
 }
 
-// What --trace would print.
 fn watch(script: Str, seed: Int = 1) -> List<(Duration, Happening)> {
-  scenario = parser.parse(cast + script)
-  var simulation = Simulation.new(scenario, seed), seen = List<(Duration, Happening)>()
-  simulation.watch_until(default_end(scenario), (at, happening) => seen.push((at, happening)))
-  seen
+  var playback = Playback(cast + script, seed)
+  playback.watch()
 }
 
 // When north, east and west delivered, in milliseconds.
@@ -186,7 +183,7 @@ test "a run lasts long enough for a very slow link" {
 }
 
 test "a run includes what's due at its end, and can be carried on" {
-  var run = Simulation.new(parser.parse(cast + "at 0s cover m1 from ana to north"), 1)
+  var run = Playback(cast + "at 0s cover m1 from ana to north").run
   run.run_until(29ms)
   expect run.times() == [[], [], []] and run.now == 29ms
   run.run_until(30ms)
@@ -213,20 +210,15 @@ test "in any storm, envelopes pass only between a message's sender and its distr
   steps: List<Step>,
   seed: Int,
 ) {
-  scenario = parser.parse(cast + Storm(timeout, steps).with_repairs())
-  var run = Simulation.new(scenario, seed), envelopes = List<Envelope>()
-  run.watch_until(default_end(scenario), (_, happening) => {
-    if happening is :arrived(envelope) | :lost(envelope) | :missed(envelope) {
-      envelopes.push(envelope)
-    }
-  })
-
-  for envelope in envelopes {
+  var playback = Playback(cast + Storm(timeout, steps).with_repairs(), seed)
+  for (_, happening) in playback.watch() {
+    (:arrived(envelope) | :lost(envelope) | :missed(envelope)) = happening else continue
     id = envelope.packet.message_id()
-    involved = run.cluster.messages[id].to + [scenario.labels[id].sender]
+    sender = playback.scenario.labels[id].sender
+    involved = playback.run.cluster.messages[id].to + [sender]
     expect involved.has(envelope.from) and involved.has(envelope.to)
     if envelope.packet is :confirm(_) {
-      expect envelope.to == scenario.labels[id].sender and envelope.from != envelope.to
+      expect envelope.to == sender and envelope.from != envelope.to
     }
   }
 }
@@ -238,19 +230,20 @@ test "after any storm, a sender that kept running is enough for districts that a
   steps: List<Step>,
   seed: Int,
 ) {
-  scenario = parser.parse(cast + Storm(timeout, steps).with_districts_apart())
-  var run = Simulation.new(scenario, seed), remembered = List<MessageId>()
-  run.watch_until(scenario.events.last()?.at else 0s, (_, happening) => {
+  var playback = Playback(cast + Storm(timeout, steps).with_districts_apart(), seed)
+  scenario = playback.scenario
+  var remembered = List<MessageId>()
+  for (_, happening) in playback.watch(until: scenario.events.last()?.at else 0s) {
     if happening is :sent(id) { remembered.push(id) }
     if happening is :crashed(node) { remembered.retain(id => scenario.labels[id].sender != node) }
-  })
-
-  while not remembered.all(id => run.is_settled_everywhere(id)) {
-    expect run.now < default_end(scenario)
-    run.run_until(run.now + scenario.timeout)
   }
 
-  expect_safe(run.cluster)
+  while not remembered.all(id => playback.run.is_settled_everywhere(id)) {
+    expect playback.run.now < default_end(scenario)
+    playback.play(until: playback.run.now + scenario.timeout)
+  }
+
+  expect_safe(playback.run.cluster)
 }
 
 fn Simulation.is_settled_everywhere(self, id: MessageId) -> Bool {
@@ -300,8 +293,7 @@ test "a withdrawal needs no district that was down all along, nor its sender onc
   seed: Int,
 ) {
   (name, id) = each(("m1", 0), ("c1", 1))
-  script = Storm(timeout, []).script + """
-    at 0s crash south
+  script = Storm(timeout, [], opening: ["crash south"]).script + """
     at 0s cover m1 from ana to south {group.names}
     at 0s cancel m1 from ana as c1
     at {Int(centiseconds) * 10}ms withdraw {name} from ana
@@ -341,10 +333,8 @@ test "the death of a district that's never addressed changes nothing" (
   steps: List<Step>,
   seed: Int,
 ) {
-  script = Storm(timeout, steps).with_repairs()
-  with_south = play(script, seed)
-  settings = Storm(timeout, []).script
-  without_south = play("{settings}at 0s crash south\n{script.trim_prefix(settings)}", seed)
+  with_south = play(Storm(timeout, steps).with_repairs(), seed)
+  without_south = play(Storm(timeout, steps, opening: ["crash south"]).with_repairs(), seed)
   expect with_south.times() == without_south.times()
   for id in [north, east, west] {
     expect deliveries(with_south.cluster, id) == deliveries(without_south.cluster, id)

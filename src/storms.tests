@@ -43,11 +43,13 @@ pub type Storm {
   cut: Set<(Name, Name)> = Set(),
 }
 
-pub fn Storm.new(timeout: Timeout, steps: [Step]) -> Storm {
+// The opening's events come before the steps, and are never repaired.
+pub fn Storm.new(timeout: Timeout, steps: [Step], opening: [Str] = []) -> Storm {
   var storm = Storm {
     script: "delay 1ms 200ms\nloss 20%\nduplicates 20%\ntimeout {timeout.text}\n",
   }
 
+  for event in opening { storm.add(event) }
   for index, step in steps { storm.take_step(step, "m{index}") }
   storm
 }

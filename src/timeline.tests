@@ -1,8 +1,13 @@
-import ./parser
-import ./simulation { Simulation }
+import ./playback { Playback }
+
+fn trace_until(end: Duration, script: Str) -> Text {
+  var playback = Playback(script)
+  seen = playback.watch(until: end)
+  seen.map(((at, happening)) => line(playback.scenario, at, happening)).join("")
+}
 
 test "every kind of happening is put into words" {
-  scenario = parser.parse("""
+  text = trace_until(1m, """
     districts north east
     dispatchers ana
     delay 10ms
@@ -13,9 +18,7 @@ test "every kind of happening is put into words" {
     at 100ms mend ana east
     at 100ms slow north east 1ms
     """)
-  var run = Simulation.new(scenario, 1), text = "time      happening\n"
-  run.watch_until(1m, (at, happening) => text.add(line(scenario, at, happening)))
-  expect text == """
+  expect "time      happening\n{text}" == """
     time      happening
           0s  the link between ana and east is cut
           0s  ana sends m1
@@ -40,15 +43,13 @@ test "every kind of happening is put into words" {
 }
 
 test "a confirmation is put into words" {
-  scenario =
-    parser.parse("districts east\ndispatchers ana\ndelay 10ms\nat 0s cover m1 from ana to east")
-  var run = Simulation.new(scenario, 1), text = ""
-  run.watch_until(1m, (at, happening) => text.add(line(scenario, at, happening)))
+  script = "districts east\ndispatchers ana\ndelay 10ms\nat 0s cover m1 from ana to east"
+  text = trace_until(1m, script)
   expect text.ends_with("    30ms  east delivers m1\n    40ms  east -> ana: confirm m1\n")
 }
 
 test "a request is dropped first, then its cancellations, and then what they free is delivered" {
-  scenario = parser.parse("""
+  text = trace_until(1s, """
     districts north east south west
     dispatchers ana
     delay 10ms
@@ -59,8 +60,6 @@ test "a request is dropped first, then its cancellations, and then what they fre
     at 0s cancel m1 from ana as c2
     at 700ms withdraw m1 from ana
     """)
-  var run = Simulation.new(scenario, 1), text = ""
-  run.watch_until(1s, (at, happening) => text.add(line(scenario, at, happening)))
   expect text.contains("   720ms  north -> ana: sealed m1, told south and east\n")
   steps = ["drops m1", "drops c1", "drops c2", "delivers m2"]
   expect text.contains(steps.map(step => "   730ms  north {step}\n").join(""))
