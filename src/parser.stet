@@ -8,6 +8,8 @@ pub data BadLine { number: Int, problem: Text }
 
 data Problem { text: Text }
 
+type Setting = delay | loss | duplicates | timeout
+
 type Parser {
   scenario: Scenario = Scenario {},
   node_ids: Map<Text, NodeId> = Map(),
@@ -45,8 +47,8 @@ fn Parser.read_line(edit self, line: Str) {
 
   (command, text) = line.cut(':')
   words = command.words().list()
-  is_setting = words is ["delay" | "loss" | "duplicates" | "timeout", ..]
-  if is_setting and not @scenario.events.is_empty() {
+  setting = if words is [first, ..] { Setting.from_name(first) } else { none }
+  if setting is not none and not @scenario.events.is_empty() {
     fail Problem { text: "settings hold for the whole run, and go before the events" }
   }
 
@@ -54,19 +56,30 @@ fn Parser.read_line(edit self, line: Str) {
     fail Problem { text: "only a cover request has a colon" }
   }
 
+  if setting is some(named) { return @set(named, words[1..]) }
   match words {
     ["districts", _, ..] => @add_members(words[1..], :district)
     ["dispatchers", _, ..] => @add_members(words[1..], :dispatcher)
-    ["delay", delay] => @set_delays(span(delay), span(delay))
-    ["delay", least, most] => @set_delays(span(least), span(most))
-    ["loss", share] => @scenario.conditions.loss = percent(share)
-    ["duplicates", share] => @scenario.conditions.duplicates = percent(share)
-    ["timeout", timeout] => @set_timeout(span(timeout))
     ["at", at, ..] => @add_event(span(at), words[2..], (text else "").trim())
-    else => fail Problem {
-      text: "expected districts NAME..., dispatchers NAME..., delay TIME [TIME], loss N%, "
-        + "duplicates N%, timeout TIME or at TIME EVENT",
-    }
+    else => fail unknown_line()
+  }
+}
+
+fn Parser.set(edit self, setting: Setting, values: [Str]) {
+  match (setting, values) {
+    (:delay, [delay]) => @set_delays(span(delay), span(delay))
+    (:delay, [least, most]) => @set_delays(span(least), span(most))
+    (:loss, [share]) => @scenario.conditions.loss = percent(share)
+    (:duplicates, [share]) => @scenario.conditions.duplicates = percent(share)
+    (:timeout, [timeout]) => @set_timeout(span(timeout))
+    else => fail unknown_line()
+  }
+}
+
+fn unknown_line() -> Problem {
+  Problem {
+    text: "expected districts NAME..., dispatchers NAME..., delay TIME [TIME], loss N%, "
+      + "duplicates N%, timeout TIME or at TIME EVENT",
   }
 }
 
@@ -111,7 +124,7 @@ fn Parser.add_event(edit self, at: Span, words: [Str], text: Str) {
 
   action = match words {
     ["cover", name, "from", sender, "to", _, ..] => @cover(name, sender, words[5..], text)
-    ["cancel", request, "from", sender, "as", name] => @cancel(request, sender, name, [])
+    ["cancel", request, "from", sender, "as", name] => @cancel(request, sender, name, none)
     ["cancel", request, "from", sender, "as", name, "to", _, ..] =>
       @cancel(request, sender, name, words[7..])
     ["withdraw", name, "from", sender] => @withdraw(name, sender)
@@ -138,12 +151,12 @@ fn Parser.cover(edit self, name: Str, sender: Str, districts: [Str], text: Str) 
   :cover(label.sender, to, text)
 }
 
-// With no districts, it goes to all of the request's.
-fn Parser.cancel(edit self, request: Str, sender: Str, name: Str, districts: [Str]) -> Action {
+// Unless it's only to some districts, it goes to all of the request's.
+fn Parser.cancel(edit self, request: Str, sender: Str, name: Str, only_to: [Str]?) -> Action {
   id = @message(request)
   all = @requests.get(id) else fail Problem { text: "{request} isn't a cover request" }
   label = @add_label(name, sender)
-  to = if districts.is_empty() { all } else { @addressed(districts) }
+  to = if only_to is some(districts) { @addressed(districts) } else { all }
   if to.first_where(district => not all.has(district)) is some(outsider) {
     fail Problem { text: "{request} wasn't sent to {@scenario.node_name(outsider)}" }
   }
