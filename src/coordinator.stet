@@ -127,7 +127,7 @@ pub fn Coordinator.count(
     if history.backs_coordinator(old self)
         and history.proposal(district, id) == proposal
         and history.may_hold(id, district, @node)
-        and (result.is_empty() or history.was_announced(id)) {
+        and (result.is_empty() or history.final_was_announced(id)) {
       history.backs_coordinator(self) and history.backs_envelopes(result)
     }
   }

@@ -284,14 +284,14 @@ pub proof fn repeats_do_no_harm(cluster: Cluster, node: NodeId, id: MessageId) {
   claim repeat.outcome is :final(_, _)
     or (repeat.outcome is :withdrawn(_) and not cluster.is_delivered(id))
 
-  withdrawn_is_never_delivered(cluster, id)
+  droppable_is_never_delivered(cluster, id)
 }
 
 // Rule 9.
 pub proof fn never_both_dropped_and_delivered(cluster: Cluster, id: MessageId) {
   claim not (cluster.is_dropped(id) and cluster.is_delivered(id))
 
-  withdrawn_is_never_delivered(cluster, id)
+  droppable_is_never_delivered(cluster, id)
 }
 
 // A message is only dropped if its own sender withdrew it, or its request's sender withdrew that.
@@ -303,8 +303,8 @@ pub proof fn only_a_sender_causes_a_drop(cluster: Cluster, id: MessageId) {
       and cluster.history().sender_withdrew(request))
 }
 
-proof fn withdrawn_is_never_delivered(cluster: Cluster, id: MessageId) {
-  claim not (cluster.history().is_withdrawn(id) and cluster.is_delivered(id))
+proof fn droppable_is_never_delivered(cluster: Cluster, id: MessageId) {
+  claim not (cluster.history().may_drop(id) and cluster.is_delivered(id))
 
   sealed_off_is_never_announced(cluster, id)
   message = cluster.messages.get(id) else return
@@ -314,7 +314,7 @@ proof fn withdrawn_is_never_delivered(cluster: Cluster, id: MessageId) {
 // Whoever announced the final timestamp had each district's proposal, so it's the sender, or that
 // district, or one that it told. But for some district, all of those stopped before they could.
 proof fn sealed_off_is_never_announced(cluster: Cluster, id: MessageId) {
-  claim not (cluster.history().is_sealed_off(id) and cluster.history().was_announced(id))
+  claim not (cluster.history().is_sealed_off(id) and cluster.history().final_was_announced(id))
 }
 
 // Each of a cancellation's districts proposed less for the request than its final timestamp.

@@ -60,11 +60,11 @@ pub spec fn History.is_final(self, id: MessageId, final: Timestamp) -> Bool {
       @proposal(district, id) is some(proposal) and proposal <= final
     })
     and (any district in message.to { @proposal(district, id) == final })
-    and @was_announced(id)
+    and @final_was_announced(id)
 }
 
-pub spec fn History.was_announced(self, id: MessageId) -> Bool {
-  any node in @nodes { node.announced.has(id) }
+pub spec fn History.final_was_announced(self, id: MessageId) -> Bool {
+  any node in @nodes { node.announced_finals.has(id) }
 }
 
 pub spec fn History.has_told(self, id: MessageId, district: NodeId, other: NodeId) -> Bool {
@@ -111,7 +111,8 @@ pub spec fn History.is_sealed_off(self, id: MessageId) -> Bool {
     and any district in message.to { @is_sealed_around(id, district) }
 }
 
-pub spec fn History.is_withdrawn(self, id: MessageId) -> Bool {
+// The message is sealed off, or the request that it cancels is.
+pub spec fn History.may_drop(self, id: MessageId) -> Bool {
   @messages.get(id) is some(message)
     and (@is_sealed_off(id) or (message.cancels is some(request) and @is_sealed_off(request)))
 }
@@ -139,7 +140,7 @@ pub spec fn History.backs_packet(self, envelope: Envelope) -> Bool {
 pub spec fn History.backs_outcome(self, outcome: Packet) -> Bool {
   match outcome {
     :final(id, final) => @is_final(id, final)
-    :withdrawn(message) => @has_sent(message) and @is_withdrawn(message.id)
+    :withdrawn(message) => @has_sent(message) and @may_drop(message.id)
     else => false
   }
 }
@@ -206,14 +207,14 @@ pub spec fn History.backs_withdrawals(self, node: Node) -> Bool {
   me = node.coordinator.node
   (every id in node.withdrew { id < @messages.size and not @addresses(id, me) })
     and (every id in node.ledger.sealed { @addresses(id, me) and @sender_withdrew(id) })
-    and (every id in node.ledger.dropped { @addresses(id, me) and @is_withdrawn(id) })
+    and (every id in node.ledger.dropped { @addresses(id, me) and @may_drop(id) })
 }
 
 // A node only announces a final timestamp with every proposal in hand, and a district saves it.
 pub spec fn History.backs_announcements(self, node: Node) -> Bool {
   me = node.coordinator.node
   (every id, final in node.ledger.worked_out { @is_final(id, final) })
-    and every id in node.announced {
+    and every id in node.announced_finals {
       @involves(id, me)
         and @messages.get(id) is some(message)
         and (every district in message.to { @may_hold(id, district, me) })
@@ -285,7 +286,7 @@ proof fn facts_last(earlier: History, later: History) {
   }
 
   claim every id: MessageId {
-    if earlier.is_withdrawn(id) { later.is_withdrawn(id) }
+    if earlier.may_drop(id) { later.may_drop(id) }
   }
 
   prove every id: MessageId, district: NodeId {

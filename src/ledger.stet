@@ -105,7 +105,7 @@ pub spec fn Ledger.has_final(self, id: MessageId) -> Bool {
 
 pub spec fn Ledger.has_outcome(self, id: MessageId) -> Bool { @has_final(id) or @dropped.has(id) }
 
-// The message isn't withdrawn, and if it's a cancellation, its request is here already.
+// The message isn't dropped, and if it's a cancellation, its request is here and isn't either.
 pub spec fn Ledger.may_propose(self, message: Message) -> Bool {
   not @dropped.has(message.id)
     and if message.cancels is some(id) {
@@ -350,8 +350,7 @@ fn deliver_ready(
 
 pub fn Ledger.has_heard_of(self, id: MessageId) -> Bool { @entries.has(id) or @dropped.has(id) }
 
-// The district has dropped the message, or the request that it cancels.
-pub fn Ledger.is_withdrawn(self, message: Message) -> Bool {
+pub fn Ledger.has_dropped_it_or_its_request(self, message: Message) -> Bool {
   @dropped.has(message.id) or (message.cancels is some(request) and @dropped.has(request))
 }
 
@@ -359,8 +358,10 @@ pub fn Ledger.is_withdrawn(self, message: Message) -> Bool {
 // behind.
 pub fn Ledger.blocker(self) -> MessageId? { (try @pending.first()).key.1 }
 
-// Returns the pending messages that have no final timestamp yet, in the order they were proposed.
-pub fn Ledger.without_final(self) -> List<MessageId> {
+// Returns the messages that have no outcome here, in the order they were proposed. A district that
+// restarts asks around in this order, which decides what the others propose. The queue's order
+// would differ, since a cancellation can move back in it.
+pub fn Ledger.awaiting_outcome(self) -> List<MessageId> {
   claim every id: MessageId { result.has(id) == @awaits_outcome(id) }
 
   ids = @pending.keys().map(((_, id)) => id).filter(id => @entries[id].final is none)

@@ -50,7 +50,7 @@ test "a drop frees what was stuck behind the message" {
   var ledger = having_proposed([0, 1, 2])
   ledger.finalize(1, 2)
   ledger.drop(0)
-  expect ledger.delivered == [(2, 1)] and ledger.without_final() == [2]
+  expect ledger.delivered == [(2, 1)] and ledger.awaiting_outcome() == [2]
 }
 
 test "a request's cancellations are dropped with it, whenever their final timestamps come" {
@@ -61,7 +61,7 @@ test "a request's cancellations are dropped with it, whenever their final timest
   ledger.finalize(1, 3)
   expect ledger.dropped.keys() == [0, 1, 2]
   expect ledger.delivered.is_empty() and ledger.blocker() is none
-  expect ledger.is_withdrawn(Message { ..message(3), cancels: 0 })
+  expect ledger.has_dropped_it_or_its_request(Message { ..message(3), cancels: 0 })
 }
 
 test "a final timestamp for a dropped message doesn't move the clock" {
@@ -128,13 +128,12 @@ test "a cancellation that isn't final moves behind its request, sealed or not" {
   expect ledger.blocker() is none
 }
 
-// A district that restarts asks around in this order, so it decides what others propose.
 test "a cancellation that's moved back is still asked about in the order proposed" {
   var ledger = having_proposed([0])
   ledger.propose(cancellation(1, 0))
   ledger.propose(message(2))
   ledger.finalize(0, 5)
-  expect ledger.blocker() == 2 and ledger.without_final() == [1, 2]
+  expect ledger.blocker() == 2 and ledger.awaiting_outcome() == [1, 2]
 }
 
 type Few = Int where 0 <= it <= 4

@@ -11,7 +11,7 @@ pub type Node {
   pub readonly coordinator: Coordinator,
 
   // The messages whose final timestamps it has ever worked out, and those that it has withdrawn.
-  pub readonly announced: ProofOnly<List<MessageId>> = proof_only([]),
+  pub readonly announced_finals: ProofOnly<List<MessageId>> = proof_only([]),
   pub readonly withdrew: ProofOnly<List<MessageId>> = proof_only([]),
 }
   claim every method { @follows(old self) }
@@ -29,7 +29,7 @@ pub spec fn Node.follows(self, earlier: Node) -> Bool {
         and entry.proposal == was.proposal
         and (was.final is none or entry.final == was.final)
     })
-    and (every id in earlier.announced { @announced.has(id) })
+    and (every id in earlier.announced_finals { @announced_finals.has(id) })
     and (every id in earlier.withdrew { @withdrew.has(id) })
     and (every id in earlier.ledger.dropped { @ledger.dropped.has(id) })
     and (every id in earlier.ledger.sealed { @ledger.sealed.has(id) })
@@ -94,7 +94,7 @@ pub fn Node.send(edit self, message: Message) -> Effects {
     if history.backs_node(old self)
         and history.has_sent(message)
         and history.involves(message.id, @coordinator.node)
-        and (message.to.has(@coordinator.node) or not @announced.has(message.id)) {
+        and (message.to.has(@coordinator.node) or not @announced_finals.has(message.id)) {
       history.backs_node(self) and history.backs_envelopes(result.sends)
     }
   }
@@ -255,7 +255,7 @@ fn Node.drop(edit self, id: MessageId) {
   claim every history: History {
     if history.backs_node(old self)
         and history.addresses(id, @coordinator.node)
-        and history.is_withdrawn(id) {
+        and history.may_drop(id) {
       history.backs_node(self)
     }
   }
@@ -280,7 +280,7 @@ fn Node.answer(edit self, asker: NodeId, message: Message) -> Effects {
     }
   }
 
-  if @ledger.is_withdrawn(message) { @drop(message.id) }
+  if @ledger.has_dropped_it_or_its_request(message) { @drop(message.id) }
   if @settled_answer(message) is some(packet) { return Effects { sends: @reply(asker, packet) } }
 
   var timers = @recover_request(message)
@@ -321,7 +321,7 @@ fn Node.seal(edit self, message: Message) -> Packet {
     }
   }
 
-  if @ledger.is_withdrawn(message) {
+  if @ledger.has_dropped_it_or_its_request(message) {
     @drop(message.id)
   } else if @ledger.known_final(message.id) is some(final) {
     return :final(message.id, final)
@@ -346,7 +346,7 @@ fn Node.count(edit self, id: MessageId, district: NodeId, proposal: Timestamp) -
 
   announcements = @coordinator.count(id, district, proposal)
   if announcements is [first, ..] and first.packet is :final(_, final) {
-    @announced = proof_only(@announced + [id])
+    @announced_finals = proof_only(@announced_finals + [id])
     if announcements.any(each => each.to == @coordinator.node) {
       @ledger.note_worked_out(id, final)
     }
@@ -369,7 +369,7 @@ pub fn Node.recover_request(edit self, message: Message) -> List<MessageId> {
   }
 
   request = message.canceled_request() else return []
-  if @ledger.is_withdrawn(message) { return [] }
+  if @ledger.has_dropped_it_or_its_request(message) { return [] }
   if @ledger.propose(request) { [request.id] } else { [] }
 }
 
@@ -430,5 +430,5 @@ pub fn Node.restart(edit self) -> Effects {
   claim every id: MessageId { result.timers.has(id) == @ledger.awaits_outcome(id) }
 
   @coordinator = Coordinator.new(@coordinator.node)
-  Effects { timers: @ledger.without_final() }
+  Effects { timers: @ledger.awaiting_outcome() }
 }

@@ -17,7 +17,10 @@ type Parser {
   requests: Map<MessageId, List<NodeId>> = Map(),  // Each with its districts.
   down: Set<NodeId> = Set(),                       // As of the latest event.
   withdrawn: Set<MessageId> = Set(),
-  sent_by_crash: Map<NodeId, Size> = Map(),  // How many messages preceded each node's latest crash.
+  // How many messages preceded each node's latest crash.
+
+  // For each node that has crashed, how many messages anyone had sent by its latest crash.
+  message_count_at_crash: Map<NodeId, Size> = Map(),
 }
 
 pub fn parse(text: Str) -> Scenario {
@@ -174,7 +177,7 @@ fn Parser.withdraw(edit self, name: Str, sender: Str) -> Action {
   id = @message(name)
   node = @node_in_role(sender, :dispatcher)
   if @scenario.labels[id].sender != node { fail Problem { text: "{sender} didn't send {name}" } }
-  if @sent_by_crash.get(node) is some(count) and id < count {
+  if @message_count_at_crash.get(node) is some(count) and id < count {
     fail Problem { text: "{sender} has crashed since sending {name}" }
   }
 
@@ -200,7 +203,7 @@ fn Parser.add_label(edit self, name: Str, sender: Str) -> Label {
 fn Parser.crash(edit self, name: Str) -> Action {
   id = @node(name)
   if not @down.add(id) { fail Problem { text: "{name} is already down" } }
-  @sent_by_crash[id] = @scenario.labels.size
+  @message_count_at_crash[id] = @scenario.labels.size
   :crash(id)
 }
 

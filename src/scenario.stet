@@ -34,8 +34,11 @@ pub data Scenario {
   members: List<Member> = [],  // By node id.
   labels: List<Label> = [],  // By message id, which counts the messages in the order they're sent.
   conditions: Conditions = Conditions {},
-  timeout: Span = 500ms,     // How long a node waits for a final timestamp before it asks around.
   events: List<Event> = [],  // In order of time.
+
+  // How long a node waits before it asks for a message's proposals or seals, asks again, or
+  // repeats the outcome.
+  timeout: Span = 500ms,
 }
 
 pub fn Scenario.node_name(self, id: NodeId) -> Str { @members[id].name }
