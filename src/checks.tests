@@ -27,7 +27,7 @@ pub fn expect_safe(cluster: Cluster) {
     var rest = addressed
     for id in delivered {
       expect rest.has(id)
-      if cluster.messages[id].cancels is some(request) { expect not rest.has(request) }
+      if cluster.messages[id].cancels is some(request) { expect not rest.has(request.id) }
       rest.retain(other => other != id)
       for later in rest { edges.push((id, later)) }
     }

@@ -3,7 +3,7 @@
 import ./guarantees
 import ./history { History, stays_backed }
 import ./node { Effects, Node }
-import ./protocol { Envelope, Message, MessageId, NodeId, Packet }
+import ./protocol { Envelope, Message, MessageId, NodeId, Packet, Request }
 
 // Names an envelope that's in flight. The caller never hands in an envelope, so it can't forge one.
 pub type Ticket = Size
@@ -20,7 +20,6 @@ pub type Cluster {
 }
   claim @senders.size == @messages.size
   claim every id, message in @messages { message.id == id }
-  claim every message in @messages { message.cancels is not none or message.request_to.is_empty() }
   claim every id, node in @nodes { node.coordinator.node == id and @history().backs_node(node) }
   claim every _, envelope in @in_flight { @history().backs_envelope(envelope) }
 
@@ -129,13 +128,12 @@ pub fn Cluster.cancel(edit self, sender: NodeId, request: MessageId, to: [NodeId
   claim @times_new_waits(old self, sender, result.timers)
   claim @asks_around(sender, @messages[old @messages.size], result)
 
-  (text, request_to) = (@messages[request].text, @messages[request].to)
-  @submit(sender, Message { id: @messages.size, to, text, cancels: request, request_to })
+  cancels = Request { id: request, to: @messages[request].to }
+  @submit(sender, Message { id: @messages.size, to, text: @messages[request].text, cancels })
 }
 
 fn Cluster.submit(edit self, sender: NodeId, take message: Message) -> Work {
   proved require message.id == @messages.size
-  proved require message.cancels is not none or message.request_to.is_empty()
   proved require History { ..@history(), messages: @messages + [message] }.has_sent(message)
 
   claim @messages == old @messages + [old message]

@@ -65,7 +65,7 @@ pub proof fn outsiders_hear_nothing(cluster: Cluster, id: MessageId, outsider: N
   claim every _, envelope in cluster.in_flight {
     is_about_it = match envelope.packet {
       :withdrawn(message) => message.id == id
-      :ask(message) | :seal(message) => message.id == id or message.cancels == id
+      :ask(message) | :seal(message) => message.id == id or message.cancels?.id == id
       :proposal(about, _) | :final(about, _) | :sealed(about, _) | :confirm(about) => about == id
     }
 
@@ -115,12 +115,12 @@ pub proof fn delivered_at_its_final(cluster: Cluster, district: NodeId, place: P
   claim entries[id].final is some(final)
     and (at == final
       or (at > final
-        and cluster.messages[id].cancels is some(request)
+        and cluster.messages[id].cancels?.id is some(request)
         and entries[request].final == at
         and any other in cluster.messages[request].to { not cluster.messages[id].to.has(other) }))
 
   final = entries[id].final else return
-  request = cluster.messages[id].cancels else return
+  request = cluster.messages[id].cancels?.id else return
   request_is_earlier(cluster, id, request, final)
   prove entries[request].final is some(largest) and cluster.history().is_final(request, largest)
 }
@@ -131,7 +131,7 @@ pub proof fn a_request_keeps_its_districts(cluster: Cluster, district: NodeId, i
   require district < cluster.nodes.size, cluster.nodes[district].ledger.entries.has(id)
 
   claim cluster.nodes[district].ledger.entries[id].message == cluster.messages[id]
-  claim if cluster.messages[id].cancels is some(request) {
+  claim if cluster.messages[id].cancels?.id is some(request) {
     every each in cluster.messages[id].to { cluster.messages[request].to.has(each) }
   }
 }
@@ -228,12 +228,12 @@ pub proof fn request_comes_first(cluster: Cluster, district: NodeId, at: Size) {
   require district < cluster.nodes.size, at < cluster.nodes[district].ledger.delivered.size
 
   delivered = cluster.nodes[district].ledger.delivered
-  claim if cluster.messages[delivered[at].1].cancels is some(request) {
+  claim if cluster.messages[delivered[at].1].cancels?.id is some(request) {
     any i in 0..at { delivered[i].1 == request }
   }
 
   ledger = cluster.nodes[district].ledger
-  request = cluster.messages[delivered[at].1].cancels else return
+  request = cluster.messages[delivered[at].1].cancels?.id else return
   prove ledger.has_final(request)
   sealed_off_is_never_announced(cluster, request)
   prove not ledger.dropped.has(request)
@@ -299,7 +299,7 @@ pub proof fn only_a_sender_causes_a_drop(cluster: Cluster, id: MessageId) {
   require cluster.is_dropped(id)
 
   claim cluster.history().sender_withdrew(id)
-    or (cluster.messages[id].cancels is some(request)
+    or (cluster.messages[id].cancels?.id is some(request)
       and cluster.history().sender_withdrew(request))
 }
 
@@ -308,7 +308,7 @@ proof fn droppable_is_never_delivered(cluster: Cluster, id: MessageId) {
 
   sealed_off_is_never_announced(cluster, id)
   message = cluster.messages.get(id) else return
-  if message.cancels is some(request) { sealed_off_is_never_announced(cluster, request) }
+  if message.cancels?.id is some(request) { sealed_off_is_never_announced(cluster, request) }
 }
 
 // Whoever announced the final timestamp had each district's proposal, so it's the sender, or that
@@ -319,7 +319,7 @@ proof fn sealed_off_is_never_announced(cluster: Cluster, id: MessageId) {
 
 // Each of a cancellation's districts proposed less for the request than its final timestamp.
 proof fn request_is_earlier(cluster: Cluster, id: MessageId, request: MessageId, final: Timestamp) {
-  require cluster.history().is_final(id, final), cluster.messages[id].cancels == request
+  require cluster.history().is_final(id, final), cluster.messages[id].cancels?.id == request
 
   claim every district in cluster.messages[id].to {
     cluster.history().proposal(district, request) is some(proposal) and proposal < final

@@ -16,11 +16,11 @@ pub spec fn History.involves(self, id: MessageId, node: NodeId) -> Bool {
 
 pub spec fn History.has_sent(self, message: Message) -> Bool {
   @messages.get(message.id) == message
-    and if message.cancels is some(id) {
-      id < message.id
-        and @messages.get(id) == message.canceled_request()
+    and if message.cancels is some(request) {
+      request.id < message.id
+        and @messages.get(request.id) == message.canceled_request()
         and not message.to.is_empty()
-        and every district in message.to { message.request_to.has(district) }
+        and every district in message.to { request.to.has(district) }
     }
 }
 
@@ -114,7 +114,7 @@ pub spec fn History.is_sealed_off(self, id: MessageId) -> Bool {
 // The message is sealed off, or the request that it cancels is.
 pub spec fn History.may_drop(self, id: MessageId) -> Bool {
   @messages.get(id) is some(message)
-    and (@is_sealed_off(id) or (message.cancels is some(request) and @is_sealed_off(request)))
+    and (@is_sealed_off(id) or (message.cancels is some(request) and @is_sealed_off(request.id)))
 }
 
 pub spec fn History.backs_envelope(self, envelope: Envelope) -> Bool {

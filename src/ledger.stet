@@ -6,18 +6,19 @@ import ./protocol { Message, MessageId, NodeId, Place, Timestamp }
 
 pub data Entry { message: Message, proposal: Timestamp, final: Timestamp? = none }
 
-// The message's own timestamp, which is its proposal until it's final.
-fn Entry.timestamp(self) -> Timestamp { @final else @proposal }
-
 // Until a message is final, and so is any request that it cancels, this is the earliest place that
 // it could end up in.
-//
-// A cancellation's own timestamp can be lower than its request's final one. It's then placed by the
-// request's, where its later id puts it behind.
 pub fn Entry.place(self, entries: Map<MessageId, Entry>) -> Place {
-  own = @timestamp()
-  request = @message.cancels else return (own, @message.id)
-  (max(own, entries.get(request)?.final else own), @message.id)
+  request = @message.cancels else return @place_given(request_final: none)
+  @place_given(entries.get(request.id)?.final)
+}
+
+// A message is placed by its own timestamp, which is its proposal until it's final. But a
+// cancellation's can be lower than its request's final one. It's then placed by the request's,
+// where its later id puts it behind.
+fn Entry.place_given(self, request_final: Timestamp?) -> Place {
+  own = @final else @proposal
+  (max(own, request_final else own), @message.id)
 }
 
 pub type Ledger {
@@ -68,7 +69,7 @@ pub type Ledger {
   // A cancellation is proposed after its request and dropped with it, and isn't delivered unless
   // the request is final.
   claim every id, entry in @entries {
-    if entry.message.cancels is some(canceled) {
+    if entry.message.cancels?.id is some(canceled) {
       @entries.get(canceled) is some(request)
         and request.message.cancels is none
         and request.proposal < entry.proposal
@@ -79,19 +80,19 @@ pub type Ledger {
   }
   claim every place in @delivered {
     if @entries.get(place.1) is some(entry) and entry.message.cancels is some(request) {
-      @entries.get(request) is some(first) and first.final is not none
+      @entries.get(request.id) is some(first) and first.final is not none
     }
   }
   claim every request, ids in @cancellations {
     every id in ids {
-      @entries.get(id) is some(entry) and entry.message.cancels == request
+      @entries.get(id) is some(entry) and entry.message.cancels?.id == request
     }
   }
 
 pub spec fn Ledger.place(self, id: MessageId) -> Place { @entries[id].place(@entries) }
 
 pub spec fn Ledger.holds_cancellation(self, id: MessageId, request: MessageId) -> Bool {
-  @entries.get(id) is some(entry) and entry.message.cancels == request
+  @entries.get(id) is some(entry) and entry.message.cancels?.id == request
 }
 
 // The district has the message, but neither its final timestamp nor its withdrawal.
@@ -108,7 +109,7 @@ pub spec fn Ledger.has_outcome(self, id: MessageId) -> Bool { @has_final(id) or 
 // The message isn't dropped, and if it's a cancellation, its request is here and isn't either.
 pub spec fn Ledger.may_propose(self, message: Message) -> Bool {
   not @dropped.has(message.id)
-    and if message.cancels is some(id) {
+    and if message.cancels?.id is some(id) {
       not @dropped.has(id) and @entries.get(id) is some(request) and request.message.cancels is none
     }
 }
@@ -147,7 +148,10 @@ pub fn Ledger.propose(edit self, message: Message) -> ignorable Bool {
   @clock += 1
   @entries[message.id] = Entry { message, proposal: @clock }
   _ = @pending.put((@clock, message.id), ())
-  if message.cancels is some(request) { @cancellations.get_or_insert(request, []).push(message.id) }
+  if message.cancels is some(request) {
+    @cancellations.get_or_insert(request.id, []).push(message.id)
+  }
+
   true
 }
 
@@ -207,7 +211,7 @@ pub fn Ledger.finalize(edit self, id: MessageId, final: Timestamp) {
 
   // A request that isn't final is still pending, ahead of its cancellations.
   prove every next in @pending.entries() {
-    if @entries.get(next.key.1)?.message.cancels is some(canceled) {
+    if @entries.get(next.key.1)?.message.cancels?.id is some(canceled) {
       @entries.get(canceled) is some(request)
         and (request.final is not none
           or (@pending.has((request.proposal, canceled)) and request.proposal < next.key.0))
@@ -229,10 +233,10 @@ fn record_final(
   proved require every other, each in entries { each.message.id == other }
   proved require entries.get(id) is some(entry)
     and entry.final is none
-    and entry.message.cancels != id
+    and entry.message.cancels?.id != id
     and pending.has(entry.place(entries))
   proved require every other: MessageId {
-    cancellations.has(other) == (entries.get(other)?.message.cancels == id)
+    cancellations.has(other) == (entries.get(other)?.message.cancels?.id == id)
   }
 
   claim entries.get(id) == Entry { ..(old entries)[id], final }
@@ -257,18 +261,17 @@ fn record_final(
     invariant every place: Place {
       pending.has(place)
         == if cancellations[..done].has(place.1)
-            and entries.get(place.1)?.timestamp() is some(own)
-            and before.has((own, place.1)) {
-              place.0 == max(own, final)
+            and entries.get(place.1) is some(moved)
+            and before.has(moved.place_given(request_final: none)) {
+              place == moved.place_given(final)
             } else {
               before.has(place)
             }
     }
 
-    own = entries[each].timestamp()
-    if own < final and pending.remove((own, each)) is not none {
-      _ = pending.put((final, each), ())
-    }
+    entry = entries[each]
+    (from, to) = (entry.place_given(request_final: none), entry.place_given(final))
+    if from != to and pending.remove(from) is not none { _ = pending.put(to, ()) }
   }
 }
 
@@ -351,7 +354,7 @@ fn deliver_ready(
 pub fn Ledger.has_heard_of(self, id: MessageId) -> Bool { @entries.has(id) or @dropped.has(id) }
 
 pub fn Ledger.has_dropped_it_or_its_request(self, message: Message) -> Bool {
-  @dropped.has(message.id) or (message.cancels is some(request) and @dropped.has(request))
+  @dropped.has(message.id) or (message.cancels is some(request) and @dropped.has(request.id))
 }
 
 // Returns the message at the head of the queue, which everything else that's pending is stuck

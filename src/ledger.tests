@@ -1,4 +1,10 @@
+import ./protocol { Request }
+
 fn message(id: MessageId) -> Message { Message { id, to: [0], text: "Mill Road" } }
+
+fn cancellation(id: MessageId, request: MessageId) -> Message {
+  Message { ..message(id), cancels: Request { id: request, to: message(request).to } }
+}
 
 fn having_proposed(ids: [MessageId]) -> Ledger {
   var ledger = Ledger.new()
@@ -55,13 +61,13 @@ test "a drop frees what was stuck behind the message" {
 
 test "a request's cancellations are dropped with it, whenever their final timestamps come" {
   var ledger = having_proposed([0])
-  for id in [2, 1] { ledger.propose(Message { ..message(id), cancels: 0 }) }
+  for id in [2, 1] { ledger.propose(cancellation(id, 0)) }
   ledger.finalize(2, 2)
   ledger.drop(0)
   ledger.finalize(1, 3)
   expect ledger.dropped.keys() == [0, 1, 2]
   expect ledger.delivered.is_empty() and ledger.blocker() is none
-  expect ledger.has_dropped_it_or_its_request(Message { ..message(3), cancels: 0 })
+  expect ledger.has_dropped_it_or_its_request(cancellation(3, 0))
 }
 
 test "a final timestamp for a dropped message doesn't move the clock" {
@@ -74,15 +80,11 @@ test "a final timestamp for a dropped message doesn't move the clock" {
 
 test "dropping a cancellation leaves its request and the other cancellations" {
   var ledger = having_proposed([0])
-  for id in [1, 2] { ledger.propose(Message { ..message(id), cancels: 0 }) }
+  for id in [1, 2] { ledger.propose(cancellation(id, 0)) }
   ledger.drop(1)
   ledger.finalize(2, 3)
   ledger.finalize(0, 1)
   expect ledger.dropped.keys() == [1] and ledger.delivered == [(1, 0), (3, 2)]
-}
-
-fn cancellation(id: MessageId, request: MessageId) -> Message {
-  Message { ..message(id), cancels: request }
 }
 
 test "a cancellation with a lower final timestamp follows its request, whichever is final first" {

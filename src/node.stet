@@ -45,7 +45,7 @@ pub spec fn Node.has_stopped(self, id: MessageId) -> Bool {
 
 // If the message is a cancellation, what this node has under the id that it cancels is a request.
 pub spec fn Node.fits(self, message: Message) -> Bool {
-  if message.cancels is some(id) and @ledger.entries.get(id) is some(request) {
+  if message.cancels?.id is some(id) and @ledger.entries.get(id) is some(request) {
     request.message.cancels is none
   }
 }
@@ -64,7 +64,7 @@ pub spec fn Node.answers_seal(self, earlier: Node, message: Message, answer: Pac
   id = message.id
   has_told = any other in message.to { earlier.ledger.told.has((id, other)) }
   known = earlier.ledger.entries.get(id)?.final else earlier.ledger.worked_out.get(id)
-  if earlier.ledger.dropped.has(id) or earlier.ledger.dropped.has(message.cancels else id) {
+  if earlier.ledger.dropped.has(id) or earlier.ledger.dropped.has(message.cancels?.id else id) {
     answer == :withdrawn(message) and @ledger.dropped.has(id)
   } else if known is some(final) {
     answer == :final(id, final) and identical(@ledger, earlier.ledger)

@@ -1,3 +1,5 @@
+import ./protocol { Request }
+
 const north: NodeId = 0
 const east: NodeId = 1
 const ana: NodeId = 2
@@ -88,7 +90,7 @@ test "a dispatcher asks again until it's told the final timestamp, and then repe
 }
 
 fn cancel() -> Message {
-  Message { ..cover(), id: 8, cancels: 7, request_to: cover().to }
+  Message { ..cover(), id: 8, cancels: Request { id: 7, to: cover().to } }
 }
 
 test "a request that's recovered from a cancellation keeps all of its own districts" {

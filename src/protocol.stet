@@ -12,17 +12,15 @@ pub type Timestamp = Int
 // A cover request, or the cancellation of one. A cancellation goes to some or all of its request's
 // districts. It repeats their list and the text, so a district that missed the request can recover
 // it.
-pub data Message {
-  id: MessageId,
-  to: List<NodeId>,
-  text: Text,
-  cancels: MessageId? = none,
-  request_to: List<NodeId> = [],  // Only a cancellation has these.
-}
+pub data Message { id: MessageId, to: List<NodeId>, text: Text, cancels: Request? = none }
+
+// The request that a cancellation calls off, with all of its districts.
+pub data Request { id: MessageId, to: List<NodeId> }
 
 // Returns the request that this message cancels, or none if it's a request itself.
 pub fn Message.canceled_request(self) -> Message? {
-  Message { id: try @cancels, to: @request_to, text: @text }
+  request = try @cancels
+  Message { id: request.id, to: request.to, text: @text }
 }
 
 // Only a message's sender and its districts ever deal with it. So of those, the sender is the one

@@ -96,7 +96,7 @@ fn Report.title(self, id: MessageId) -> Text {
   message = @run.cluster.messages[id]
   name = @scenario.message_name(id)
   match message.cancels {
-    some(request) => "{name}: cancel {@scenario.message_name(request)}"
+    some(request) => "{name}: cancel {@scenario.message_name(request.id)}"
     none => "{name}: cover {message.text}".trim_end()
   }
 }

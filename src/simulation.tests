@@ -320,7 +320,7 @@ test "in any storm, a district only drops what was withdrawn, and the trace show
   for (_, happening) in watch(script, seed) {
     if happening is :withdrew(id) { _ = withdrawn.add(id) }
     if happening is :dropped(district, id) {
-      expect withdrawn.has(id) or withdrawn.has(run.cluster.messages[id].cancels else id)
+      expect withdrawn.has(id) or withdrawn.has(run.cluster.messages[id].cancels?.id else id)
       traced[district].push(id)
     }
   }
