@@ -175,29 +175,28 @@ pub fn Cluster.arrive(edit self, ticket: Ticket) -> Work {
     :ask(message) | :seal(message) => result.tickets is [only]
       and @in_flight.get(only) is some(reply)
       and reply.to == came.from
-      and reply.packet is :proposal(_, _) | :final(_, _) | :sealed(_, _) | :withdrawn(_)
+      and reply.packet is :proposal(_, _) | :sealed(_, _) | :outcome(_)
       and reply.packet.message_id() == message.id
     :proposal(id, _) => if (old @nodes)[came.to].coordinator.rounds.get(id) is some(was)
         and every each in was.message.to { each == came.from or was.proposals.has(each) } {
       result.tickets.size == was.message.to.size and every at, sent in result.tickets {
         @in_flight.get(sent) is some(announcement)
           and announcement.to == was.message.to[at]
-          and announcement.packet is :final(about, _)
+          and announcement.packet is :outcome(:final(about, _))
           and about == id
       }
     }
-    :final(id, _) => not @awaits_outcome(came.to, id)
-    :withdrawn(message) =>
+    :outcome(:final(id, _)) => not @awaits_outcome(came.to, id)
+    :outcome(:withdrawn(message)) =>
       message.is_sender(came.to) or @nodes[came.to].ledger.dropped.has(message.id)
     :sealed(_, _) => every sent in result.tickets {
-      @in_flight.get(sent)?.packet is some(:withdrawn(_))
+      @in_flight.get(sent)?.packet is some(:outcome(:withdrawn(_)))
     }
     :confirm(_) => result.tickets.is_empty()
   }
 
   // A district confirms each outcome from the sender. No other gets any answer.
-  claim if (old @in_flight).get(ticket) is some(came)
-      and came.packet is :final(_, _) | :withdrawn(_) {
+  claim if (old @in_flight).get(ticket) is some(came) and came.packet is :outcome(_) {
     id = came.packet.message_id()
     if @history().is_sender_and_district(id, came.from, came.to) {
       result.tickets is [only]
@@ -210,7 +209,7 @@ pub fn Cluster.arrive(edit self, ticket: Ticket) -> Work {
   envelope = @in_flight[ticket]
   spec before = @history()
   effects = @nodes[envelope.to].receive(envelope)
-  prove if envelope.packet is :final(_, _) | :withdrawn(_) {
+  prove if envelope.packet is :outcome(_) {
     id = envelope.packet.message_id()
     if before.is_sender_and_district(id, envelope.from, envelope.to) {
       effects.sends == [Envelope { from: envelope.to, to: envelope.from, packet: :confirm(id) }]
@@ -239,7 +238,7 @@ pub fn Cluster.time_out(edit self, id: NodeId, message: MessageId) -> Work {
   claim if @nodes[id].coordinator.repeats.get(message) is some(repeat) {
     result.tickets.size == repeat.unconfirmed.size and every at, ticket in result.tickets {
       @in_flight.get(ticket)
-        == Envelope { from: id, to: repeat.unconfirmed[at], packet: repeat.outcome }
+        == Envelope { from: id, to: repeat.unconfirmed[at], packet: :outcome(repeat.outcome) }
     }
   } else if @nodes[id].coordinator.rounds.has(message) {
     @asks_around(id, @messages[message], result)

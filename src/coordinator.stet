@@ -6,7 +6,7 @@
 // A crash loses all of this. That's safe, since a district never goes back on a proposal or a
 // seal, so every round for a message reaches the same answer.
 import ./history { History }
-import ./protocol { Envelope, Message, MessageId, NodeId, Packet, Timestamp }
+import ./protocol { Envelope, Message, MessageId, NodeId, Outcome, Packet, Timestamp }
 
 pub data Round { message: Message, proposals: Map<NodeId, Timestamp> = Map() }
 
@@ -57,8 +57,11 @@ proof fn enough_seals(history: History, round: SealRound) {
   }
 }
 
+// A final timestamp that has just been worked out, and the envelopes that tell the districts.
+pub data Announcement { final: Timestamp, sends: List<Envelope> }
+
 // An outcome that its sender is repeating. The districts are in the order they're addressed.
-pub data Repeat { outcome: Packet, unconfirmed: List<NodeId> }
+pub data Repeat { outcome: Outcome, unconfirmed: List<NodeId> }
 
 pub type Coordinator {
   pub readonly node: NodeId,
@@ -106,20 +109,21 @@ pub fn Coordinator.ask(edit self, message: Message) -> List<Envelope> {
   @to_each(message.to, :ask(message))
 }
 
-// Counts a district's proposal. The last one closes the round, and returns the announcements.
+// Counts a district's proposal. The last one closes the round, and returns the announcement.
 pub fn Coordinator.count(
   edit self,
   id: MessageId,
   district: NodeId,
   proposal: Timestamp,
-) -> List<Envelope> {
+) -> Announcement? {
   // The announcement goes out as soon as the addressed districts have proposed. Nobody else counts.
   claim if (old @rounds).get(id) is some(was) {
     if every each in was.message.to { each == district or was.proposals.has(each) } {
-      result.map(envelope => envelope.to) == was.message.to
-        and every envelope in result { envelope.packet is :final(_, _) }
+      result is some(made)
+        and made.sends.map(envelope => envelope.to) == was.message.to
+        and every envelope in made.sends { envelope.packet == :outcome(:final(id, made.final)) }
     } else {
-      result.is_empty()
+      result is none
     }
   }
 
@@ -127,17 +131,17 @@ pub fn Coordinator.count(
     if history.backs_coordinator(old self)
         and history.proposal(district, id) == proposal
         and history.may_hold(id, district, @node)
-        and (result.is_empty() or history.final_was_announced(id)) {
-      history.backs_coordinator(self) and history.backs_envelopes(result)
+        and (result is none or history.final_was_announced(id)) {
+      history.backs_coordinator(self) and history.backs_envelopes(result?.sends else [])
     }
   }
 
-  edit round = @rounds.get(id) else return []
+  edit round = @rounds.get(id) else return none
   round.proposals[district] = proposal
-  final = round.final() else return []
-  announcements = @to_each(round.message.to, :final(id, final))
+  final = try round.final()
+  sends = @to_each(round.message.to, :outcome(:final(id, final)))
   @close(:final(id, final))
-  announcements
+  Announcement { final, sends }
 }
 
 // Stops collecting the message's proposals, and opens a round of seals or carries on with it.
@@ -175,7 +179,7 @@ pub fn Coordinator.count_seal(
       seals.get(each) is some(named) and every other in named { seals.has(other) }
     } {
       result.map(envelope => envelope.to) == was.message.to
-        and every envelope in result { envelope.packet == :withdrawn(was.message) }
+        and every envelope in result { envelope.packet == :outcome(:withdrawn(was.message)) }
     } else {
       result.is_empty()
     }
@@ -207,14 +211,14 @@ pub fn Coordinator.count_seal(
     enough_seals(history, open)
   }
 
-  outcome = Packet.withdrawn(round.message)
-  announcements = @to_each(round.message.to, outcome)
+  outcome = Outcome.withdrawn(round.message)
+  announcements = @to_each(round.message.to, :outcome(outcome))
   @close(outcome)
   announcements
 }
 
 // Ends the round, if it's open. The message's sender goes on to repeat the outcome.
-pub fn Coordinator.close(edit self, outcome: Packet) {
+pub fn Coordinator.close(edit self, outcome: Outcome) {
   claim every id, _ in @rounds { (old @rounds).has(id) }
   claim every history: History {
     if history.backs_coordinator(old self) and history.backs_outcome(outcome) {
@@ -254,7 +258,7 @@ pub fn Coordinator.stop_proposals(edit self, id: MessageId) { @rounds.swap_remov
 // isn't repeating it.
 pub fn Coordinator.repeat(self, id: MessageId) -> List<Envelope>? {
   repeat = try @repeats.get(id)
-  @to_each(repeat.unconfirmed, repeat.outcome)
+  @to_each(repeat.unconfirmed, :outcome(repeat.outcome))
 }
 
 // Counts a district's confirmation. The last one ends the repeats.

@@ -6,21 +6,25 @@ fn to_both(packet: Packet) -> List<Envelope> {
   [Envelope { from: dispatcher, to: 0, packet }, Envelope { from: dispatcher, to: 2, packet }]
 }
 
+fn announcement(final: Timestamp) -> Announcement {
+  Announcement { final, sends: to_both(:outcome(:final(7, final))) }
+}
+
 test "the largest proposal is announced once every addressed district has answered" {
   var coordinator = Coordinator.new(dispatcher)
   expect coordinator.ask(cover()) == to_both(:ask(cover()))
 
   (first, second) = each((3, 5), (5, 3), (5, 5))
-  expect coordinator.count(7, 0, first).is_empty()
-  expect coordinator.count(7, 2, second) == to_both(:final(7, 5))
+  expect coordinator.count(7, 0, first) is none
+  expect coordinator.count(7, 2, second) == announcement(5)
   expect coordinator.rounds.is_empty()
 }
 
 test "a repeated proposal doesn't stand in for a missing one" {
   var coordinator = Coordinator.new(dispatcher)
   _ = coordinator.ask(cover())
-  expect coordinator.count(7, 0, 3).is_empty()
-  expect coordinator.count(7, 0, 3).is_empty()
+  expect coordinator.count(7, 0, 3) is none
+  expect coordinator.count(7, 0, 3) is none
 }
 
 test "asking again keeps the proposals so far" {
@@ -28,7 +32,7 @@ test "asking again keeps the proposals so far" {
   _ = coordinator.ask(cover())
   _ = coordinator.count(7, 0, 4)
   expect coordinator.ask(cover()) == to_both(:ask(cover()))
-  expect coordinator.count(7, 2, 1) == to_both(:final(7, 4))
+  expect coordinator.count(7, 2, 1) == announcement(4)
 }
 
 test "a proposal for a round that was closed or forgotten is ignored" {
@@ -36,7 +40,7 @@ test "a proposal for a round that was closed or forgotten is ignored" {
   _ = coordinator.ask(cover())
   _ = coordinator.count(7, 0, 4)
   coordinator.close(:final(7, 4))
-  expect coordinator.count(7, 2, 1).is_empty() and coordinator.rounds.is_empty()
+  expect coordinator.count(7, 2, 1) is none and coordinator.rounds.is_empty()
 }
 
 test "the sender repeats the final timestamp, in the order addressed, until all have confirmed" {
@@ -50,7 +54,7 @@ test "the sender repeats the final timestamp, in the order addressed, until all 
     coordinator.close(:final(7, 4))  // Being told again doesn't undo a confirmation.
     repeats = coordinator.repeat(7) else panic("a district has yet to confirm")
     expect repeats.map(envelope => "{envelope.to}").join(" ") == rest
-    expect repeats.all(envelope => envelope.packet == :final(7, 4))
+    expect repeats.all(envelope => envelope.packet == :outcome(:final(7, 4)))
   }
 
   coordinator.confirm(7, 2)
@@ -62,7 +66,7 @@ test "a district that has taken over announces only once" {
   var coordinator = Coordinator.new(0)
   _ = coordinator.ask(cover())
   _ = coordinator.count(7, 0, 4)
-  expect coordinator.count(7, 2, 1).size == 2 and coordinator.repeat(7) is none
+  expect coordinator.count(7, 2, 1)?.sends.size == 2 and coordinator.repeat(7) is none
 }
 
 test "a sender that asks for seals no longer counts proposals" {
@@ -70,7 +74,7 @@ test "a sender that asks for seals no longer counts proposals" {
   _ = coordinator.ask(cover())
   _ = coordinator.count(7, 0, 4)
   expect coordinator.ask_for_seals(cover()) == to_both(:seal(cover()))
-  expect coordinator.count(7, 2, 1).is_empty()
+  expect coordinator.count(7, 2, 1) is none
 }
 
 // District 3 never answers. District 0 hasn't told it, so it doesn't matter that the others have.
@@ -85,7 +89,7 @@ test "the withdrawal is announced once some district and all that it names have 
   }
 
   announcements =
-    message.to.map(to => Envelope { from: dispatcher, to, packet: :withdrawn(message) })
+    message.to.map(to => Envelope { from: dispatcher, to, packet: :outcome(:withdrawn(message)) })
   expect coordinator.count_seal(7, last, told[last]) == announcements
   expect coordinator.count_seal(7, last, told[last]).is_empty()
   expect coordinator.repeat(7) == announcements

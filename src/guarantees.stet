@@ -63,12 +63,8 @@ pub proof fn outsiders_hear_nothing(cluster: Cluster, id: MessageId, outsider: N
   require not cluster.messages[id].to.has(outsider), cluster.senders[id] != outsider
 
   claim every _, envelope in cluster.in_flight {
-    is_about_it = match envelope.packet {
-      :withdrawn(message) => message.id == id
-      :ask(message) | :seal(message) => message.id == id or message.cancels?.id == id
-      :proposal(about, _) | :final(about, _) | :sealed(about, _) | :confirm(about) => about == id
-    }
-
+    is_about_it = envelope.packet.message_id() == id
+      or (envelope.packet is :ask(message) | :seal(message) and message.cancels?.id == id)
     if is_about_it { envelope.to != outsider }
   }
 
@@ -281,8 +277,7 @@ pub proof fn repeats_do_no_harm(cluster: Cluster, node: NodeId, id: MessageId) {
     }
   }
 
-  claim repeat.outcome is :final(_, _)
-    or (repeat.outcome is :withdrawn(_) and not cluster.is_delivered(id))
+  claim if repeat.outcome is :withdrawn(_) { not cluster.is_delivered(id) }
 
   droppable_is_never_delivered(cluster, id)
 }

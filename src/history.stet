@@ -5,7 +5,7 @@
 // backs can go stale, however late or often an envelope arrives.
 import ./coordinator { Coordinator }
 import ./node { Node }
-import ./protocol { Envelope, Message, MessageId, NodeId, Packet, Timestamp }
+import ./protocol { Envelope, Message, MessageId, NodeId, Outcome, Timestamp }
 
 pub spec data History { messages: List<Message>, senders: List<NodeId>, nodes: List<Node> }
 
@@ -130,18 +130,17 @@ pub spec fn History.backs_packet(self, envelope: Envelope) -> Bool {
       @has_sent(message) and message.to.has(envelope.to) and @sender_withdrew(message.id)
     :proposal(id, proposal) =>
       @proposal(envelope.from, id) == proposal and @may_hold(id, envelope.from, envelope.to)
-    :final(_, _) | :withdrawn(_) => @backs_outcome(envelope.packet)
+    :outcome(outcome) => @backs_outcome(outcome)
     :sealed(id, told) => @backs_seal(id, envelope.from, told)
     :confirm(id) =>
       @is_sender_and_district(id, envelope.to, envelope.from) and @knows_outcome(envelope.from, id)
   }
 }
 
-pub spec fn History.backs_outcome(self, outcome: Packet) -> Bool {
+pub spec fn History.backs_outcome(self, outcome: Outcome) -> Bool {
   match outcome {
     :final(id, final) => @is_final(id, final)
     :withdrawn(message) => @has_sent(message) and @may_drop(message.id)
-    else => false
   }
 }
 

@@ -1,9 +1,9 @@
 // The rules that every node follows. A dispatcher is just a node that no message is addressed to.
 // They use no clock and no network: each takes one event, and returns what to send.
-import ./coordinator { Coordinator }
+import ./coordinator { Announcement, Coordinator }
 import ./history { History }
 import ./ledger { Ledger }
-import ./protocol { Envelope, Message, MessageId, NodeId, Packet, Timestamp }
+import ./protocol { Envelope, Message, MessageId, NodeId, Outcome, Packet, Timestamp }
 
 // The ledger is on disk, and the coordinator is only in memory.
 pub type Node {
@@ -65,11 +65,11 @@ pub spec fn Node.answers_seal(self, earlier: Node, message: Message, answer: Pac
   has_told = any other in message.to { earlier.ledger.told.has((id, other)) }
   known = earlier.ledger.entries.get(id)?.final else earlier.ledger.worked_out.get(id)
   if earlier.ledger.dropped.has(id) or earlier.ledger.dropped.has(message.cancels?.id else id) {
-    answer == :withdrawn(message) and @ledger.dropped.has(id)
+    answer == :outcome(:withdrawn(message)) and @ledger.dropped.has(id)
   } else if known is some(final) {
-    answer == :final(id, final) and identical(@ledger, earlier.ledger)
+    answer == :outcome(:final(id, final)) and identical(@ledger, earlier.ledger)
   } else if not has_told {
-    answer == :withdrawn(message) and @ledger.dropped.has(id)
+    answer == :outcome(:withdrawn(message)) and @ledger.dropped.has(id)
   } else {
     answer == :sealed(id, @ledger.districts_told(message))
       and @ledger.sealed.has(id)
@@ -123,9 +123,9 @@ pub fn Node.withdraw(edit self, id: MessageId) -> Effects {
 }
 
 pub fn Node.receive(edit self, envelope: Envelope) -> Effects {
-  proved require if envelope.packet is :final(id, final)
+  proved require if envelope.packet is :outcome(:final(id, final))
       and @ledger.entries.get(id) is some(entry) {
-    final >= entry.proposal
+    final >= entry.proposal and entry.message.to.has(@coordinator.node)
   }
 
   proved require if envelope.packet is :ask(message) { @fits(message) }
@@ -157,31 +157,33 @@ pub fn Node.receive(edit self, envelope: Envelope) -> Effects {
     :ask(message) => result.sends is [reply]
       and reply.to == envelope.from
       and if @ledger.dropped.has(message.id) {
-        reply.packet == :withdrawn(message)
+        reply.packet == :outcome(:withdrawn(message))
       } else if @ledger.sealed.has(message.id) and not @ledger.has_final(message.id) {
         reply.packet == :sealed(message.id, @ledger.districts_told(message))
       } else {
         @ledger.entries.get(message.id) is some(entry) and match entry.final {
-          some(final) => reply.packet == :final(message.id, final)
+          some(final) => reply.packet == :outcome(:final(message.id, final))
           none => reply.packet == :proposal(message.id, entry.proposal)
         }
       }
     :proposal(id, _) => if (old @coordinator.rounds).get(id) is some(was) {
       if every each in was.message.to { each == envelope.from or was.proposals.has(each) } {
-        result.sends.map(sent => sent.to) == was.message.to
-          and every sent in result.sends { sent.packet is :final(about, _) and about == id }
+        result.sends.map(sent => sent.to) == was.message.to and every sent in result.sends {
+          sent.packet is :outcome(:final(about, _)) and about == id
+        }
       } else {
         @coordinator.rounds.get(id) is some(round)
           and round.proposals.has(envelope.from)
           and every each, _ in was.proposals { round.proposals.has(each) }
       }
     }
-    :final(id, _) => not @ledger.awaits_outcome(id)
+    :outcome(:final(id, _)) => not @ledger.awaits_outcome(id)
     :seal(message) => result.sends is [reply]
       and reply.to == envelope.from
       and @answers_seal(old self, message, reply.packet)
-    :sealed(_, _) => every sent in result.sends { sent.packet is :withdrawn(_) }
-    :withdrawn(message) => message.is_sender(@coordinator.node) or @ledger.dropped.has(message.id)
+    :sealed(_, _) => every sent in result.sends { sent.packet is :outcome(:withdrawn(_)) }
+    :outcome(:withdrawn(message)) =>
+      message.is_sender(@coordinator.node) or @ledger.dropped.has(message.id)
     :confirm(id) => result.sends.is_empty()
       and if @coordinator.repeats.get(id) is some(repeat) {
         not repeat.unconfirmed.has(envelope.from)
@@ -190,8 +192,8 @@ pub fn Node.receive(edit self, envelope: Envelope) -> Effects {
 
   // A round can only be ended by its own last proposal, as above, by its outcome or by a seal.
   claim every id: MessageId {
-    is_answer = envelope.packet is :proposal(_, _) | :final(_, _) | :withdrawn(_)
-      and envelope.packet.message_id() == id
+    is_answer =
+      envelope.packet is :proposal(_, _) | :outcome(_) and envelope.packet.message_id() == id
     is_answer
       or @ledger.dropped.has(id)
       or @ledger.sealed.has(id)
@@ -225,18 +227,7 @@ pub fn Node.receive(edit self, envelope: Envelope) -> Effects {
     :proposal(id, proposal) => Effects { sends: @count(id, envelope.from, proposal) }
     :seal(message) => Effects { sends: @reply(envelope.from, @seal(message)) }
     :sealed(id, told) => Effects { sends: @coordinator.count_seal(id, envelope.from, told) }
-    :final(id, final) => {
-      @coordinator.close(envelope.packet)
-      if not @ledger.entries.has(id) { return Effects {} }  // A dispatcher has no entry.
-      @ledger.finalize(id, final)
-      confirm(envelope, @ledger.entries[id].message)
-    }
-    :withdrawn(message) => {
-      @coordinator.close(envelope.packet)
-      if message.is_sender(@coordinator.node) { return Effects {} }
-      @drop(message.id)
-      confirm(envelope, message)
-    }
+    :outcome(outcome) => Effects { sends: @record(envelope.from, outcome) }
     :confirm(id) => {
       @coordinator.confirm(id, envelope.from)
       Effects {}
@@ -244,10 +235,31 @@ pub fn Node.receive(edit self, envelope: Envelope) -> Effects {
   }
 }
 
-// A district confirms an outcome only if it came from the message's sender.
-fn confirm(outcome: Envelope, message: Message) -> Effects {
-  if not message.is_sender(outcome.from) { return Effects {} }
-  Effects { sends: [Envelope { from: outcome.to, to: outcome.from, packet: :confirm(message.id) }] }
+// An outcome ends any node's round. A district also saves it, and confirms it if it came from the
+// message's sender.
+fn Node.record(edit self, from: NodeId, outcome: Outcome) -> List<Envelope> {
+  proved require if outcome is :final(id, final) and @ledger.entries.get(id) is some(entry) {
+    final >= entry.proposal
+  }
+
+  @coordinator.close(outcome)
+  districts = @known_districts(outcome)
+  if not districts.has(@coordinator.node) { return [] }
+  is_from_sender = not districts.has(from)
+  match outcome {
+    :final(id, final) => @ledger.finalize(id, final)
+    :withdrawn(message) => @drop(message.id)
+  }
+
+  if is_from_sender { @reply(from, :confirm(outcome.message_id())) } else { [] }
+}
+
+// Returns the districts of the outcome's message, if it carries that or the ledger has it.
+fn Node.known_districts(self, outcome: Outcome) -> [NodeId] {
+  match outcome {
+    :final(id, _) => @ledger.entries.get(id)?.message.to else []
+    :withdrawn(message) => message.to
+  }
 }
 
 fn Node.drop(edit self, id: MessageId) {
@@ -297,8 +309,11 @@ fn Node.answer(edit self, asker: NodeId, message: Message) -> Effects {
 
 // Returns what the district says in place of its proposal, once it has the outcome or has sealed.
 fn Node.settled_answer(self, message: Message) -> Packet? {
-  if @ledger.dropped.has(message.id) { return :withdrawn(message) }
-  if @ledger.entries.get(message.id)?.final is some(final) { return :final(message.id, final) }
+  if @ledger.dropped.has(message.id) { return :outcome(:withdrawn(message)) }
+  if @ledger.entries.get(message.id)?.final is some(final) {
+    return :outcome(:final(message.id, final))
+  }
+
   if @ledger.sealed.has(message.id) { return :sealed(message.id, @ledger.districts_told(message)) }
   none
 }
@@ -316,7 +331,7 @@ fn Node.seal(edit self, message: Message) -> Packet {
         and if result is :sealed(id, told) {
           history.backs_seal(id, @coordinator.node, told)
         } else {
-          history.backs_outcome(result)
+          result is :outcome(outcome) and history.backs_outcome(outcome)
         }
     }
   }
@@ -324,7 +339,7 @@ fn Node.seal(edit self, message: Message) -> Packet {
   if @ledger.has_dropped_it_or_its_request(message) {
     @drop(message.id)
   } else if @ledger.known_final(message.id) is some(final) {
-    return :final(message.id, final)
+    return :outcome(:final(message.id, final))
   } else {
     @coordinator.stop_proposals(message.id)
     @coordinator.stop(@ledger.seal(message))
@@ -344,15 +359,10 @@ fn Node.count(edit self, id: MessageId, district: NodeId, proposal: Timestamp) -
     }
   }
 
-  announcements = @coordinator.count(id, district, proposal)
-  if announcements is [first, ..] and first.packet is :final(_, final) {
-    @announced_finals = proof_only(@announced_finals + [id])
-    if announcements.any(each => each.to == @coordinator.node) {
-      @ledger.note_worked_out(id, final)
-    }
-  }
-
-  announcements
+  Announcement { final, sends } = @coordinator.count(id, district, proposal) else return []
+  @announced_finals = proof_only(@announced_finals + [id])
+  if sends.any(each => each.to == @coordinator.node) { @ledger.note_worked_out(id, final) }
+  sends
 }
 
 // Makes the first of the two writes that a cancellation can take, and returns the timers for it.

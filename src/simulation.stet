@@ -1,7 +1,7 @@
 // Plays a scenario against a cluster in simulated time. The same seed always gives the same run.
 import ./cluster { Cluster, Ticket, Work }
 import ./network { Network }
-import ./protocol { Envelope, MessageId, NodeId }
+import ./protocol { Envelope, MessageId, NodeId, Outcome }
 import ./scenario { Action, Link, Scenario, Span }
 
 type Job =
@@ -23,9 +23,9 @@ pub type Happening =
   | link_changed(NodeId, NodeId, Link)
   | arrived(Envelope)
   | lost(Envelope)
-  | missed(Envelope)                                  // It came while its node was down.
-  | timed_out(NodeId, MessageId)                      // It asks around.
-  | repeated(NodeId, MessageId, is_withdrawal: Bool)  // It timed out, and repeats the outcome.
+  | missed(Envelope)              // It came while its node was down.
+  | timed_out(NodeId, MessageId)  // It asks around.
+  | repeated(NodeId, Outcome)     // It timed out, and repeats that.
   | dropped(NodeId, MessageId)
   | delivered(NodeId, MessageId)
 
@@ -268,7 +268,7 @@ fn Simulation.time_out(edit self, id: NodeId, message: MessageId) {
 
   work = @cluster.time_out(id, message)
   if @cluster.nodes[id].coordinator.repeats.get(message) is some(repeat) {
-    @happenings.push(:repeated(id, message, repeat.outcome is :withdrawn(_)))
+    @happenings.push(:repeated(id, repeat.outcome))
   } else if not work.tickets.is_empty() {
     @happenings.push(:timed_out(id, message))
   }

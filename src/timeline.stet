@@ -1,6 +1,6 @@
 // Puts what happens during a run into words, for --trace.
 import time
-import ./protocol { Envelope, MessageId }
+import ./protocol { Envelope, MessageId, NodeId }
 import ./scenario { Link, Scenario }
 import ./simulation { Happening }
 
@@ -21,11 +21,11 @@ fn describe(scenario: Scenario, happening: Happening) -> Text {
     :lost(envelope) => "{describe_envelope(scenario, envelope)} (lost)"
     :missed(envelope) =>
       "{describe_envelope(scenario, envelope)} ({scenario.node_name(envelope.to)} is down)"
-    :timed_out(id, message) =>
-      "{scenario.node_name(id)} times out on {scenario.message_name(message)}, and asks around"
-    :repeated(id, message, is_withdrawal) =>
-      "{scenario.node_name(id)} times out on {scenario.message_name(message)}, "
-        + "and repeats the {if is_withdrawal { "withdrawal" } else { "final timestamp" }}"
+    :timed_out(id, message) => on_timeout(scenario, id, message, "asks around")
+    :repeated(id, :final(message, _)) =>
+      on_timeout(scenario, id, message, "repeats the final timestamp")
+    :repeated(id, :withdrawn(message)) =>
+      on_timeout(scenario, id, message.id, "repeats the withdrawal")
     :dropped(id, message) => "{scenario.node_name(id)} drops {scenario.message_name(message)}"
     :delivered(id, message) => "{scenario.node_name(id)} delivers {scenario.message_name(message)}"
   }
@@ -33,6 +33,10 @@ fn describe(scenario: Scenario, happening: Happening) -> Text {
 
 fn by_sender(scenario: Scenario, verb: Str, id: MessageId) -> Text {
   "{scenario.node_name(scenario.labels[id].sender)} {verb} {scenario.message_name(id)}"
+}
+
+fn on_timeout(scenario: Scenario, id: NodeId, message: MessageId, deed: Str) -> Text {
+  "{scenario.node_name(id)} times out on {scenario.message_name(message)}, and {deed}"
 }
 
 fn describe_link(link: Link) -> Text {
@@ -48,10 +52,10 @@ fn describe_envelope(scenario: Scenario, envelope: Envelope) -> Text {
   contents = match envelope.packet {
     :ask(_) => "ask about {name}"
     :proposal(_, proposal) => "propose {proposal} for {name}"
-    :final(_, final) => "final {final} for {name}"
     :seal(_) => "seal {name}"
     :sealed(_, told) => "sealed {name}, told {told.map(id => scenario.node_name(id)).join(" and ")}"
-    :withdrawn(_) => "withdrawn {name}"
+    :outcome(:final(_, final)) => "final {final} for {name}"
+    :outcome(:withdrawn(_)) => "withdrawn {name}"
     :confirm(_) => "confirm {name}"
   }
 
