@@ -152,7 +152,7 @@ fn Cluster.submit(edit self, sender: NodeId, take message: Message) -> Work {
 // Sends nothing if it's too late.
 pub fn Cluster.withdraw(edit self, sender: NodeId, message: MessageId) -> Work {
   claim @times_new_waits(old self, sender, result.timers)
-  claim if (old @nodes)[sender].coordinator.rounds.has(message)
+  claim if (old @nodes)[sender].coordinator.collects_proposals(message)
       and not @messages[message].to.has(sender) {
     @sends_to_each(sender, @messages[message], :seal(@messages[message]), result)
   } else {
@@ -177,7 +177,7 @@ pub fn Cluster.arrive(edit self, ticket: Ticket) -> Work {
       and reply.to == came.from
       and reply.packet is :proposal(_, _) | :sealed(_, _) | :outcome(_)
       and reply.packet.message_id() == message.id
-    :proposal(id, _) => if (old @nodes)[came.to].coordinator.rounds.get(id) is some(was)
+    :proposal(id, _) => if (old @nodes)[came.to].coordinator.round(id) is some(was)
         and every each in was.message.to { each == came.from or was.proposals.has(each) } {
       result.tickets.size == was.message.to.size and every at, sent in result.tickets {
         @in_flight.get(sent) is some(announcement)
@@ -235,14 +235,14 @@ pub fn Cluster.time_out(edit self, id: NodeId, message: MessageId) -> Work {
   }
 
   // A sender repeats the outcome to those that haven't confirmed it, or else asks again.
-  claim if @nodes[id].coordinator.repeats.get(message) is some(repeat) {
+  claim if @nodes[id].coordinator.repeat(message) is some(repeat) {
     result.tickets.size == repeat.unconfirmed.size and every at, ticket in result.tickets {
       @in_flight.get(ticket)
         == Envelope { from: id, to: repeat.unconfirmed[at], packet: :outcome(repeat.outcome) }
     }
-  } else if @nodes[id].coordinator.rounds.has(message) {
+  } else if @nodes[id].coordinator.collects_proposals(message) {
     @asks_around(id, @messages[message], result)
-  } else if @nodes[id].coordinator.seal_rounds.has(message) {
+  } else if @nodes[id].coordinator.collects_seals(message) {
     @sends_to_each(id, @messages[message], :seal(@messages[message]), result)
   }
 

@@ -63,40 +63,69 @@ pub data Announcement { final: Timestamp, sends: List<Envelope> }
 // An outcome that its sender is repeating. The districts are in the order they're addressed.
 pub data Repeat { outcome: Outcome, unconfirmed: List<NodeId> }
 
+// What a node is doing about a message. It collects proposals, or seals once the message is being
+// withdrawn. When the outcome is known, a district is done, and the sender repeats it.
+pub type Stage = proposals(Round) | seals(SealRound) | repeats(Repeat)
+
 pub type Coordinator {
   pub readonly node: NodeId,
-  pub readonly rounds: Map<MessageId, Round> = Map(),
-  pub readonly seal_rounds: Map<MessageId, SealRound> = Map(),
-  pub readonly repeats: Map<MessageId, Repeat> = Map(),
+  pub readonly stages: Map<MessageId, Stage> = Map(),
 }
-  claim every id, round in @rounds { round.message.id == id and not @seal_rounds.has(id) }
-  claim every id, round in @seal_rounds { round.message.id == id }
+  claim every id, stage in @stages {
+    match stage {
+      :proposals(round) => round.message.id == id
+      :seals(round) => round.message.id == id
+      :repeats(_) => true
+    }
+  }
+
+pub spec fn Coordinator.works_on(self, id: MessageId) -> Bool { @stages.has(id) }
+
+pub spec fn Coordinator.collects_proposals(self, id: MessageId) -> Bool {
+  @stages.get(id) is some(:proposals(_))
+}
+
+pub spec fn Coordinator.collects_seals(self, id: MessageId) -> Bool {
+  @stages.get(id) is some(:seals(_))
+}
 
 // If a round for the message was open earlier, it still is, and has lost no proposal.
 pub spec fn Coordinator.keeps_round(self, earlier: Coordinator, id: MessageId) -> Bool {
-  if earlier.rounds.get(id) is some(was) {
-    @rounds.get(id) is some(round) and every each, _ in was.proposals { round.proposals.has(each) }
+  if earlier.round(id) is some(was) {
+    @round(id) is some(round) and every each, _ in was.proposals { round.proposals.has(each) }
   }
-}
-
-// It's collecting the message's proposals or seals, or repeating its outcome.
-pub spec fn Coordinator.works_on(self, id: MessageId) -> Bool {
-  @rounds.has(id) or @seal_rounds.has(id) or @repeats.has(id)
 }
 
 pub fn Coordinator.new(node: NodeId) -> Coordinator { Coordinator { node } }
 
-// Opens a round for the message, or carries on with the one that's open. Districts that have
-// answered are asked again, since they may have learned the final timestamp from someone else.
+pub fn Coordinator.round(self, id: MessageId) -> read Round? {
+  if @stages.get(id) is some(:proposals(round)) { round } else { none }
+}
+
+pub fn Coordinator.seal_round(self, id: MessageId) -> read SealRound? {
+  if @stages.get(id) is some(:seals(round)) { round } else { none }
+}
+
+pub fn Coordinator.repeat(self, id: MessageId) -> read Repeat? {
+  if @stages.get(id) is some(:repeats(repeat)) { repeat } else { none }
+}
+
+// This node is still working out the message's outcome, or is repeating it to the district.
+pub fn Coordinator.owes_outcome(self, id: MessageId, district: NodeId) -> Bool {
+  stage = @stages.get(id) else return false
+  match stage {
+    :proposals(_) | :seals(_) => true
+    :repeats(repeat) => repeat.unconfirmed.has(district)
+  }
+}
+
+// Opens a round of proposals for the message.
 pub fn Coordinator.ask(edit self, message: Message) -> List<Envelope> {
-  proved require not @seal_rounds.has(message.id)
+  proved require not @works_on(message.id)
 
   claim result.map(envelope => envelope.to) == message.to
   claim every envelope in result { envelope.from == @node and envelope.packet == :ask(message) }
-
-  // A retry keeps the proposals so far, so they needn't all get through in the same attempt.
-  claim @rounds.get(message.id) is some(round)
-    and identical(round, (old @rounds).get(message.id) else Round { message })
+  claim @round(message.id) is some(round) and identical(round, Round { message })
   claim every history: History {
     if history.backs_coordinator(old self)
         and history.has_sent(message)
@@ -105,8 +134,24 @@ pub fn Coordinator.ask(edit self, message: Message) -> List<Envelope> {
     }
   }
 
-  if not @rounds.has(message.id) { @rounds[message.id] = Round { message } }
+  @stages[message.id] = :proposals(Round { message })
   @to_each(message.to, :ask(message))
+}
+
+// Returns what to send again at the message's stage, or none if this node isn't working on it.
+//
+// The answers so far are kept, so they needn't all get through in the same attempt. Districts that
+// have answered are asked again, since they may have learned the outcome from someone else.
+pub fn Coordinator.retry(self, id: MessageId) -> List<Envelope>? {
+  claim every history: History {
+    if history.backs_coordinator(self) { history.backs_envelopes(result else []) }
+  }
+
+  match try @stages.get(id) {
+    :proposals(round) => @to_each(round.message.to, :ask(round.message))
+    :seals(round) => @to_each(round.message.to, :seal(round.message))
+    :repeats(repeat) => @to_each(repeat.unconfirmed, :outcome(repeat.outcome))
+  }
 }
 
 // Counts a district's proposal. The last one closes the round, and returns the announcement.
@@ -117,7 +162,7 @@ pub fn Coordinator.count(
   proposal: Timestamp,
 ) -> Announcement? {
   // The announcement goes out as soon as the addressed districts have proposed. Nobody else counts.
-  claim if (old @rounds).get(id) is some(was) {
+  claim if (old self).round(id) is some(was) {
     if every each in was.message.to { each == district or was.proposals.has(each) } {
       result is some(made)
         and made.sends.map(envelope => envelope.to) == was.message.to
@@ -136,7 +181,7 @@ pub fn Coordinator.count(
     }
   }
 
-  edit round = @rounds.get(id) else return none
+  :proposals(round) = edit @stages.get(id) else return none
   round.proposals[district] = proposal
   final = try round.final()
   sends = @to_each(round.message.to, :outcome(:final(id, final)))
@@ -144,12 +189,13 @@ pub fn Coordinator.count(
   Announcement { final, sends }
 }
 
-// Stops collecting the message's proposals, and opens a round of seals or carries on with it.
+// Opens a round of seals for the message, in place of any round of proposals.
 pub fn Coordinator.ask_for_seals(edit self, message: Message) -> List<Envelope> {
+  proved require @collects_proposals(message.id) or not @works_on(message.id)
+
   claim result.map(envelope => envelope.to) == message.to
   claim every envelope in result { envelope.from == @node and envelope.packet == :seal(message) }
-  claim @seal_rounds.get(message.id) is some(round)
-    and identical(round, (old @seal_rounds).get(message.id) else SealRound { message })
+  claim @seal_round(message.id) is some(round) and identical(round, SealRound { message })
   claim every history: History {
     if history.backs_coordinator(old self)
         and history.has_sent(message)
@@ -159,8 +205,7 @@ pub fn Coordinator.ask_for_seals(edit self, message: Message) -> List<Envelope> 
     }
   }
 
-  @stop_proposals(message.id)
-  if not @seal_rounds.has(message.id) { @seal_rounds[message.id] = SealRound { message } }
+  @stages[message.id] = :seals(SealRound { message })
   @to_each(message.to, :seal(message))
 }
 
@@ -173,7 +218,7 @@ pub fn Coordinator.count_seal(
   told: [NodeId],
 ) -> List<Envelope> {
   // The announcement goes out as soon as some district, and all that it names, have sealed.
-  claim if (old @seal_rounds).get(id) is some(was) {
+  claim if (old self).seal_round(id) is some(was) {
     seals = SpecMap.of(was.sealed).with_entry(district, told)
     if any each: NodeId {
       seals.get(each) is some(named) and every other in named { seals.has(other) }
@@ -193,7 +238,7 @@ pub fn Coordinator.count_seal(
     }
   }
 
-  edit round = @seal_rounds.get(id) else return []
+  :seals(round) = edit @stages.get(id) else return []
   round.sealed[district] = told
   if not round.is_enough() { return [] }
   spec open = round
@@ -219,7 +264,10 @@ pub fn Coordinator.count_seal(
 
 // Ends the round, if it's open. The message's sender goes on to repeat the outcome.
 pub fn Coordinator.close(edit self, outcome: Outcome) {
-  claim every id, _ in @rounds { (old @rounds).has(id) }
+  claim every id: MessageId {
+    if @collects_proposals(id) { (old self).collects_proposals(id) }
+  }
+
   claim every history: History {
     if history.backs_coordinator(old self) and history.backs_outcome(outcome) {
       history.backs_coordinator(self)
@@ -227,44 +275,37 @@ pub fn Coordinator.close(edit self, outcome: Outcome) {
   }
 
   id = outcome.message_id()
-  message = @rounds.swap_remove(id)?.message else @seal_rounds.swap_remove(id)?.message else return
-  if message.is_sender(@node) { @repeats[id] = Repeat { outcome, unconfirmed: message.to } }
+  edit stage = @stages.get(id) else return
+  (:proposals(Round { message, .. }) | :seals(SealRound { message, .. })) = stage else return
+  if message.is_sender(@node) {
+    stage = :repeats(Repeat { outcome, unconfirmed: message.to })
+  } else {
+    @stages.swap_remove(id)
+  }
 }
 
-// Ends a district's rounds for these messages, with nothing to announce.
+// Ends all work on these messages, with nothing to announce.
 pub fn Coordinator.stop(edit self, ids: [MessageId]) {
   claim every id: MessageId {
-    if ids.has(id) {
-      not @rounds.has(id) and not @seal_rounds.has(id)
-    } else {
-      identical(@rounds.get(id), (old @rounds).get(id))
-        and identical(@seal_rounds.get(id), (old @seal_rounds).get(id))
-    }
+    if ids.has(id) { not @works_on(id) } else { identical(@stages.get(id), (old @stages).get(id)) }
   }
 
   claim every history: History {
     if history.backs_coordinator(old self) { history.backs_coordinator(self) }
   }
 
-  for id in ids {
-    @rounds.swap_remove(id)
-    @seal_rounds.swap_remove(id)
-  }
+  for id in ids { @stages.swap_remove(id) }
 }
 
-pub fn Coordinator.stop_proposals(edit self, id: MessageId) { @rounds.swap_remove(id) }
-
-// Returns the outcome for each district that hasn't confirmed it, or none if this node
-// isn't repeating it.
-pub fn Coordinator.repeat(self, id: MessageId) -> List<Envelope>? {
-  repeat = try @repeats.get(id)
-  @to_each(repeat.unconfirmed, :outcome(repeat.outcome))
+// Ends the message's round of proposals, and leaves any other stage.
+pub fn Coordinator.stop_proposals(edit self, id: MessageId) {
+  if @round(id) is not none { @stages.swap_remove(id) }
 }
 
 // Counts a district's confirmation. The last one ends the repeats.
 pub fn Coordinator.confirm(edit self, id: MessageId, district: NodeId) {
-  claim if (old @repeats).get(id) is some(was) {
-    (@repeats.get(id)?.unconfirmed else []) == was.unconfirmed.filter(each => each != district)
+  claim if (old self).repeat(id) is some(was) {
+    (@repeat(id)?.unconfirmed else []) == was.unconfirmed.filter(each => each != district)
   }
 
   claim every history: History {
@@ -273,9 +314,9 @@ pub fn Coordinator.confirm(edit self, id: MessageId, district: NodeId) {
     }
   }
 
-  edit repeat = @repeats.get(id) else return
+  :repeats(repeat) = edit @stages.get(id) else return
   repeat.unconfirmed.retain(each => each != district)
-  if repeat.unconfirmed.is_empty() { @repeats.swap_remove(id) }
+  if repeat.unconfirmed.is_empty() { @stages.swap_remove(id) }
 }
 
 fn Coordinator.to_each(self, districts: [NodeId], packet: Packet) -> List<Envelope> {

@@ -17,7 +17,7 @@ test "the largest proposal is announced once every addressed district has answer
   (first, second) = each((3, 5), (5, 3), (5, 5))
   expect coordinator.count(7, 0, first) is none
   expect coordinator.count(7, 2, second) == announcement(5)
-  expect coordinator.rounds.is_empty()
+  expect coordinator.round(7) is none
 }
 
 test "a repeated proposal doesn't stand in for a missing one" {
@@ -31,7 +31,7 @@ test "asking again keeps the proposals so far" {
   var coordinator = Coordinator.new(dispatcher)
   _ = coordinator.ask(cover())
   _ = coordinator.count(7, 0, 4)
-  expect coordinator.ask(cover()) == to_both(:ask(cover()))
+  expect coordinator.retry(7) == to_both(:ask(cover()))
   expect coordinator.count(7, 2, 1) == announcement(4)
 }
 
@@ -40,7 +40,7 @@ test "a proposal for a round that was closed or forgotten is ignored" {
   _ = coordinator.ask(cover())
   _ = coordinator.count(7, 0, 4)
   coordinator.close(:final(7, 4))
-  expect coordinator.count(7, 2, 1) is none and coordinator.rounds.is_empty()
+  expect coordinator.count(7, 2, 1) is none and coordinator.round(7) is none
 }
 
 test "the sender repeats the final timestamp, in the order addressed, until all have confirmed" {
@@ -52,7 +52,7 @@ test "the sender repeats the final timestamp, in the order addressed, until all 
   for (district, rest) in [(3, "1 0 2"), (3, "1 0 2"), (0, "1 2"), (1, "2")] {
     coordinator.confirm(7, district)
     coordinator.close(:final(7, 4))  // Being told again doesn't undo a confirmation.
-    repeats = coordinator.repeat(7) else panic("a district has yet to confirm")
+    repeats = coordinator.retry(7) else panic("a district has yet to confirm")
     expect repeats.map(envelope => "{envelope.to}").join(" ") == rest
     expect repeats.all(envelope => envelope.packet == :outcome(:final(7, 4)))
   }
@@ -83,8 +83,9 @@ test "the withdrawal is announced once some district and all that it names have 
   told: List<List<NodeId>> = [[1, 2], [3], [0, 3]]
   (first, second, last) = each((0, 1, 2), (2, 0, 1), (1, 2, 0))
   var coordinator = Coordinator.new(dispatcher)
+  asks = coordinator.ask_for_seals(message)
   for district in [first, second, second] {
-    _ = coordinator.ask_for_seals(message)  // Asking again keeps the seals so far.
+    expect coordinator.retry(7) == asks  // Asking again keeps the seals so far.
     expect coordinator.count_seal(7, district, told[district]).is_empty()
   }
 
@@ -92,5 +93,5 @@ test "the withdrawal is announced once some district and all that it names have 
     message.to.map(to => Envelope { from: dispatcher, to, packet: :outcome(:withdrawn(message)) })
   expect coordinator.count_seal(7, last, told[last]) == announcements
   expect coordinator.count_seal(7, last, told[last]).is_empty()
-  expect coordinator.repeat(7) == announcements
+  expect coordinator.retry(7) == announcements
 }

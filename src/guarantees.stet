@@ -1,6 +1,7 @@
 // The rules of NOTES.md, proved of every cluster that can exist. So they hold after any sequence of
 // sends, withdrawals, arrivals, losses, repeats, timeouts and restarts.
 import ./cluster { Cluster }
+import ./coordinator { Repeat, Round }
 import ./ledger { Entry, Ledger }
 import ./protocol { MessageId, NodeId, Place, Timestamp }
 import ./simulation { Simulation }
@@ -76,10 +77,15 @@ pub proof fn outsiders_hear_nothing(cluster: Cluster, id: MessageId, outsider: N
 }
 
 // Rule 3. A district that has taken over is waiting for someone, and only for addressed districts.
-pub proof fn waits_only_for_the_addressed(cluster: Cluster, district: NodeId, id: MessageId) {
-  require cluster.awaits_outcome(district, id), cluster.nodes[district].coordinator.rounds.has(id)
+pub proof fn waits_only_for_the_addressed(
+  cluster: Cluster,
+  district: NodeId,
+  id: MessageId,
+  round: Round,
+) {
+  require cluster.awaits_outcome(district, id)
+  require cluster.nodes[district].coordinator.round(id) == round
 
-  round = cluster.nodes[district].coordinator.rounds[id]
   claim not round.silent().is_empty()
   claim every other: NodeId {
     round.silent().has(other)
@@ -265,10 +271,9 @@ pub proof fn confirmations_are_true(cluster: Cluster) {
 
 // Rule 8. Only a message's sender repeats, only to addressed districts, and never a timestamp that
 // differs from one that's recorded, or the withdrawal of a message that's delivered.
-pub proof fn repeats_do_no_harm(cluster: Cluster, node: NodeId, id: MessageId) {
-  require node < cluster.nodes.size, cluster.nodes[node].coordinator.repeats.has(id)
+pub proof fn repeats_do_no_harm(cluster: Cluster, node: NodeId, id: MessageId, repeat: Repeat) {
+  require node < cluster.nodes.size, cluster.nodes[node].coordinator.repeat(id) == repeat
 
-  repeat = cluster.nodes[node].coordinator.repeats[id]
   claim node == cluster.senders[id]
   claim every district in repeat.unconfirmed { cluster.messages[id].to.has(district) }
   claim every other in cluster.nodes {

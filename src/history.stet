@@ -3,7 +3,7 @@
 // The history is what has really been sent, proposed and sealed. The proof shows that it backs
 // everything that any node believes or any envelope says. It only ever grows, so nothing that it
 // backs can go stale, however late or often an envelope arrives.
-import ./coordinator { Coordinator }
+import ./coordinator { Coordinator, Repeat, Round, SealRound }
 import ./node { Node }
 import ./protocol { Envelope, Message, MessageId, NodeId, Outcome, Timestamp }
 
@@ -148,46 +148,44 @@ pub spec fn History.backs_envelopes(self, envelopes: [Envelope]) -> Bool {
   every envelope in envelopes { @backs_envelope(envelope) }
 }
 
-pub spec fn History.backs_rounds(self, coordinator: Coordinator) -> Bool {
-  every id, round in coordinator.rounds {
-    round.message.id == id
-      and @has_sent(round.message)
-      and @involves(id, coordinator.node)
-      and (round.message.to.is_empty()
-        or any district in round.message.to { not round.proposals.has(district) })
-      and every district, proposal in round.proposals {
-        @proposal(district, id) == proposal and @may_hold(id, district, coordinator.node)
-      }
-  }
+pub spec fn History.backs_round(self, node: NodeId, id: MessageId, round: Round) -> Bool {
+  round.message.id == id
+    and @has_sent(round.message)
+    and @involves(id, node)
+    and (round.message.to.is_empty()
+      or any district in round.message.to { not round.proposals.has(district) })
+    and every district, proposal in round.proposals {
+      @proposal(district, id) == proposal and @may_hold(id, district, node)
+    }
 }
 
-pub spec fn History.backs_seal_rounds(self, coordinator: Coordinator) -> Bool {
-  every id, round in coordinator.seal_rounds {
-    round.message.id == id
-      and @has_sent(round.message)
-      and @involves(id, coordinator.node)
-      and @sender_withdrew(id)
-      and every district, told in round.sealed { @backs_seal(id, district, told) }
-  }
+pub spec fn History.backs_seal_round(self, node: NodeId, id: MessageId, round: SealRound) -> Bool {
+  round.message.id == id
+    and @has_sent(round.message)
+    and @involves(id, node)
+    and @sender_withdrew(id)
+    and every district, told in round.sealed { @backs_seal(id, district, told) }
 }
 
 // A sender repeats the true outcome, and only lets off a district that has recorded it.
-pub spec fn History.backs_repeats(self, coordinator: Coordinator) -> Bool {
-  every id, repeat in coordinator.repeats {
-    repeat.outcome.message_id() == id
-      and @backs_outcome(repeat.outcome)
-      and not repeat.unconfirmed.is_empty()
-      and (every district in repeat.unconfirmed {
-        @is_sender_and_district(id, coordinator.node, district)
-      })
-      and every district in @messages[id].to {
-        repeat.unconfirmed.has(district) or @knows_outcome(district, id)
-      }
-  }
+pub spec fn History.backs_repeat(self, node: NodeId, id: MessageId, repeat: Repeat) -> Bool {
+  repeat.outcome.message_id() == id
+    and @backs_outcome(repeat.outcome)
+    and not repeat.unconfirmed.is_empty()
+    and (every district in repeat.unconfirmed { @is_sender_and_district(id, node, district) })
+    and every district in @messages[id].to {
+      repeat.unconfirmed.has(district) or @knows_outcome(district, id)
+    }
 }
 
 pub spec fn History.backs_coordinator(self, coordinator: Coordinator) -> Bool {
-  @backs_rounds(coordinator) and @backs_seal_rounds(coordinator) and @backs_repeats(coordinator)
+  every id, stage in coordinator.stages {
+    match stage {
+      :proposals(round) => @backs_round(coordinator.node, id, round)
+      :seals(round) => @backs_seal_round(coordinator.node, id, round)
+      :repeats(repeat) => @backs_repeat(coordinator.node, id, repeat)
+    }
+  }
 }
 
 pub spec fn History.backs_ledger(self, node: Node) -> Bool {
@@ -221,7 +219,7 @@ pub spec fn History.backs_announcements(self, node: Node) -> Bool {
         and if message.to.has(me) {
           node.ledger.worked_out.has(id)
         } else {
-          not node.coordinator.rounds.has(id)
+          not node.coordinator.collects_proposals(id)
         }
     }
 }
@@ -252,16 +250,16 @@ pub proof fn stays_backed(earlier: History, later: History) {
   }
 
   facts_last(earlier, later)
-  prove every node: Node {
-    if earlier.backs_rounds(node.coordinator) { later.backs_rounds(node.coordinator) }
+  prove every node: NodeId, id: MessageId, round: Round {
+    if earlier.backs_round(node, id, round) { later.backs_round(node, id, round) }
   }
 
-  prove every node: Node {
-    if earlier.backs_seal_rounds(node.coordinator) { later.backs_seal_rounds(node.coordinator) }
+  prove every node: NodeId, id: MessageId, round: SealRound {
+    if earlier.backs_seal_round(node, id, round) { later.backs_seal_round(node, id, round) }
   }
 
-  prove every node: Node {
-    if earlier.backs_repeats(node.coordinator) { later.backs_repeats(node.coordinator) }
+  prove every node: NodeId, id: MessageId, repeat: Repeat {
+    if earlier.backs_repeat(node, id, repeat) { later.backs_repeat(node, id, repeat) }
   }
 }
 

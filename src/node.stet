@@ -17,7 +17,9 @@ pub type Node {
   claim every method { @follows(old self) }
 
   // A seal or a withdrawal stops it collecting proposals for good.
-  claim every id, _ in @coordinator.rounds { not @ledger.sealed.has(id) and not @withdrew.has(id) }
+  claim every id, stage in @coordinator.stages {
+    if stage is :proposals(_) { not @ledger.sealed.has(id) and not @withdrew.has(id) }
+  }
 
 // Nothing that an earlier state promised, recorded or delivered has been taken back. A seal
 // promises that no other district will be told.
@@ -55,7 +57,7 @@ pub spec fn Node.needs_timer(self, id: MessageId) -> Bool {
 }
 
 pub spec fn Node.question(self, message: Message) -> Packet {
-  is_sealing = @ledger.sealed.has(message.id) or @coordinator.seal_rounds.has(message.id)
+  is_sealing = @ledger.sealed.has(message.id) or @coordinator.collects_seals(message.id)
   if is_sealing { :seal(message) } else { :ask(message) }
 }
 
@@ -84,9 +86,10 @@ pub fn Node.new(id: NodeId) -> Node {
   Node { ledger: Ledger.new(), coordinator: Coordinator.new(id) }
 }
 
-// Asks the addressed districts for their proposals, and sets a timer to ask again.
+// Asks the addressed districts for their proposals for a new message, and sets a timer to ask
+// again.
 pub fn Node.send(edit self, message: Message) -> Effects {
-  proved require not @has_stopped(message.id) and not @coordinator.seal_rounds.has(message.id)
+  proved require not @has_stopped(message.id) and not @coordinator.works_on(message.id)
 
   claim identical(@ledger, old @ledger)
   claim every each: MessageId { @coordinator.keeps_round(old @coordinator, each) }
@@ -116,7 +119,7 @@ pub fn Node.withdraw(edit self, id: MessageId) -> Effects {
     }
   }
 
-  round = @coordinator.rounds.get(id) else return Effects {}
+  round = @coordinator.round(id) else return Effects {}
   if not round.message.is_sender(@coordinator.node) { return Effects {} }
   @withdrew = proof_only(@withdrew + [id])
   Effects { sends: @coordinator.ask_for_seals(round.message) }
@@ -166,13 +169,13 @@ pub fn Node.receive(edit self, envelope: Envelope) -> Effects {
           none => reply.packet == :proposal(message.id, entry.proposal)
         }
       }
-    :proposal(id, _) => if (old @coordinator.rounds).get(id) is some(was) {
+    :proposal(id, _) => if (old @coordinator).round(id) is some(was) {
       if every each in was.message.to { each == envelope.from or was.proposals.has(each) } {
         result.sends.map(sent => sent.to) == was.message.to and every sent in result.sends {
           sent.packet is :outcome(:final(about, _)) and about == id
         }
       } else {
-        @coordinator.rounds.get(id) is some(round)
+        @coordinator.round(id) is some(round)
           and round.proposals.has(envelope.from)
           and every each, _ in was.proposals { round.proposals.has(each) }
       }
@@ -185,9 +188,7 @@ pub fn Node.receive(edit self, envelope: Envelope) -> Effects {
     :outcome(:withdrawn(message)) =>
       message.is_sender(@coordinator.node) or @ledger.dropped.has(message.id)
     :confirm(id) => result.sends.is_empty()
-      and if @coordinator.repeats.get(id) is some(repeat) {
-        not repeat.unconfirmed.has(envelope.from)
-      }
+      and if @coordinator.repeat(id) is some(repeat) { not repeat.unconfirmed.has(envelope.from) }
   }
 
   // A round can only be ended by its own last proposal, as above, by its outcome or by a seal.
@@ -341,8 +342,13 @@ fn Node.seal(edit self, message: Message) -> Packet {
   } else if @ledger.known_final(message.id) is some(final) {
     return :outcome(:final(message.id, final))
   } else {
-    @coordinator.stop_proposals(message.id)
-    @coordinator.stop(@ledger.seal(message))
+    // A drop ends every round. A seal alone leaves a round of seals, which has yet to settle it.
+    dropped = @ledger.seal(message)
+    if dropped.is_empty() {
+      @coordinator.stop_proposals(message.id)
+    } else {
+      @coordinator.stop(dropped)
+    }
   }
 
   @settled_answer(message) else panic("it has been sealed or dropped")
@@ -383,9 +389,8 @@ pub fn Node.recover_request(edit self, message: Message) -> List<MessageId> {
   if @ledger.propose(request) { [request.id] } else { [] }
 }
 
-// If the message still has no outcome, a dispatcher asks again, and a district takes over
-// as if it were the sender. That also brings the message to districts that the sender never
-// reached. If it has one, its sender repeats it to the districts that haven't confirmed.
+// A node that's working on the message tries again: it asks for proposals or seals, or repeats the
+// outcome. A district that's only waiting for the outcome takes over.
 pub fn Node.time_out(edit self, id: MessageId) -> Effects {
   // Only a dispatcher withdraws.
   proved require not (@withdrew.has(id) and @ledger.entries.has(id))
@@ -397,9 +402,9 @@ pub fn Node.time_out(edit self, id: MessageId) -> Effects {
       message = @ledger.entries[id].message
       result.timers.has(id)
         and (if @question(message) is :seal(_) {
-          @coordinator.seal_rounds.has(id)
+          @coordinator.collects_seals(id)
         } else {
-          @coordinator.rounds.has(id)
+          @coordinator.collects_proposals(id)
         })
         and result.sends.map(envelope => envelope.to) == message.to
         and every envelope in result.sends {
@@ -414,28 +419,29 @@ pub fn Node.time_out(edit self, id: MessageId) -> Effects {
     }
   }
 
-  if @coordinator.repeat(id) is some(sends) { return Effects { sends, timers: [id] } }
-  message = @unsettled(id) else return Effects {}
-  if not @wants_seals(id) { return @send(message) }
-  Effects { sends: @coordinator.ask_for_seals(message), timers: [id] }
+  sends = @coordinator.retry(id) else @take_over(id) else return Effects {}
+  Effects { sends, timers: [id] }
 }
 
-// The node is withdrawing the message or has sealed it, so it asks for seals and not proposals.
-fn Node.wants_seals(self, id: MessageId) -> Bool {
-  @coordinator.seal_rounds.has(id) or @ledger.sealed.has(id)
-}
+// Starts to ask around as if this district were the sender, or returns none if it isn't waiting for
+// the outcome. That also brings the message to districts that the sender never reached.
+fn Node.take_over(edit self, id: MessageId) -> List<Envelope>? {
+  proved require not @coordinator.works_on(id)
+    and not (@withdrew.has(id) and @ledger.entries.has(id))
 
-fn Node.unsettled(self, id: MessageId) -> Message? {
-  if @coordinator.rounds.get(id) is some(round) { return round.message }
-  if @coordinator.seal_rounds.get(id) is some(round) { return round.message }
   entry = try @ledger.entries.get(id)
-  if entry.final is none and not @ledger.dropped.has(id) { entry.message } else { none }
+  if entry.final is not none or @ledger.dropped.has(id) { return none }
+  if @ledger.sealed.has(id) {
+    @coordinator.ask_for_seals(entry.message)
+  } else {
+    @coordinator.ask(entry.message)
+  }
 }
 
 // Starts again from what's on disk. The old timers are gone, so it asks for new ones.
 pub fn Node.restart(edit self) -> Effects {
   claim identical(@ledger, old @ledger)
-    and @coordinator.rounds.is_empty()
+    and @coordinator.stages.is_empty()
     and result.sends.is_empty()
   claim every id: MessageId { result.timers.has(id) == @ledger.awaits_outcome(id) }
 

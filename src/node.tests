@@ -64,7 +64,7 @@ test "a district finishes the exchange when the sender goes quiet" {
 test "a restart keeps the proposal and forgets the round" {
   var node = north_having_proposed()
   _ = node.time_out(7)
-  expect node.restart() == Effects { timers: [7] } and node.coordinator.rounds.is_empty()
+  expect node.restart() == Effects { timers: [7] } and node.coordinator.stages.is_empty()
   expect node.receive(to_north(east, :ask(cover()))).sends == [from_north(east, :proposal(7, 1))]
 }
 

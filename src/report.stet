@@ -127,7 +127,7 @@ fn Report.what_is_missing(self, id: NodeId, message: MessageId) -> Text {
 
   node = @run.cluster.nodes[id]
   if node.ledger.sealed.has(message) {
-    round = node.coordinator.seal_rounds.get(message)
+    round = node.coordinator.seal_round(message)
     silent = @run.cluster.messages[message].to.filter(
       other => other != id and not (round is some(open) and open.sealed.has(other))
     )
@@ -135,7 +135,7 @@ fn Report.what_is_missing(self, id: NodeId, message: MessageId) -> Text {
     return "an answer from {@nodes_seen_from(id, silent)}"
   }
 
-  if node.coordinator.rounds.get(message) is some(round) {
+  if node.coordinator.round(message) is some(round) {
     return "a proposal from {@nodes_seen_from(id, round.silent())}"
   }
 
@@ -150,14 +150,10 @@ fn Report.what_is_missing(self, id: NodeId, message: MessageId) -> Text {
   "a district to take over from {@node_seen_from(id, sender)}"
 }
 
-// The node is collecting proposals or seals, or repeating the outcome to the district.
-// One that's down still has its rounds and repeats, but loses them when it restarts.
+// A node that's down still has its rounds and repeats, but loses them when it restarts.
 fn Report.is_working_on(self, id: NodeId, message: MessageId, district: NodeId) -> Bool {
-  if @run.machines[id].is_down { return false }
-  coordinator = @run.cluster.nodes[id].coordinator
-  coordinator.rounds.has(message)
-    or coordinator.seal_rounds.has(message)
-    or (coordinator.repeats.get(message) is some(repeat) and repeat.unconfirmed.has(district))
+  not @run.machines[id].is_down
+    and @run.cluster.nodes[id].coordinator.owes_outcome(message, district)
 }
 
 fn Report.nodes_seen_from(self, viewer: NodeId, ids: [NodeId]) -> Text {

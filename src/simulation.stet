@@ -267,7 +267,7 @@ fn Simulation.time_out(edit self, id: NodeId, message: MessageId) {
   }
 
   work = @cluster.time_out(id, message)
-  if @cluster.nodes[id].coordinator.repeats.get(message) is some(repeat) {
+  if @cluster.nodes[id].coordinator.repeat(message) is some(repeat) {
     @happenings.push(:repeated(id, repeat.outcome))
   } else if not work.tickets.is_empty() {
     @happenings.push(:timed_out(id, message))
