@@ -163,7 +163,8 @@ pub fn Coordinator.count(
 ) -> Announcement? {
   // The announcement goes out as soon as the addressed districts have proposed. Nobody else counts.
   claim if (old self).round(id) is some(was) {
-    if every each in was.message.to { each == district or was.proposals.has(each) } {
+    if not was.message.to.is_empty()
+        and every each in was.message.to { each == district or was.proposals.has(each) } {
       result is some(made)
         and made.sends.map(envelope => envelope.to) == was.message.to
         and every envelope in made.sends { envelope.packet == :outcome(:final(id, made.final)) }
