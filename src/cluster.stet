@@ -175,29 +175,28 @@ pub fn Cluster.arrive(edit self, ticket: Ticket) -> Work {
     :ask(message) | :seal(message) => result.tickets is [only]
       and @in_flight.get(only) is some(reply)
       and reply.to == came.from
-      and reply.packet is :proposal(_, _) | :sealed(_, _) | :outcome(_)
+      and reply.packet is :proposal(_, _) | :sealed(_, _) | :outcome(_, _)
       and reply.packet.message_id() == message.id
     :proposal(id, _) => if (old @nodes)[came.to].coordinator.round(id) is some(was)
         and every each in was.message.to { each == came.from or was.proposals.has(each) } {
       result.tickets.size == was.message.to.size and every at, sent in result.tickets {
         @in_flight.get(sent) is some(announcement)
           and announcement.to == was.message.to[at]
-          and announcement.packet is :outcome(:final(about, _))
+          and announcement.packet is :outcome(about, :final(_))
           and about == id
       }
     }
-    :outcome(:final(id, _)) => not @awaits_outcome(came.to, id)
-    :outcome(:withdrawn(message)) =>
-      message.is_sender(came.to) or @nodes[came.to].ledger.dropped.has(message.id)
+    :outcome(id, :final(_)) => not @awaits_outcome(came.to, id)
+    :outcome(id, :withdrawn(districts)) =>
+      not districts.has(came.to) or @nodes[came.to].ledger.dropped.has(id)
     :sealed(_, _) => every sent in result.tickets {
-      @in_flight.get(sent)?.packet is some(:outcome(:withdrawn(_)))
+      @in_flight.get(sent)?.packet is some(:outcome(_, :withdrawn(_)))
     }
     :confirm(_) => result.tickets.is_empty()
   }
 
   // A district confirms each outcome from the sender. No other gets any answer.
-  claim if (old @in_flight).get(ticket) is some(came) and came.packet is :outcome(_) {
-    id = came.packet.message_id()
+  claim if (old @in_flight).get(ticket) is some(came) and came.packet is :outcome(id, _) {
     if @history().is_sender_and_district(id, came.from, came.to) {
       result.tickets is [only]
         and @in_flight.get(only) == Envelope { from: came.to, to: came.from, packet: :confirm(id) }
@@ -209,8 +208,7 @@ pub fn Cluster.arrive(edit self, ticket: Ticket) -> Work {
   envelope = @in_flight[ticket]
   spec before = @history()
   effects = @nodes[envelope.to].receive(envelope)
-  prove if envelope.packet is :outcome(_) {
-    id = envelope.packet.message_id()
+  prove if envelope.packet is :outcome(id, _) {
     if before.is_sender_and_district(id, envelope.from, envelope.to) {
       effects.sends == [Envelope { from: envelope.to, to: envelope.from, packet: :confirm(id) }]
     } else {
@@ -237,8 +235,11 @@ pub fn Cluster.time_out(edit self, id: NodeId, message: MessageId) -> Work {
   // A sender repeats the outcome to those that haven't confirmed it, or else asks again.
   claim if @nodes[id].coordinator.repeat(message) is some(repeat) {
     result.tickets.size == repeat.unconfirmed.size and every at, ticket in result.tickets {
-      @in_flight.get(ticket)
-        == Envelope { from: id, to: repeat.unconfirmed[at], packet: :outcome(repeat.outcome) }
+      @in_flight.get(ticket) == Envelope {
+        from: id,
+        to: repeat.unconfirmed[at],
+        packet: :outcome(message, repeat.outcome),
+      }
     }
   } else if @nodes[id].coordinator.collects_proposals(message) {
     @asks_around(id, @messages[message], result)

@@ -150,7 +150,7 @@ pub fn Coordinator.retry(self, id: MessageId) -> List<Envelope>? {
   match try @stages.get(id) {
     :proposals(round) => @to_each(round.message.to, :ask(round.message))
     :seals(round) => @to_each(round.message.to, :seal(round.message))
-    :repeats(repeat) => @to_each(repeat.unconfirmed, :outcome(repeat.outcome))
+    :repeats(repeat) => @to_each(repeat.unconfirmed, :outcome(id, repeat.outcome))
   }
 }
 
@@ -167,7 +167,7 @@ pub fn Coordinator.count(
         and every each in was.message.to { each == district or was.proposals.has(each) } {
       result is some(made)
         and made.sends.map(envelope => envelope.to) == was.message.to
-        and every envelope in made.sends { envelope.packet == :outcome(:final(id, made.final)) }
+        and every envelope in made.sends { envelope.packet == :outcome(id, :final(made.final)) }
     } else {
       result is none
     }
@@ -185,8 +185,8 @@ pub fn Coordinator.count(
   :proposals(round) = edit @stages.get(id) else return none
   round.proposals[district] = proposal
   final = try round.final()
-  sends = @to_each(round.message.to, :outcome(:final(id, final)))
-  @close(:final(id, final))
+  sends = @to_each(round.message.to, :outcome(id, :final(final)))
+  @close(id, :final(final))
   Announcement { final, sends }
 }
 
@@ -225,7 +225,7 @@ pub fn Coordinator.count_seal(
       seals.get(each) is some(named) and every other in named { seals.has(other) }
     } {
       result.map(envelope => envelope.to) == was.message.to
-        and every envelope in result { envelope.packet == :outcome(:withdrawn(was.message)) }
+        and every envelope in result { envelope.packet == :outcome(id, :withdrawn(was.message.to)) }
     } else {
       result.is_empty()
     }
@@ -257,25 +257,24 @@ pub fn Coordinator.count_seal(
     enough_seals(history, open)
   }
 
-  outcome = Outcome.withdrawn(round.message)
-  announcements = @to_each(round.message.to, :outcome(outcome))
-  @close(outcome)
+  outcome = Outcome.withdrawn(round.message.to)
+  announcements = @to_each(round.message.to, :outcome(id, outcome))
+  @close(id, outcome)
   announcements
 }
 
 // Ends the round, if it's open. The message's sender goes on to repeat the outcome.
-pub fn Coordinator.close(edit self, outcome: Outcome) {
-  claim every id: MessageId {
-    if @collects_proposals(id) { (old self).collects_proposals(id) }
+pub fn Coordinator.close(edit self, id: MessageId, outcome: Outcome) {
+  claim every each: MessageId {
+    if @collects_proposals(each) { (old self).collects_proposals(each) }
   }
 
   claim every history: History {
-    if history.backs_coordinator(old self) and history.backs_outcome(outcome) {
+    if history.backs_coordinator(old self) and history.backs_outcome(id, outcome) {
       history.backs_coordinator(self)
     }
   }
 
-  id = outcome.message_id()
   edit stage = @stages.get(id) else return
   (:proposals(Round { message, .. }) | :seals(SealRound { message, .. })) = stage else return
   if message.is_sender(@node) {

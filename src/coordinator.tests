@@ -7,7 +7,7 @@ fn to_both(packet: Packet) -> List<Envelope> {
 }
 
 fn announcement(final: Timestamp) -> Announcement {
-  Announcement { final, sends: to_both(:outcome(:final(7, final))) }
+  Announcement { final, sends: to_both(:outcome(7, :final(final))) }
 }
 
 test "the largest proposal is announced once every addressed district has answered" {
@@ -39,7 +39,7 @@ test "a proposal for a round that was closed or forgotten is ignored" {
   var coordinator = Coordinator.new(dispatcher)
   _ = coordinator.ask(cover())
   _ = coordinator.count(7, 0, 4)
-  coordinator.close(:final(7, 4))
+  coordinator.close(7, :final(4))
   expect coordinator.count(7, 2, 1) is none and coordinator.round(7) is none
 }
 
@@ -47,18 +47,18 @@ test "the sender repeats the final timestamp, in the order addressed, until all 
   var coordinator = Coordinator.new(dispatcher)
   _ = coordinator.ask(Message { ..cover(), to: [3, 1, 0, 2] })
   expect coordinator.repeat(7) is none
-  coordinator.close(:final(7, 4))
+  coordinator.close(7, :final(4))
 
   for (district, rest) in [(3, "1 0 2"), (3, "1 0 2"), (0, "1 2"), (1, "2")] {
     coordinator.confirm(7, district)
-    coordinator.close(:final(7, 4))  // Being told again doesn't undo a confirmation.
+    coordinator.close(7, :final(4))  // Being told again doesn't undo a confirmation.
     repeats = coordinator.retry(7) else panic("a district has yet to confirm")
     expect repeats.map(envelope => "{envelope.to}").join(" ") == rest
-    expect repeats.all(envelope => envelope.packet == :outcome(:final(7, 4)))
+    expect repeats.all(envelope => envelope.packet == :outcome(7, :final(4)))
   }
 
   coordinator.confirm(7, 2)
-  coordinator.close(:final(7, 4))
+  coordinator.close(7, :final(4))
   expect coordinator.repeat(7) is none
 }
 
@@ -89,8 +89,12 @@ test "the withdrawal is announced once some district and all that it names have 
     expect coordinator.count_seal(7, district, told[district]).is_empty()
   }
 
-  announcements =
-    message.to.map(to => Envelope { from: dispatcher, to, packet: :outcome(:withdrawn(message)) })
+  announcements = message.to.map(to => Envelope {
+    from: dispatcher,
+    to,
+    packet: :outcome(message.id, :withdrawn(message.to)),
+  })
+
   expect coordinator.count_seal(7, last, told[last]) == announcements
   expect coordinator.count_seal(7, last, told[last]).is_empty()
   expect coordinator.retry(7) == announcements

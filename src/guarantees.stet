@@ -277,7 +277,7 @@ pub proof fn repeats_do_no_harm(cluster: Cluster, node: NodeId, id: MessageId, r
   claim node == cluster.senders[id]
   claim every district in repeat.unconfirmed { cluster.messages[id].to.has(district) }
   claim every other in cluster.nodes {
-    if other.ledger.has_final(id) and repeat.outcome is :final(_, final) {
+    if other.ledger.has_final(id) and repeat.outcome is :final(final) {
       other.ledger.entries[id].final == final
     }
   }

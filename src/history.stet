@@ -130,17 +130,17 @@ pub spec fn History.backs_packet(self, envelope: Envelope) -> Bool {
       @has_sent(message) and message.to.has(envelope.to) and @sender_withdrew(message.id)
     :proposal(id, proposal) =>
       @proposal(envelope.from, id) == proposal and @may_hold(id, envelope.from, envelope.to)
-    :outcome(outcome) => @backs_outcome(outcome)
+    :outcome(id, outcome) => @backs_outcome(id, outcome)
     :sealed(id, told) => @backs_seal(id, envelope.from, told)
     :confirm(id) =>
       @is_sender_and_district(id, envelope.to, envelope.from) and @knows_outcome(envelope.from, id)
   }
 }
 
-pub spec fn History.backs_outcome(self, outcome: Outcome) -> Bool {
+pub spec fn History.backs_outcome(self, id: MessageId, outcome: Outcome) -> Bool {
   match outcome {
-    :final(id, final) => @is_final(id, final)
-    :withdrawn(message) => @has_sent(message) and @may_drop(message.id)
+    :final(final) => @is_final(id, final)
+    :withdrawn(districts) => @messages.get(id)?.to == districts and @may_drop(id)
   }
 }
 
@@ -169,8 +169,7 @@ pub spec fn History.backs_seal_round(self, node: NodeId, id: MessageId, round: S
 
 // A sender repeats the true outcome, and only lets off a district that has recorded it.
 pub spec fn History.backs_repeat(self, node: NodeId, id: MessageId, repeat: Repeat) -> Bool {
-  repeat.outcome.message_id() == id
-    and @backs_outcome(repeat.outcome)
+  @backs_outcome(id, repeat.outcome)
     and not repeat.unconfirmed.is_empty()
     and (every district in repeat.unconfirmed { @is_sender_and_district(id, node, district) })
     and every district in @messages[id].to {

@@ -67,11 +67,11 @@ pub spec fn Node.answers_seal(self, earlier: Node, message: Message, answer: Pac
   has_told = any other in message.to { earlier.ledger.told.has((id, other)) }
   known = earlier.ledger.entries.get(id)?.final else earlier.ledger.worked_out.get(id)
   if earlier.ledger.dropped.has(id) or earlier.ledger.dropped.has(message.cancels?.id else id) {
-    answer == :outcome(:withdrawn(message)) and @ledger.dropped.has(id)
+    answer == :outcome(message.id, :withdrawn(message.to)) and @ledger.dropped.has(id)
   } else if known is some(final) {
-    answer == :outcome(:final(id, final)) and identical(@ledger, earlier.ledger)
+    answer == :outcome(id, :final(final)) and identical(@ledger, earlier.ledger)
   } else if not has_told {
-    answer == :outcome(:withdrawn(message)) and @ledger.dropped.has(id)
+    answer == :outcome(message.id, :withdrawn(message.to)) and @ledger.dropped.has(id)
   } else {
     answer == :sealed(id, @ledger.districts_told(message))
       and @ledger.sealed.has(id)
@@ -126,7 +126,7 @@ pub fn Node.withdraw(edit self, id: MessageId) -> Effects {
 }
 
 pub fn Node.receive(edit self, envelope: Envelope) -> Effects {
-  proved require if envelope.packet is :outcome(:final(id, final))
+  proved require if envelope.packet is :outcome(id, :final(final))
       and @ledger.entries.get(id) is some(entry) {
     final >= entry.proposal and entry.message.to.has(@coordinator.node)
   }
@@ -160,19 +160,19 @@ pub fn Node.receive(edit self, envelope: Envelope) -> Effects {
     :ask(message) => result.sends is [reply]
       and reply.to == envelope.from
       and if @ledger.dropped.has(message.id) {
-        reply.packet == :outcome(:withdrawn(message))
+        reply.packet == :outcome(message.id, :withdrawn(message.to))
       } else if @ledger.sealed.has(message.id) and not @ledger.has_final(message.id) {
         reply.packet == :sealed(message.id, @ledger.districts_told(message))
       } else {
         @ledger.entries.get(message.id) is some(entry) and match entry.final {
-          some(final) => reply.packet == :outcome(:final(message.id, final))
+          some(final) => reply.packet == :outcome(message.id, :final(final))
           none => reply.packet == :proposal(message.id, entry.proposal)
         }
       }
     :proposal(id, _) => if (old @coordinator).round(id) is some(was) {
       if every each in was.message.to { each == envelope.from or was.proposals.has(each) } {
         result.sends.map(sent => sent.to) == was.message.to and every sent in result.sends {
-          sent.packet is :outcome(:final(about, _)) and about == id
+          sent.packet is :outcome(about, :final(_)) and about == id
         }
       } else {
         @coordinator.round(id) is some(round)
@@ -180,13 +180,13 @@ pub fn Node.receive(edit self, envelope: Envelope) -> Effects {
           and every each, _ in was.proposals { round.proposals.has(each) }
       }
     }
-    :outcome(:final(id, _)) => not @ledger.awaits_outcome(id)
+    :outcome(id, :final(_)) => not @ledger.awaits_outcome(id)
     :seal(message) => result.sends is [reply]
       and reply.to == envelope.from
       and @answers_seal(old self, message, reply.packet)
-    :sealed(_, _) => every sent in result.sends { sent.packet is :outcome(:withdrawn(_)) }
-    :outcome(:withdrawn(message)) =>
-      message.is_sender(@coordinator.node) or @ledger.dropped.has(message.id)
+    :sealed(_, _) => every sent in result.sends { sent.packet is :outcome(_, :withdrawn(_)) }
+    :outcome(id, :withdrawn(districts)) =>
+      not districts.has(@coordinator.node) or @ledger.dropped.has(id)
     :confirm(id) => result.sends.is_empty()
       and if @coordinator.repeat(id) is some(repeat) { not repeat.unconfirmed.has(envelope.from) }
   }
@@ -194,7 +194,7 @@ pub fn Node.receive(edit self, envelope: Envelope) -> Effects {
   // A round can only be ended by its own last proposal, as above, by its outcome or by a seal.
   claim every id: MessageId {
     is_answer =
-      envelope.packet is :proposal(_, _) | :outcome(_) and envelope.packet.message_id() == id
+      envelope.packet is :proposal(_, _) | :outcome(_, _) and envelope.packet.message_id() == id
     is_answer
       or @ledger.dropped.has(id)
       or @ledger.sealed.has(id)
@@ -228,7 +228,7 @@ pub fn Node.receive(edit self, envelope: Envelope) -> Effects {
     :proposal(id, proposal) => Effects { sends: @count(id, envelope.from, proposal) }
     :seal(message) => Effects { sends: @reply(envelope.from, @seal(message)) }
     :sealed(id, told) => Effects { sends: @coordinator.count_seal(id, envelope.from, told) }
-    :outcome(outcome) => Effects { sends: @record(envelope.from, outcome) }
+    :outcome(id, outcome) => Effects { sends: @record(id, envelope.from, outcome) }
     :confirm(id) => {
       @coordinator.confirm(id, envelope.from)
       Effects {}
@@ -238,28 +238,28 @@ pub fn Node.receive(edit self, envelope: Envelope) -> Effects {
 
 // An outcome ends any node's round. A district also saves it, and confirms it if it came from the
 // message's sender.
-fn Node.record(edit self, from: NodeId, outcome: Outcome) -> List<Envelope> {
-  proved require if outcome is :final(id, final) and @ledger.entries.get(id) is some(entry) {
+fn Node.record(edit self, id: MessageId, from: NodeId, outcome: Outcome) -> List<Envelope> {
+  proved require if outcome is :final(final) and @ledger.entries.get(id) is some(entry) {
     final >= entry.proposal
   }
 
-  @coordinator.close(outcome)
-  districts = @known_districts(outcome)
+  @coordinator.close(id, outcome)
+  districts = @known_districts(id, outcome)
   if not districts.has(@coordinator.node) { return [] }
   is_from_sender = not districts.has(from)
   match outcome {
-    :final(id, final) => @ledger.finalize(id, final)
-    :withdrawn(message) => @drop(message.id)
+    :final(final) => @ledger.finalize(id, final)
+    :withdrawn(_) => @drop(id)
   }
 
-  if is_from_sender { @reply(from, :confirm(outcome.message_id())) } else { [] }
+  if is_from_sender { @reply(from, :confirm(id)) } else { [] }
 }
 
-// Returns the districts of the outcome's message, if it carries that or the ledger has it.
-fn Node.known_districts(self, outcome: Outcome) -> [NodeId] {
+// Returns the message's districts, if the outcome lists them or the ledger has them.
+fn Node.known_districts(self, id: MessageId, outcome: Outcome) -> [NodeId] {
   match outcome {
-    :final(id, _) => @ledger.entries.get(id)?.message.to else []
-    :withdrawn(message) => message.to
+    :final(_) => @ledger.entries.get(id)?.message.to else []
+    :withdrawn(districts) => districts
   }
 }
 
@@ -310,9 +310,9 @@ fn Node.answer(edit self, asker: NodeId, message: Message) -> Effects {
 
 // Returns what the district says in place of its proposal, once it has the outcome or has sealed.
 fn Node.settled_answer(self, message: Message) -> Packet? {
-  if @ledger.dropped.has(message.id) { return :outcome(:withdrawn(message)) }
+  if @ledger.dropped.has(message.id) { return :outcome(message.id, :withdrawn(message.to)) }
   if @ledger.entries.get(message.id)?.final is some(final) {
-    return :outcome(:final(message.id, final))
+    return :outcome(message.id, :final(final))
   }
 
   if @ledger.sealed.has(message.id) { return :sealed(message.id, @ledger.districts_told(message)) }
@@ -332,7 +332,7 @@ fn Node.seal(edit self, message: Message) -> Packet {
         and if result is :sealed(id, told) {
           history.backs_seal(id, @coordinator.node, told)
         } else {
-          result is :outcome(outcome) and history.backs_outcome(outcome)
+          result is :outcome(id, outcome) and history.backs_outcome(id, outcome)
         }
     }
   }
@@ -340,7 +340,7 @@ fn Node.seal(edit self, message: Message) -> Packet {
   if @ledger.has_dropped_it_or_its_request(message) {
     @drop(message.id)
   } else if @ledger.known_final(message.id) is some(final) {
-    return :outcome(:final(message.id, final))
+    return :outcome(message.id, :final(final))
   } else {
     // A drop ends every round. A seal alone leaves a round of seals, which has yet to settle it.
     dropped = @ledger.seal(message)

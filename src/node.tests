@@ -6,6 +6,8 @@ const ana: NodeId = 2
 
 fn cover() -> Message { Message { id: 7, to: [north, east], text: "Mill Road" } }
 
+fn withdrawal(message: Message) -> Packet { :outcome(message.id, :withdrawn(message.to)) }
+
 fn to_north(sender: NodeId, packet: Packet) -> Envelope {
   Envelope { from: sender, to: north, packet }
 }
@@ -28,10 +30,10 @@ test "a district answers with a proposal, and starts one timer" {
 test "a district that knows the final timestamp passes it on, and stops chasing it" {
   var node = north_having_proposed()
   _ = node.time_out(7)
-  _ = node.receive(to_north(ana, :outcome(:final(7, 4))))
+  _ = node.receive(to_north(ana, :outcome(7, :final(4))))
   expect node.ledger.delivered == [(4, 7)]
   expect node.receive(to_north(east, :ask(cover()))).sends
-    == [from_north(east, :outcome(:final(7, 4)))]
+    == [from_north(east, :outcome(7, :final(4)))]
   expect node.time_out(7) == Effects {} and node.restart() == Effects {}
 }
 
@@ -46,7 +48,7 @@ test "a district confirms each final timestamp from the sender, and none from a 
 
   for sender in [each(ana, east, north), ana, east, ana] {
     sends: List<Envelope> = if sender == ana { [from_north(ana, :confirm(7))] } else { [] }
-    expect node.receive(to_north(sender, :outcome(:final(7, 4)))) == Effects { sends }
+    expect node.receive(to_north(sender, :outcome(7, :final(4)))) == Effects { sends }
     expect node.ledger.delivered.size == if is_stuck { 0 } else { 1 }
   }
 }
@@ -58,7 +60,7 @@ test "a district finishes the exchange when the sender goes quiet" {
 
   _ = node.receive(to_north(north, :proposal(7, 1)))
   expect node.receive(to_north(east, :proposal(7, 3))).sends
-    == [north, east].map(district => from_north(district, :outcome(:final(7, 3))))
+    == [north, east].map(district => from_north(district, :outcome(7, :final(3))))
 }
 
 test "a restart keeps the proposal and forgets the round" {
@@ -74,13 +76,13 @@ test "a dispatcher asks again until it's told the final timestamp, and then repe
   expect first.sends.map(envelope => envelope.to) == [north, east]
   expect node.time_out(7) == first
 
-  expect node.receive(from_north(ana, :outcome(:final(7, 4)))) == Effects {}
-  sends = [north, east].map(to => Envelope { from: ana, to, packet: :outcome(:final(7, 4)) })
+  expect node.receive(from_north(ana, :outcome(7, :final(4)))) == Effects {}
+  sends = [north, east].map(to => Envelope { from: ana, to, packet: :outcome(7, :final(4)) })
   expect node.time_out(7) == Effects { sends, timers: [7] }
 
   if each(false, true) {
     expect node.restart() == Effects {}
-    _ = node.receive(from_north(ana, :outcome(:final(7, 4))))
+    _ = node.receive(from_north(ana, :outcome(7, :final(4))))
   } else {
     for from in [north, east] {
       expect node.receive(Envelope { from, to: ana, packet: :confirm(7) }) == Effects {}
@@ -107,14 +109,14 @@ test "a district drops a withdrawn message, heard or not, and confirms only to t
   _ = node.time_out(7)
   for sender in [each(ana, east), ana, east] {
     sends: List<Envelope> = if sender == ana { [from_north(ana, :confirm(7))] } else { [] }
-    expect node.receive(to_north(sender, :outcome(:withdrawn(cover())))) == Effects { sends }
+    expect node.receive(to_north(sender, withdrawal(cover()))) == Effects { sends }
     expect node.ledger.dropped.keys() == [7]
   }
 
   expect node.time_out(7) == Effects {} and node.restart() == Effects {}
   for message in [cover(), cancel()] {
     expect node.receive(to_north(east, :ask(message)))
-      == Effects { sends: [from_north(east, :outcome(:withdrawn(message)))] }
+      == Effects { sends: [from_north(east, withdrawal(message))] }
   }
 
   expect node.ledger.dropped.keys() == [7, 8]
@@ -124,15 +126,15 @@ test "a cancellation that's dropped with its request isn't chased, and its sende
   var node = Node.new(north)
   _ = node.receive(to_north(ana, :ask(cancel())))
   _ = node.time_out(8)
-  _ = node.receive(to_north(east, :outcome(:withdrawn(cover()))))
+  _ = node.receive(to_north(east, withdrawal(cover())))
   expect node.time_out(8) == Effects {}
-  expect node.receive(to_north(ana, :outcome(:final(8, 2)))).sends == [from_north(ana, :confirm(8))]
+  expect node.receive(to_north(ana, :outcome(8, :final(2)))).sends == [from_north(ana, :confirm(8))]
   expect node.ledger.delivered.is_empty()
 }
 
 test "a withdrawn cancellation doesn't bring its request, or keep it out" {
   var node = Node.new(north)
-  _ = node.receive(to_north(ana, :outcome(:withdrawn(cancel()))))
+  _ = node.receive(to_north(ana, withdrawal(cancel())))
   _ = node.receive(to_north(ana, :ask(cancel())))
   expect node.ledger.entries.is_empty()
   expect node.receive(to_north(ana, :ask(cover()))).sends == [from_north(ana, :proposal(7, 1))]
@@ -141,9 +143,8 @@ test "a withdrawn cancellation doesn't bring its request, or keep it out" {
 test "a dispatcher that's told of a withdrawal repeats it until it's confirmed" {
   var node = Node.new(ana)
   _ = node.send(cancel())
-  expect node.receive(from_north(ana, :outcome(:withdrawn(cancel())))) == Effects {}
-  sends =
-    [north, east].map(to => Envelope { from: ana, to, packet: :outcome(:withdrawn(cancel())) })
+  expect node.receive(from_north(ana, withdrawal(cancel()))) == Effects {}
+  sends = [north, east].map(to => Envelope { from: ana, to, packet: withdrawal(cancel()) })
   expect node.time_out(8) == Effects { sends, timers: [8] }
 
   for from in [north, east] {
@@ -162,7 +163,7 @@ fn Node.answer_to(edit self, asker: NodeId, question: Packet) -> Packet {
 test "a district that has told no other district drops a message that it's asked to seal" {
   var node = Node.new(north)
   for asker in [ana, north][..each(0..=2)] { _ = node.answer_to(asker, :ask(cover())) }
-  expect node.answer_to(each(ana, east), :seal(cover())) == :outcome(:withdrawn(cover()))
+  expect node.answer_to(each(ana, east), :seal(cover())) == withdrawal(cover())
   expect node.ledger.dropped.has(7) and node.ledger.blocker() is none
 }
 
@@ -175,9 +176,9 @@ test "a district that has told another seals the message, which can still be del
     expect node.ledger.blocker() == 7
   }
 
-  _ = node.receive(to_north(east, :outcome(:final(7, 4))))
+  _ = node.receive(to_north(east, :outcome(7, :final(4))))
   expect node.ledger.delivered == [(4, 7)]
-  expect node.answer_to(ana, each(Packet.seal(cover()), :ask(cover()))) == :outcome(:final(7, 4))
+  expect node.answer_to(ana, each(Packet.seal(cover()), :ask(cover()))) == :outcome(7, :final(4))
 }
 
 test "a seal names those that were told before it, in the order addressed" {
@@ -206,7 +207,7 @@ test "a district that has announced the final timestamp doesn't seal, even after
   var node = north_lacking_one_proposal()
   _ = node.receive(to_north(east, :proposal(7, 3)))
   if each(false, true) { _ = node.restart() }
-  expect node.answer_to(ana, :seal(cover())) == :outcome(:final(7, 3))
+  expect node.answer_to(ana, :seal(cover())) == :outcome(7, :final(3))
   expect node.ledger.sealed.is_empty() and node.ledger.dropped.is_empty()
 }
 
@@ -221,7 +222,7 @@ test "a district that has sealed asks for seals from its next timeout, even afte
   expect node.time_out(7) == Effects { sends, timers: [7] }
   expect node.receive(to_north(north, :sealed(7, [east]))) == Effects {}
   expect node.receive(to_north(east, :sealed(7, [north]))).sends
-    == [north, east].map(district => from_north(district, :outcome(:withdrawn(cover()))))
+    == [north, east].map(district => from_north(district, withdrawal(cover())))
 }
 
 test "a dispatcher that withdraws asks for seals until it has either outcome, and repeats that" {
@@ -231,7 +232,7 @@ test "a dispatcher that withdraws asks for seals until it has either outcome, an
   expect node.withdraw(7) == Effects { sends }
   expect node.time_out(7) == Effects { sends, timers: [7] }
 
-  outcome = Packet.outcome(each(Outcome.final(7, 4), :withdrawn(cover())))
+  outcome = each(withdrawal(cover()), :outcome(7, :final(4)))
   expect node.receive(from_north(ana, outcome)) == Effects {}
   expect node.time_out(7).sends.map(envelope => envelope.packet) == [outcome, outcome]
 }
@@ -239,7 +240,7 @@ test "a dispatcher that withdraws asks for seals until it has either outcome, an
 test "a dispatcher that knows the outcome is too late to withdraw" {
   var node = Node.new(ana)
   _ = node.send(cancel())
-  _ = node.receive(from_north(ana, :outcome(each(Outcome.final(8, 4), :withdrawn(cancel())))))
+  _ = node.receive(from_north(ana, each(withdrawal(cancel()), :outcome(8, :final(4)))))
   repeats = node.time_out(8)
   expect node.withdraw(8) == Effects {} and node.time_out(8) == repeats
 }

@@ -72,7 +72,7 @@ pub fn Onlooker.see(edit self, at: Duration, happening: Happening) {
     } else if not @seals.has((node, id)) {
       _ = @answered.get_or_insert((node, id), [])
     }
-    :lost(_) | :missed(_) | :repeated(_, _) | :dropped(_, _) | :delivered(_, _) => {}
+    :lost(_) | :missed(_) | :repeated(_, _, _) | :dropped(_, _) | :delivered(_, _) => {}
   }
 }
 
@@ -95,16 +95,16 @@ fn Onlooker.see_arrival(edit self, at: Duration, envelope: Envelope) {
       sealers = Set.of(seals.map(seal => seal.0))
       if seals.any(seal => sealers.has_all(Set.of(seal.1))) { @stop_asking(node, id) }
     }
-    :outcome(:final(id, final)) => if not @dropped.has((node, id)) {
+    :outcome(id, :final(final)) => if not @dropped.has((node, id)) {
       @stop_asking(node, id)
       if edit @rows[node].first_where(row => row.id == id) is some(row) {
         row.timestamp = final
         row.is_final = true
       }
     }
-    :outcome(:withdrawn(message)) => {
-      @stop_asking(node, message.id)
-      if @scenario.members[node].role is :district { @drop(node, message.id) }
+    :outcome(id, :withdrawn(_)) => {
+      @stop_asking(node, id)
+      if @scenario.members[node].role is :district { @drop(node, id) }
     }
     :confirm(id) => if edit @confirmed.get(id) is some(confirmed) { confirmed.push(envelope.from) }
   }
@@ -265,7 +265,7 @@ fn Onlooker.needs(self, node: NodeId, id: MessageId, in_flight: [Envelope]) -> T
     return "a proposal from {silent.map(district => @seen_from(node, district)).join(" and ")}"
   }
 
-  outcomes = in_flight.filter(each => each.packet is :outcome(_) and each.packet.message_id() == id)
+  outcomes = in_flight.filter(each => each.packet is :outcome(about, _) and about == id)
   sender = @scenario.labels[id].sender
   if @confirmed.get(id) is some(confirmed) and not confirmed.has(node) {
     return "the final timestamp from {@seen_from(node, sender)}"

@@ -30,32 +30,25 @@ pub fn Message.is_sender(self, involved: NodeId) -> Bool { not @to.has(involved)
 // A place in the overall order: by timestamp, and then by id.
 pub type Place = (Timestamp, MessageId)
 
-// What becomes of a message. A withdrawal carries the message, since it can reach a district that
-// hasn't heard of it. A final timestamp can't, as it takes a proposal from each of them.
+// What becomes of a message. A withdrawal lists the message's districts, since it can reach one
+// that hasn't heard of the message. A final timestamp can't, as it takes a proposal from each of
+// them.
 pub type Outcome =
-  | final(MessageId, Timestamp)  // This is the largest of all the proposals.
-  | withdrawn(Message)           // Nobody will ever deliver this, so drop it.
-
-pub fn Outcome.message_id(self) -> MessageId {
-  match self {
-    :final(id, _) => id
-    :withdrawn(message) => message.id
-  }
-}
+  | final(Timestamp)                    // This is the largest of all the proposals.
+  | withdrawn(districts: List<NodeId>)  // Nobody will ever deliver it, so drop it.
 
 pub type Packet =
   | ask(Message)                     // What timestamp do you propose for this?
   | proposal(MessageId, Timestamp)   // This one, and I'll never say otherwise.
   | seal(Message)                    // This is being withdrawn, so stop working out its timestamp.
   | sealed(MessageId, List<NodeId>)  // I have, and only these other districts had my proposal.
-  | outcome(Outcome)                 // It's settled, and this is how.
+  | outcome(MessageId, Outcome)      // It's settled, and this is how.
   | confirm(MessageId)               // I have the outcome, so you can stop repeating it.
 
 pub fn Packet.message_id(self) -> MessageId {
   match self {
     :ask(message) | :seal(message) => message.id
-    :proposal(id, _) | :sealed(id, _) | :confirm(id) => id
-    :outcome(outcome) => outcome.message_id()
+    :proposal(id, _) | :sealed(id, _) | :outcome(id, _) | :confirm(id) => id
   }
 }
 

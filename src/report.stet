@@ -33,8 +33,7 @@ pub fn write(scenario: Scenario, run: Simulation) -> Text {
 fn outcomes_in_flight(run: Simulation) -> Set<OutcomeInFlight> {
   var outcomes = Set<OutcomeInFlight>()
   for _, envelope in run.cluster.in_flight {
-    if envelope.packet is :outcome(outcome) {
-      message = outcome.message_id()
+    if envelope.packet is :outcome(message, _) {
       _ = outcomes.add(OutcomeInFlight { from: envelope.from, to: envelope.to, message })
     }
   }

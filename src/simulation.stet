@@ -23,9 +23,9 @@ pub type Happening =
   | link_changed(NodeId, NodeId, Link)
   | arrived(Envelope)
   | lost(Envelope)
-  | missed(Envelope)              // It came while its node was down.
-  | timed_out(NodeId, MessageId)  // It asks around.
-  | repeated(NodeId, Outcome)     // It timed out, and repeats that.
+  | missed(Envelope)                      // It came while its node was down.
+  | timed_out(NodeId, MessageId)          // It asks around.
+  | repeated(NodeId, MessageId, Outcome)  // It timed out, and repeats that.
   | dropped(NodeId, MessageId)
   | delivered(NodeId, MessageId)
 
@@ -268,7 +268,7 @@ fn Simulation.time_out(edit self, id: NodeId, message: MessageId) {
 
   work = @cluster.time_out(id, message)
   if @cluster.nodes[id].coordinator.repeat(message) is some(repeat) {
-    @happenings.push(:repeated(id, repeat.outcome))
+    @happenings.push(:repeated(id, message, repeat.outcome))
   } else if not work.tickets.is_empty() {
     @happenings.push(:timed_out(id, message))
   }

@@ -116,7 +116,7 @@ test "a cancellation's final timestamp is repeated by the dispatcher that cancel
 
 test "a lost confirmation brings a repeat, which is confirmed and delivers nothing again" {
   script = "at 70ms cover m1 from ana to north east\nat 95ms cut ana east\nat 1s mend ana east"
-  repeats = watch(script).filter(((_, happening)) => happening is :repeated(_, :final(_, _)))
+  repeats = watch(script).filter(((_, happening)) => happening is :repeated(_, _, :final(_)))
   expect repeats.map(((at, _)) => at.ms()) == [570, 1070]
 
   run = play(script)
@@ -267,14 +267,11 @@ test "in any storm, a sender keeps its beat until all have confirmed or it crash
     match happening {
       :sent(id) => next_beat[id] = at + scenario.timeout
       :crashed(node) => next_beat.retain((id, _) => scenario.labels[id].sender != node)
-      :timed_out(node, id) => if node == scenario.labels[id].sender {
+      :timed_out(node, id) | :repeated(node, id, _) => if node == scenario.labels[id].sender {
         expect next_beat.get(id) == at
         next_beat[id] = at + scenario.timeout
-      }
-      :repeated(node, outcome) => {
-        id = outcome.message_id()
-        expect node == scenario.labels[id].sender and next_beat.get(id) == at
-        next_beat[id] = at + scenario.timeout
+      } else {
+        expect happening is :timed_out(_, _)
       }
       :arrived(envelope) => if envelope.packet is :confirm(id) {
         _ = confirmed.add((id, envelope.from))
@@ -359,7 +356,7 @@ test "in any storm, a node does nothing while it's down, and its timers die with
         _ = down.swap_remove(id)
         restarted_at[id] = at
       }
-      :timed_out(id, _) | :repeated(id, _) =>
+      :timed_out(id, _) | :repeated(id, _, _) =>
         expect not down.has(id) and at >= (restarted_at.get(id) else 0s) + wait
       :delivered(id, _) | :dropped(id, _) => expect not down.has(id)
       :arrived(envelope) => expect not down.has(envelope.to)

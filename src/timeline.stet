@@ -22,10 +22,10 @@ fn describe(scenario: Scenario, happening: Happening) -> Text {
     :missed(envelope) =>
       "{describe_envelope(scenario, envelope)} ({scenario.node_name(envelope.to)} is down)"
     :timed_out(id, message) => on_timeout(scenario, id, message, "asks around")
-    :repeated(id, :final(message, _)) =>
+    :repeated(id, message, :final(_)) =>
       on_timeout(scenario, id, message, "repeats the final timestamp")
-    :repeated(id, :withdrawn(message)) =>
-      on_timeout(scenario, id, message.id, "repeats the withdrawal")
+    :repeated(id, message, :withdrawn(_)) =>
+      on_timeout(scenario, id, message, "repeats the withdrawal")
     :dropped(id, message) => "{scenario.node_name(id)} drops {scenario.message_name(message)}"
     :delivered(id, message) => "{scenario.node_name(id)} delivers {scenario.message_name(message)}"
   }
@@ -54,8 +54,8 @@ fn describe_envelope(scenario: Scenario, envelope: Envelope) -> Text {
     :proposal(_, proposal) => "propose {proposal} for {name}"
     :seal(_) => "seal {name}"
     :sealed(_, told) => "sealed {name}, told {told.map(id => scenario.node_name(id)).join(" and ")}"
-    :outcome(:final(_, final)) => "final {final} for {name}"
-    :outcome(:withdrawn(_)) => "withdrawn {name}"
+    :outcome(_, :final(final)) => "final {final} for {name}"
+    :outcome(_, :withdrawn(_)) => "withdrawn {name}"
     :confirm(_) => "confirm {name}"
   }
 
