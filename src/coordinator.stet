@@ -150,7 +150,13 @@ pub fn Coordinator.retry(self, id: MessageId) -> List<Envelope>? {
   match try @stages.get(id) {
     :proposals(round) => @to_each(round.message.to, :ask(round.message))
     :seals(round) => @to_each(round.message.to, :seal(round.message))
-    :repeats(repeat) => @to_each(repeat.unconfirmed, :outcome(id, repeat.outcome))
+
+    // An outage brings many repeats, and `to_each` would make one more copy for each.
+    :repeats(repeat) => repeat.unconfirmed.map(to => Envelope {
+      from: @node,
+      to,
+      packet: :outcome(id, repeat.outcome),
+    })
   }
 }
 
