@@ -1,19 +1,11 @@
 // The rules of NOTES.md, proved of every cluster that can exist. So they hold after any sequence of
-// sends, withdrawals, arrivals, losses, repeats, timeouts and restarts.
+// sends, withdrawals, arrivals, losses, repeats, timeouts and restarts. They're in the order of
+// their numbers, and the terms and lemmas that they use come last. Rules 10 and 11 are only tested.
 import ./cluster { Cluster }
 import ./coordinator { Repeat, Round }
 import ./ledger { Entry, Ledger }
 import ./protocol { MessageId, NodeId, Place, Timestamp }
 import ./simulation { Simulation }
-
-spec fn precedes(cluster: Cluster, first: MessageId, second: MessageId) -> Bool {
-  any node in cluster.nodes { node.ledger.delivered_in_order(first, second) }
-}
-
-// Each message was delivered before the next by some district, which may differ at every link.
-spec fn is_chain(cluster: Cluster, ids: [MessageId]) -> Bool {
-  every i in 1..ids.size { precedes(cluster, ids[i - 1], ids[i]) }
-}
 
 // Rule 1. No chain of deliveries leads back to where it began.
 pub proof fn no_cycles(cluster: Cluster, ids: [MessageId]) {
@@ -34,7 +26,7 @@ pub proof fn places_agree(cluster: Cluster) {
   }
 }
 
-// Rule 2.
+// Rule 2. A district delivers a message at most once, and only if it was addressed.
 pub proof fn delivers_once_and_only_if_addressed(cluster: Cluster, district: NodeId) {
   require district < cluster.nodes.size
 
@@ -43,37 +35,36 @@ pub proof fn delivers_once_and_only_if_addressed(cluster: Cluster, district: Nod
   claim every (_, id) in delivered { cluster.messages[id].to.has(district) }
 }
 
-// Rule 3. A district that wasn't addressed isn't asked, and has nothing about the message to wait
-// for or to drop.
+// Rule 3. A node that wasn't addressed has no part in the message, unless it's the sender.
 pub proof fn outsiders_are_left_alone(cluster: Cluster, id: MessageId, outsider: NodeId) {
   require id < cluster.messages.size, outsider < cluster.nodes.size
   require not cluster.messages[id].to.has(outsider)
 
+  // It has nothing to wait for or to drop, and isn't asked about the message or a cancellation of
+  // it.
+  node = cluster.nodes[outsider]
+  claim not node.ledger.entries.has(id) and not node.ledger.dropped.has(id)
   claim every _, envelope in cluster.in_flight {
-    if envelope.packet is :ask(message) and message.id == id { envelope.to != outsider }
+    if envelope.to == outsider and envelope.packet is :ask(message) | :seal(message) {
+      message.id != id and message.cancels?.id != id
+    }
   }
 
-  claim not cluster.nodes[outsider].ledger.entries.has(id)
-  claim not cluster.nodes[outsider].ledger.dropped.has(id)
+  // Only as the sender does it work on the message, or get or send any envelope about it.
+  claim if cluster.senders[id] != outsider {
+    not node.coordinator.works_on(id) and every _, envelope in cluster.in_flight {
+      if envelope.packet.message_id() == id {
+        envelope.from != outsider and envelope.to != outsider
+      }
+    }
+  }
 }
 
-// Rule 3. Nor does it get or send anything about it, or collect proposals or seals. Only the
-// message's sender and its districts do.
-pub proof fn outsiders_hear_nothing(cluster: Cluster, id: MessageId, outsider: NodeId) {
-  require id < cluster.messages.size, outsider < cluster.nodes.size
-  require not cluster.messages[id].to.has(outsider), cluster.senders[id] != outsider
+// Rule 3. A district only waits behind a message that was addressed to it.
+pub proof fn blocker_was_addressed(cluster: Cluster, district: NodeId, blocker: MessageId) {
+  require district < cluster.nodes.size, cluster.nodes[district].ledger.blocker() == blocker
 
-  claim every _, envelope in cluster.in_flight {
-    is_about_it = envelope.packet.message_id() == id
-      or (envelope.packet is :ask(message) | :seal(message) and message.cancels?.id == id)
-    if is_about_it { envelope.to != outsider }
-  }
-
-  claim every _, envelope in cluster.in_flight {
-    if envelope.packet.message_id() == id { envelope.from != outsider }
-  }
-
-  claim not cluster.nodes[outsider].coordinator.works_on(id)
+  claim cluster.messages[blocker].to.has(district)
 }
 
 // Rule 3. A district that has taken over is waiting for someone, and only for addressed districts.
@@ -93,6 +84,17 @@ pub proof fn waits_only_for_the_addressed(
   }
 }
 
+// Rule 3. A request that a district holds has all of its own districts, however it got there. A
+// cancellation has none but those.
+pub proof fn a_request_keeps_its_districts(cluster: Cluster, district: NodeId, id: MessageId) {
+  require district < cluster.nodes.size, cluster.nodes[district].ledger.entries.has(id)
+
+  claim cluster.nodes[district].ledger.entries[id].message == cluster.messages[id]
+  claim if cluster.messages[id].cancels?.id is some(request) {
+    every each in cluster.messages[id].to { cluster.messages[request].to.has(each) }
+  }
+}
+
 // Rule 4. A final timestamp is the largest of the addressed districts' proposals.
 pub proof fn final_is_the_largest_proposal(cluster: Cluster, district: NodeId, id: MessageId) {
   require district < cluster.nodes.size, cluster.nodes[district].ledger.has_final(id)
@@ -107,7 +109,7 @@ pub proof fn final_is_the_largest_proposal(cluster: Cluster, district: NodeId, i
   }
 }
 
-// Rules 4 and 7. A message is delivered at its final timestamp, unless it's a cancellation that
+// Rule 4. A message is delivered at its final timestamp, unless it's a cancellation that
 // leaves out a district, and its request's is larger. Then it's delivered at that one.
 pub proof fn delivered_at_its_final(cluster: Cluster, district: NodeId, place: Place) {
   require district < cluster.nodes.size, cluster.nodes[district].ledger.delivered.has(place)
@@ -127,39 +129,15 @@ pub proof fn delivered_at_its_final(cluster: Cluster, district: NodeId, place: P
   prove entries[request].final is some(largest) and cluster.history().is_final(request, largest)
 }
 
-// A request that a district holds has all of its own districts, however it got there. A
-// cancellation has none but those.
-pub proof fn a_request_keeps_its_districts(cluster: Cluster, district: NodeId, id: MessageId) {
-  require district < cluster.nodes.size, cluster.nodes[district].ledger.entries.has(id)
-
-  claim cluster.nodes[district].ledger.entries[id].message == cluster.messages[id]
-  claim if cluster.messages[id].cancels?.id is some(request) {
-    every each in cluster.messages[id].to { cluster.messages[request].to.has(each) }
-  }
-}
-
-// Rule 5. A message that's final, undelivered and not dropped has one ahead of it that isn't final.
+// Rule 5. Whatever a district has yet to deliver or drop is the blocker or is behind it, and the
+// blocker has no outcome. So a message that's final only waits behind one that isn't.
 pub proof fn waits_only_for_a_reason(ledger: Ledger, id: MessageId) {
-  require ledger.entries.has(id), ledger.entries[id].final is not none
+  require ledger.entries.has(id)
   require not ledger.delivered.has(ledger.place(id)), not ledger.dropped.has(id)
 
   claim ledger.blocker() is some(blocker)
-    and ledger.entries[blocker].final is none
-    and ledger.place(blocker) < ledger.place(id)
-}
-
-// Rule 5. Whatever a district has yet to deliver or drop is the blocker or is behind it. The
-// blocker was addressed to that district, and has no final timestamp.
-pub proof fn blocker_is_to_blame(cluster: Cluster, district: NodeId, id: MessageId) {
-  require district < cluster.nodes.size, cluster.nodes[district].ledger.entries.has(id)
-
-  ledger = cluster.nodes[district].ledger
-  claim ledger.delivered.has(ledger.place(id))
-    or ledger.dropped.has(id)
-    or (ledger.blocker() is some(blocker)
-      and cluster.messages[blocker].to.has(district)
-      and ledger.awaits_outcome(blocker)
-      and (blocker == id or ledger.place(blocker) < ledger.place(id)))
+    and ledger.awaits_outcome(blocker)
+    and (blocker == id or ledger.place(blocker) < ledger.place(id))
 }
 
 // Rule 5. The blocker could really come first. If its own proposal turned out to be the largest, it
@@ -170,25 +148,6 @@ pub proof fn blocker_could_come_first(ledger: Ledger, blocker: MessageId, id: Me
 
   entry = ledger.entries[blocker]
   claim Entry { ..entry, final: entry.proposal }.place(ledger.entries) < ledger.place(id)
-}
-
-// Rule 7. A cancellation is always behind its request. By the time that anything is stuck behind
-// it, the district has delivered the request, and has nothing waiting that's ahead of that.
-pub proof fn cancellation_never_blocks_its_request(
-  cluster: Cluster,
-  district: NodeId,
-  id: MessageId,
-  request: MessageId,
-) {
-  require district < cluster.nodes.size
-  require cluster.nodes[district].ledger.holds_cancellation(id, request)
-
-  ledger = cluster.nodes[district].ledger
-  claim ledger.place(request) < ledger.place(id)
-  claim if ledger.blocker() == id {
-    ledger.delivered.has(ledger.place(request))
-      and every next in ledger.pending.entries() { ledger.place(request) < next.key }
-  }
 }
 
 // Rule 6. The timers keep a run going until the message is settled. So if a run has fallen
@@ -244,6 +203,25 @@ pub proof fn request_comes_first(cluster: Cluster, district: NodeId, at: Size) {
   prove delivered.has(ledger.place(request))
 }
 
+// Rule 7. A cancellation is always behind its request. By the time that anything is stuck behind
+// it, the district has delivered the request, and has nothing waiting that's ahead of that.
+pub proof fn cancellation_never_blocks_its_request(
+  cluster: Cluster,
+  district: NodeId,
+  id: MessageId,
+  request: MessageId,
+) {
+  require district < cluster.nodes.size
+  require cluster.nodes[district].ledger.holds_cancellation(id, request)
+
+  ledger = cluster.nodes[district].ledger
+  claim ledger.place(request) < ledger.place(id)
+  claim if ledger.blocker() == id {
+    ledger.delivered.has(ledger.place(request))
+      and every next in ledger.pending.entries() { ledger.place(request) < next.key }
+  }
+}
+
 // Rule 8. A sender's timer keeps a run going until each district has the outcome. Nothing
 // is asked of the links between the districts.
 pub proof fn a_running_sender_never_gives_up(run: Simulation, id: MessageId) {
@@ -287,20 +265,30 @@ pub proof fn repeats_do_no_harm(cluster: Cluster, node: NodeId, id: MessageId, r
   droppable_is_never_delivered(cluster, id)
 }
 
-// Rule 9.
+// Rule 9. No message is dropped by one district and delivered by another.
 pub proof fn never_both_dropped_and_delivered(cluster: Cluster, id: MessageId) {
   claim not (cluster.is_dropped(id) and cluster.is_delivered(id))
 
   droppable_is_never_delivered(cluster, id)
 }
 
-// A message is only dropped if its own sender withdrew it, or its request's sender withdrew that.
+// A rule of README.md. A message is only dropped if its own sender withdrew it, or its request's
+// sender withdrew that.
 pub proof fn only_a_sender_causes_a_drop(cluster: Cluster, id: MessageId) {
   require cluster.is_dropped(id)
 
   claim cluster.history().sender_withdrew(id)
     or (cluster.messages[id].cancels?.id is some(request)
       and cluster.history().sender_withdrew(request))
+}
+
+spec fn precedes(cluster: Cluster, first: MessageId, second: MessageId) -> Bool {
+  any node in cluster.nodes { node.ledger.delivered_in_order(first, second) }
+}
+
+// Each message was delivered before the next by some district, which may differ at every link.
+spec fn is_chain(cluster: Cluster, ids: [MessageId]) -> Bool {
+  every i in 1..ids.size { precedes(cluster, ids[i - 1], ids[i]) }
 }
 
 proof fn droppable_is_never_delivered(cluster: Cluster, id: MessageId) {
