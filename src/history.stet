@@ -230,6 +230,11 @@ pub spec fn History.backs_node(self, node: Node) -> Bool {
     and @backs_announcements(node)
 }
 
+// The envelope is for this node, and the history backs them both.
+pub spec fn History.backs_arrival(self, node: Node, envelope: Envelope) -> Bool {
+  envelope.to == node.coordinator.node and @backs_node(node) and @backs_envelope(envelope)
+}
+
 pub spec fn History.extends(self, earlier: History) -> Bool {
   earlier.messages.is_prefix_of(@messages)
     and earlier.senders.is_prefix_of(@senders)

@@ -1,5 +1,7 @@
 // The rules that every node follows. A dispatcher is just a node that no message is addressed to.
 // They use no clock and no network: each takes one event, and returns what to send.
+part node_terms
+
 import ./coordinator { Announcement, Coordinator }
 import ./history { History }
 import ./ledger { Ledger }
@@ -21,64 +23,6 @@ pub type Node {
     if stage is :proposals(_) { not @ledger.sealed.has(id) and not @withdrew.has(id) }
   }
 
-// Nothing that an earlier state promised, recorded or delivered has been taken back. A seal
-// promises that no other district will be told.
-pub spec fn Node.follows(self, earlier: Node) -> Bool {
-  @coordinator.node == earlier.coordinator.node
-    and earlier.ledger.delivered.is_prefix_of(@ledger.delivered)
-    and (every id, was in earlier.ledger.entries {
-      @ledger.entries.get(id) is some(entry)
-        and entry.proposal == was.proposal
-        and (was.final is none or entry.final == was.final)
-    })
-    and (every id in earlier.announced_finals { @announced_finals.has(id) })
-    and (every id in earlier.withdrew { @withdrew.has(id) })
-    and (every id in earlier.ledger.dropped { @ledger.dropped.has(id) })
-    and (every id in earlier.ledger.sealed { @ledger.sealed.has(id) })
-    and (every told in earlier.ledger.told { @ledger.told.has(told) })
-    and every told in @ledger.told {
-      earlier.ledger.told.has(told) or not earlier.ledger.sealed.has(told.0)
-    }
-}
-
-pub spec fn Node.has_stopped(self, id: MessageId) -> Bool {
-  @ledger.sealed.has(id) or @withdrew.has(id)
-}
-
-// If the message is a cancellation, what this node has under the id that it cancels is a request.
-pub spec fn Node.fits(self, message: Message) -> Bool {
-  if message.cancels?.id is some(id) and @ledger.entries.get(id) is some(request) {
-    request.message.cancels is none
-  }
-}
-
-pub spec fn Node.needs_timer(self, id: MessageId) -> Bool {
-  @ledger.awaits_outcome(id) or @coordinator.works_on(id)
-}
-
-pub spec fn Node.question(self, message: Message) -> Packet {
-  is_sealing = @ledger.sealed.has(message.id) or @coordinator.collects_seals(message.id)
-  if is_sealing { :seal(message) } else { :ask(message) }
-}
-
-// What a district does when it's asked to seal a message.
-pub spec fn Node.answers_seal(self, earlier: Node, message: Message, answer: Packet) -> Bool {
-  id = message.id
-  has_told = any other in message.to { earlier.ledger.told.has((id, other)) }
-  known = earlier.ledger.entries.get(id)?.final else earlier.ledger.worked_out.get(id)
-  if earlier.ledger.dropped.has(id) or earlier.ledger.dropped.has(message.cancels?.id else id) {
-    answer == :outcome(message.id, :withdrawn(message.to)) and @ledger.dropped.has(id)
-  } else if known is some(final) {
-    answer == :outcome(id, :final(final)) and identical(@ledger, earlier.ledger)
-  } else if not has_told {
-    answer == :outcome(message.id, :withdrawn(message.to)) and @ledger.dropped.has(id)
-  } else {
-    answer == :sealed(id, @ledger.districts_told(message))
-      and @ledger.sealed.has(id)
-      and identical(@ledger.pending, earlier.ledger.pending)
-  }
-}
-
 // What a node asks for in response to an event. Each timer is a later call of `time_out`.
 pub data Effects { sends: List<Envelope> = [], timers: List<MessageId> = [] }
 
@@ -86,8 +30,7 @@ pub fn Node.new(id: NodeId) -> Node {
   Node { ledger: Ledger.new(), coordinator: Coordinator.new(id) }
 }
 
-// Asks the addressed districts for their proposals for a new message, and sets a timer to ask
-// again.
+// Asks a new message's districts for their proposals, and sets a timer to ask again.
 pub fn Node.send(edit self, message: Message) -> Effects {
   proved require not @has_stopped(message.id) and not @coordinator.works_on(message.id)
 
@@ -126,79 +69,19 @@ pub fn Node.withdraw(edit self, id: MessageId) -> Effects {
 }
 
 pub fn Node.receive(edit self, envelope: Envelope) -> Effects {
-  proved require if envelope.packet is :outcome(id, :final(final))
-      and @ledger.entries.get(id) is some(entry) {
-    final >= entry.proposal and entry.message.to.has(@coordinator.node)
+  proved require @can_receive(envelope.packet)
+
+  claim @takes_next_step(old self, envelope, result.sends)
+  claim @times_new_waits(old self, result.timers)
+  claim @keeps_other_rounds(old self, envelope.packet)
+  claim every history: History {
+    if history.backs_arrival(old self, envelope) { @sees_its_messages_through(old self, history) }
   }
 
-  proved require if envelope.packet is :ask(message) { @fits(message) }
-
-  // A message that starts to wait here gets a timer.
-  claim every id: MessageId {
-    if @ledger.awaits_outcome(id) { (old @ledger).awaits_outcome(id) or result.timers.has(id) }
-  }
-
-  // An envelope never starts a round or repeats from nothing, so the timer that's running will do.
-  claim every id: MessageId {
-    if @coordinator.works_on(id) { (old @coordinator).works_on(id) }
-  }
-
-  // A sender only stops working on a message once all its districts have the outcome.
-  claim every history: History, id: MessageId {
-    if history.backs_node(old self)
-        and history.backs_envelope(envelope)
-        and envelope.to == @coordinator.node
-        and (old @coordinator).works_on(id)
-        and not history.messages[id].to.has(@coordinator.node) {
-      @coordinator.works_on(id) or history.all_know_outcome(id)
+  claim every history: History {
+    if history.backs_arrival(old self, envelope) and history.records(self) {
+      history.backs_node(self) and history.backs_envelopes(result.sends)
     }
-  }
-
-  // Each step of the exchange leads to the next, whoever is asking: a question is answered, a
-  // proposal is counted, an outcome is recorded and a confirmation is counted.
-  claim match envelope.packet {
-    :ask(message) => result.sends is [reply]
-      and reply.to == envelope.from
-      and if @ledger.dropped.has(message.id) {
-        reply.packet == :outcome(message.id, :withdrawn(message.to))
-      } else if @ledger.sealed.has(message.id) and not @ledger.has_final(message.id) {
-        reply.packet == :sealed(message.id, @ledger.districts_told(message))
-      } else {
-        @ledger.entries.get(message.id) is some(entry) and match entry.final {
-          some(final) => reply.packet == :outcome(message.id, :final(final))
-          none => reply.packet == :proposal(message.id, entry.proposal)
-        }
-      }
-    :proposal(id, _) => if (old @coordinator).round(id) is some(was) {
-      if every each in was.message.to { each == envelope.from or was.proposals.has(each) } {
-        result.sends.map(sent => sent.to) == was.message.to and every sent in result.sends {
-          sent.packet is :outcome(about, :final(_)) and about == id
-        }
-      } else {
-        @coordinator.round(id) is some(round)
-          and round.proposals.has(envelope.from)
-          and every each, _ in was.proposals { round.proposals.has(each) }
-      }
-    }
-    :outcome(id, :final(_)) => not @ledger.awaits_outcome(id)
-    :seal(message) => result.sends is [reply]
-      and reply.to == envelope.from
-      and @answers_seal(old self, message, reply.packet)
-    :sealed(_, _) => every sent in result.sends { sent.packet is :outcome(_, :withdrawn(_)) }
-    :outcome(id, :withdrawn(districts)) =>
-      not districts.has(@coordinator.node) or @ledger.dropped.has(id)
-    :confirm(id) => result.sends.is_empty()
-      and if @coordinator.repeat(id) is some(repeat) { not repeat.unconfirmed.has(envelope.from) }
-  }
-
-  // A round can only be ended by its own last proposal, as above, by its outcome or by a seal.
-  claim every id: MessageId {
-    is_answer =
-      envelope.packet is :proposal(_, _) | :outcome(_, _) and envelope.packet.message_id() == id
-    is_answer
-      or @ledger.dropped.has(id)
-      or @ledger.sealed.has(id)
-      or @coordinator.keeps_round(old @coordinator, id)
   }
 
   // A crash can only come between two writes if the first was `recover_request`'s.
@@ -213,15 +96,6 @@ pub fn Node.receive(edit self, envelope: Envelope) -> Effects {
   }
 
   claim before Node.recover_request(_, _) { Ledger.propose never called }
-
-  claim every history: History {
-    if history.backs_node(old self)
-        and history.backs_envelope(envelope)
-        and envelope.to == @coordinator.node
-        and history.records(self) {
-      history.backs_node(self) and history.backs_envelopes(result.sends)
-    }
-  }
 
   match envelope.packet {
     :ask(message) => @answer(envelope.from, message)
@@ -239,9 +113,7 @@ pub fn Node.receive(edit self, envelope: Envelope) -> Effects {
 // An outcome ends any node's round. A district also saves it, and confirms it if it came from the
 // message's sender.
 fn Node.record(edit self, id: MessageId, from: NodeId, outcome: Outcome) -> List<Envelope> {
-  proved require if outcome is :final(final) and @ledger.entries.get(id) is some(entry) {
-    final >= entry.proposal
-  }
+  proved require if outcome is :final(final) { @can_finalize(id, final) }
 
   @coordinator.close(id, outcome)
   districts = @known_districts(id, outcome)
