@@ -145,7 +145,7 @@ fn Cluster.submit(edit self, sender: NodeId, take message: Message) -> Work {
   @messages.push(message)
   @senders = proof_only(@senders + [sender])
   effects = @nodes[sender].send(message)
-  proof stays_backed(before, History { messages: @messages, senders: @senders, nodes: @nodes })
+  proof stays_backed(before, @history())
   @post(effects)
 }
 
@@ -161,7 +161,7 @@ pub fn Cluster.withdraw(edit self, sender: NodeId, message: MessageId) -> Work {
 
   spec before = @history()
   effects = @nodes[sender].withdraw(message)
-  proof stays_backed(before, History { messages: @messages, senders: @senders, nodes: @nodes })
+  proof stays_backed(before, @history())
   @post(effects)
 }
 
@@ -218,7 +218,7 @@ pub fn Cluster.arrive(edit self, ticket: Ticket) -> Work {
     cases envelope.packet
   }
 
-  proof stays_backed(before, History { messages: @messages, senders: @senders, nodes: @nodes })
+  proof stays_backed(before, @history())
   @post(effects)
 }
 
@@ -251,7 +251,7 @@ pub fn Cluster.time_out(edit self, id: NodeId, message: MessageId) -> Work {
 
   spec before = @history()
   effects = @nodes[id].time_out(message)
-  proof stays_backed(before, History { messages: @messages, senders: @senders, nodes: @nodes })
+  proof stays_backed(before, @history())
   @post(effects)
 }
 
@@ -263,7 +263,7 @@ pub fn Cluster.restart(edit self, id: NodeId) -> Work {
   spec before = @history()
   effects = @nodes[id].restart()
   @restarts = proof_only(@restarts + [(id, @messages.size)])
-  proof stays_backed(before, History { messages: @messages, senders: @senders, nodes: @nodes })
+  proof stays_backed(before, @history())
   @post(effects)
 }
 
@@ -277,7 +277,7 @@ pub fn Cluster.crash_between_writes(edit self, ticket: Ticket) -> Work {
   envelope = @in_flight[ticket]
   spec before = @history()
   if envelope.packet is :ask(message) { _ = @nodes[envelope.to].recover_request(message) }
-  proof stays_backed(before, History { messages: @messages, senders: @senders, nodes: @nodes })
+  proof stays_backed(before, @history())
   @restart(envelope.to)
 }
 

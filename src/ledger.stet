@@ -35,31 +35,16 @@ pub type Ledger {
   // the announcement gets back here, but from the start it rules out a seal.
   pub readonly worked_out: Map<MessageId, Timestamp> = Map(),
 }
-  claim @pending.is_valid()
+  claim is_queue(@entries, @pending, @delivered)
   claim every id, entry in @entries {
     entry.message.id == id and entry.proposal <= entry.place(@entries).0 <= @clock
   }
 
-  // Unless it's dropped, each message is either pending or delivered, in its place. Only final ones
-  // are delivered.
+  // Unless it's dropped, each message is either pending or delivered, in its place.
   claim every id, entry in @entries {
     @dropped.has(id) or @pending.has(entry.place(@entries)) or @delivered.has(entry.place(@entries))
   }
   claim every next in @pending.entries() { not @dropped.has(next.key.1) }
-  claim every next in @pending.entries() { @entries.get(next.key.1)?.place(@entries) == next.key }
-  claim every place in @delivered {
-    @entries.get(place.1) is some(entry)
-      and entry.final is not none
-      and entry.place(@entries) == place
-  }
-
-  // Deliveries are in order, and nothing that's pending can end up ahead of one.
-  claim every j in 0..@delivered.size {
-    every i in 0..j { @delivered[i] < @delivered[j] }
-  }
-  claim every place in @delivered {
-    every next in @pending.entries() { place < next.key }
-  }
 
   // Nothing waits without a reason: the head of the queue has no final timestamp.
   claim if @pending.first() is some(first) {
@@ -88,6 +73,25 @@ pub type Ledger {
       @entries.get(id) is some(entry) and entry.message.cancels?.id == request
     }
   }
+
+// Each message that's pending or delivered is in its place, and only final ones are delivered.
+// Deliveries are in order, and nothing that's pending can end up ahead of one.
+//
+// A Ledger can't be passed on partway through a write, while its claims are broken. So this takes
+// just the fields, as do `record_final` and `deliver_ready`, which rely on it and keep it.
+spec fn is_queue(
+  entries: Map<MessageId, Entry>,
+  pending: SortedMap<Place, ()>,
+  delivered: [Place],
+) -> Bool {
+  pending.is_valid()
+    and (every next in pending.entries() { entries.get(next.key.1)?.place(entries) == next.key })
+    and (every place in delivered {
+      entries.get(place.1) is some(each) and each.final is not none and each.place(entries) == place
+    })
+    and (every j in 0..delivered.size, i in 0..j { delivered[i] < delivered[j] })
+    and every place in delivered, next in pending.entries() { place < next.key }
+}
 
 pub spec fn Ledger.place(self, id: MessageId) -> Place { @entries[id].place(@entries) }
 
@@ -305,21 +309,6 @@ pub fn Ledger.drop(edit self, id: MessageId) -> ignorable List<MessageId> {
 
   deliver_ready(@entries, edit @pending, edit @delivered)
   ids
-}
-
-// Those of a Ledger's claims that `deliver_ready` relies on and keeps.
-spec fn is_queue(
-  entries: Map<MessageId, Entry>,
-  pending: SortedMap<Place, ()>,
-  delivered: [Place],
-) -> Bool {
-  pending.is_valid()
-    and (every next in pending.entries() { entries.get(next.key.1)?.place(entries) == next.key })
-    and (every place in delivered {
-      entries.get(place.1) is some(each) and each.final is not none and each.place(entries) == place
-    })
-    and (every j in 0..delivered.size, i in 0..j { delivered[i] < delivered[j] })
-    and every place in delivered, next in pending.entries() { place < next.key }
 }
 
 // Delivers the final messages at the head of the queue.
