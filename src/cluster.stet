@@ -232,19 +232,16 @@ pub fn Cluster.time_out(edit self, id: NodeId, message: MessageId) -> Work {
     @sends_to_each(id, @messages[message], @nodes[id].question(@messages[message]), result)
   }
 
-  // A sender repeats the outcome to those that haven't confirmed it, or else asks again.
-  claim if @nodes[id].coordinator.repeat(message) is some(repeat) {
-    result.tickets.size == repeat.unconfirmed.size and every at, ticket in result.tickets {
-      @in_flight.get(ticket) == Envelope {
-        from: id,
-        to: repeat.unconfirmed[at],
-        packet: :outcome(message, repeat.outcome),
+  // A node that's collecting asks again, and a sender repeats to those that haven't confirmed.
+  claim match @nodes[id].coordinator.stages.get(message) {
+    some(:proposals(_)) => @asks_around(id, @messages[message], result)
+    some(:seals(_)) => @sends_to_each(id, @messages[message], :seal(@messages[message]), result)
+    some(:repeats(repeat)) => result.tickets.size == repeat.unconfirmed.size
+      and every at, ticket in result.tickets {
+        packet = Packet.outcome(message, repeat.outcome)
+        @in_flight.get(ticket) == Envelope { from: id, to: repeat.unconfirmed[at], packet }
       }
-    }
-  } else if @nodes[id].coordinator.collects_proposals(message) {
-    @asks_around(id, @messages[message], result)
-  } else if @nodes[id].coordinator.collects_seals(message) {
-    @sends_to_each(id, @messages[message], :seal(@messages[message]), result)
+    none => true
   }
 
   claim if @needs_timer(id, message) { result.timers.has(message) }

@@ -191,6 +191,16 @@ pub fn Coordinator.count(
   :proposals(round) = edit @stages.get(id) else return none
   round.proposals[district] = proposal
   final = try round.final()
+
+  // Saying that it's the true final timestamp keeps the search short.
+  prove every history: History {
+    if history.backs_coordinator(old self)
+        and history.proposal(district, id) == proposal
+        and history.final_was_announced(id) {
+      history.is_final(id, final)
+    }
+  }
+
   sends = @to_each(round.message.to, :outcome(id, :final(final)))
   @close(id, :final(final))
   Announcement { final, sends }
@@ -310,7 +320,7 @@ pub fn Coordinator.stop_proposals(edit self, id: MessageId) {
 
 // Counts a district's confirmation. The last one ends the repeats.
 pub fn Coordinator.confirm(edit self, id: MessageId, district: NodeId) {
-  claim if (old self).repeat(id) is some(was) {
+  claim if (old @stages).get(id) is some(:repeats(was)) {
     (@repeat(id)?.unconfirmed else []) == was.unconfirmed.filter(each => each != district)
   }
 

@@ -75,7 +75,7 @@ pub proof fn waits_only_for_the_addressed(
   round: Round,
 ) {
   require cluster.awaits_outcome(district, id)
-  require cluster.nodes[district].coordinator.round(id) == round
+  require cluster.nodes[district].coordinator.stages.get(id) == :proposals(round)
 
   claim not round.silent().is_empty()
   claim every other: NodeId {
@@ -250,7 +250,8 @@ pub proof fn confirmations_are_true(cluster: Cluster) {
 // Rule 8. Only a message's sender repeats, only to addressed districts, and never a timestamp that
 // differs from one that's recorded, or the withdrawal of a message that's delivered.
 pub proof fn repeats_do_no_harm(cluster: Cluster, node: NodeId, id: MessageId, repeat: Repeat) {
-  require node < cluster.nodes.size, cluster.nodes[node].coordinator.repeat(id) == repeat
+  require node < cluster.nodes.size
+  require cluster.nodes[node].coordinator.stages.get(id) == :repeats(repeat)
 
   claim node == cluster.senders[id]
   claim every district in repeat.unconfirmed { cluster.messages[id].to.has(district) }
