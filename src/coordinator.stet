@@ -259,11 +259,6 @@ pub fn Coordinator.count_seal(
   round.sealed[district] = told
   if not round.is_enough() { return [] }
   spec open = round
-  prove every history: History {
-    if history.backs_coordinator(old self) and history.backs_seal(id, district, told) {
-      (every each, named in open.sealed { history.backs_seal(id, each, named) })
-    }
-  }
 
   prove every history: History {
     if history.backs_coordinator(old self) and history.backs_seal(id, district, told) {
