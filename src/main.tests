@@ -5,6 +5,7 @@ import server/scenarios { CommandResult, run_command, start_command, write_file 
 const ring: Str = embed "../examples/ring.txt"
 const sender_dies: Str = embed "../examples/sender-dies.txt"
 const outage: Str = embed "../examples/outage.txt"
+const readme: Str = embed "../README.md"
 
 with scenarios
 
@@ -100,6 +101,16 @@ test "--until shows a run partway through" {
   expect output("outage --until 5s")
     .ends_with("Overall order: m2\nStopped at 5s, with 2 messages waiting.\n")
   expect output("outage").ends_with("Overall order: m1, m2\n")
+}
+
+fn as_code_block(text: Str) -> Text {
+  text.lines().map(line => "    {line}".trim_end() + "\n").join("")
+}
+
+test "README.md shows a scenario, and the report that it gives" {
+  expect readme.contains(as_code_block(outage))
+  report = output("outage --until 5s")
+  expect readme.contains(as_code_block("$ tmp/main examples/outage.txt --until 5s\n{report}"))
 }
 
 test "--trace comes before the report, and doesn't change it" {
