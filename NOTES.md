@@ -20,32 +20,26 @@ A message's *outcome* is its final timestamp or its withdrawal.
 
 ## Cancellations
 - Any dispatcher can cancel a request, more than once, at the same districts or at others. A cancellation can't itself be canceled.
-- A cancellation goes to the districts that it names, in the order written, or without `to`, to all of its request's. The request's other districts have no row for it, and no part in its timestamp, takeover or withdrawal.
-- Once a district has recorded a request's final timestamp, each cancellation of it queues there by that timestamp or by its own, whichever is larger. Its own is its proposal until it's final. That goes with or without `to`, sealed or not, and after a restart. Ties go by sending order as usual, so the request comes first.
-- The order of waiting rows, and `stuck behind`, follow that queue, but a row shows its own timestamp. So a cancellation may be delivered later than its final timestamp says: `m1 final 3` can be followed by `c1 final 2`.
-- A cancellation carries its request. If the request was lost, all of the request's districts deliver it after all, and those that the cancellation addresses then deliver that. The others hear of the request when a district takes it over.
+- A cancellation carries its request, so its districts recover a request that was lost. The request's other districts hear of it when one of those takes it over.
 - Saving a cancellation and the request that it carries takes two writes, the request first. A crash between them keeps the request alone. A scenario's `crash` never falls there, since it comes between envelopes.
 
 ## Withdrawals
-- Only a message's sender can withdraw it, once, and not if it has crashed since sending it. If it knows the outcome, it's too late. Otherwise it stops collecting proposals for good, and asks for seals, at once and at each timeout.
-- A district that's asked to seal answers with the outcome if it knows it. Otherwise, if it has sent its proposal to no other district, it drops the message. Otherwise it seals it, and names those districts. So it saves whom it has told, and any final timestamp that it works out, before it sends either.
+- A district saves whom it has sent its proposal to, and any final timestamp that it works out, before it sends either. Once it has worked one out, it answers a seal with that.
 - Sealing doesn't move a message in the queue, and every question about it is answered `sealed`, until the outcome arrives. A withdrawal that the district announces itself arrives as an envelope too, at the same instant.
-- Whoever is asking for seals announces the withdrawal once some district, and all that it names, have answered `sealed`. A district starts asking at its first timeout after it seals, and ignores any `sealed` until then.
-- A withdrawal is announced, given in answer, confirmed and repeated just as a final timestamp is, below. A district that gets it drops the message, even an unheard one.
-- Dropping a request drops its cancellations in the same write, even final ones, and any that the district is asked about later. The trace lists them after the request, in sending order. The district still confirms a final timestamp for one, and otherwise ignores it, so its clock doesn't move.
-- Withdrawing a cancellation leaves its request as it was. A district that missed the request doesn't recover it from a seal, a withdrawal or a cancellation that it has dropped.
+- A district starts asking for seals at its first timeout after it seals, and ignores any `sealed` until then.
+- A district that gets a withdrawal drops the message, even an unheard one. If it's asked about the message later, it answers with the withdrawal.
+- A request's cancellations are dropped in the same write as it, even final ones, and so are any that the district is asked about later. The trace lists them after the request, in sending order. The district still confirms a final timestamp for one, and otherwise ignores it, so its clock doesn't move.
+- A district that missed a request doesn't recover it from a seal or a withdrawal of its cancellation, or from a cancellation that it has dropped.
 
 ## Other rules
-- A district confirms each final timestamp that reaches it from the message's sender, whether it's news or not, and whether or not the message can be delivered yet. Districts don't confirm to each other. A confirmation can be delayed, lost or repeated like any envelope.
-- A sender that works out the final timestamp announces it at once. One that's told it by a district sends nothing until its next timeout, and being told doesn't count as that district's confirmation.
-- Either way, at each of its timeouts the sender then repeats the timestamp to each addressed district that hasn't confirmed, in the order that they're addressed, until all have. Those timeouts keep their beat, counted from when it sent the message. This applies to cancellations too.
+- A district confirms each outcome that reaches it from the message's sender, whether it's news or not, and whether or not the message can be delivered yet. A confirmation can be delayed, lost or repeated like any envelope.
+- A sender that's told the outcome by a district sends nothing until its next timeout, and being told doesn't count as that district's confirmation.
+- A sender's repeats go to the districts in the order that they're addressed. Its timeouts keep their beat, counted from when it sent the message.
 - A dispatcher saves nothing, so a crash ends its repeats, even if it restarts. If it crashes before any district has its message, the message is lost, and the report lists it as unheard.
-- If an addressed district never comes back, its messages wait, unless they're withdrawn. Even a withdrawal can wait for good, if that district was sent the others' proposals. Nobody is voted out, and no message is dropped merely for being slow.
-- Retries keep their steady pace and never back off, so that districts catch up promptly after an outage.
 - No order is promised between two requests from one dispatcher, beyond their being in the same order everywhere.
 - A message may address any number of districts from one up, though a takeover among hundreds takes hundreds of megabytes. Only a dispatcher can send, and only while it's running.
-- Until a district has taken over, the report says that an unsealed message needs the final timestamp from a node that's collecting proposals or seals or whose answer is on its way, or from a running sender that's still repeating to that district. It names the sender first. If there's none, it needs a district to take over. The words are the same while the message is being withdrawn, since for all that the district knows, it's still waiting for the final timestamp.
-- The report's last line counts a message as unheard if it has been sent and none of its districts has heard of it, whether its sender is still trying or has crashed. One that's waiting at one district and unheard at another counts only as waiting, and a district that has dropped one has heard of it. With none unheard, the line doesn't mention them.
+- Until a district has taken over, the report says that an unsealed message, even one that's being withdrawn, needs the final timestamp from a node that's collecting proposals or seals or whose answer is on its way, or from a running sender that's still repeating to that district. It names the sender first. If there's none, it needs a district to take over.
+- The report's last line counts a message as unheard from when it's sent, whether its sender is still trying or has crashed. A district that has dropped one has heard of it. With none unheard, the line doesn't mention them.
 - That line is printed if a message is waiting or unheard, or if the run had more to do. So a sender that's still repeating to a district that delivered and then went down leaves a run stopped "with 0 messages waiting".
 - The report lines up its columns, apart from a name and text that together are more than 80 columns wide.
 - The trace shows an envelope as lost when it's sent, so a lost answer or confirmation comes just before any drops and deliveries that the same envelope brings.
