@@ -4,7 +4,7 @@
 import ./cluster { Cluster }
 import ./coordinator { Repeat, Round }
 import ./ledger { Entry, Ledger }
-import ./protocol { MessageId, NodeId, Place, Timestamp }
+import ./protocol { MessageId, NodeId, Packet, Place, Timestamp }
 import ./simulation { Simulation }
 
 // Rule 1. No chain of deliveries leads back to where it began.
@@ -53,9 +53,7 @@ pub proof fn outsiders_are_left_alone(cluster: Cluster, id: MessageId, outsider:
   // Only as the sender does it work on the message, or get or send any envelope about it.
   claim if cluster.senders[id] != outsider {
     not node.coordinator.works_on(id) and every _, envelope in cluster.in_flight {
-      if envelope.packet.message_id() == id {
-        envelope.from != outsider and envelope.to != outsider
-      }
+      if is_about(envelope.packet, id) { envelope.from != outsider and envelope.to != outsider }
     }
   }
 }
@@ -281,6 +279,14 @@ pub proof fn only_a_sender_causes_a_drop(cluster: Cluster, id: MessageId) {
   claim cluster.history().sender_withdrew(id)
     or (cluster.messages[id].cancels?.id is some(request)
       and cluster.history().sender_withdrew(request))
+}
+
+// This doesn't use `Packet.message_id`, so that a slip there can't hide an envelope from rule 3.
+spec fn is_about(packet: Packet, id: MessageId) -> Bool {
+  match packet {
+    :ask(message) | :seal(message) => message.id == id
+    :proposal(about, _) | :sealed(about, _) | :outcome(about, _) | :confirm(about) => about == id
+  }
 }
 
 spec fn precedes(cluster: Cluster, first: MessageId, second: MessageId) -> Bool {
